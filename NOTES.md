@@ -1,0 +1,21 @@
+# Notes
+
+## Open questions
+- **Does a demand on a position require the sequence to reach it?** Here it does. If the fifth
+  symbol has to be an "a", then a sequence of four symbols doesn't qualify.
+- **Does a shorter context replace a thin one, or blend with it?** Here it replaces it. Blending
+  would permit nearly every transition, so "only transitions the model permits" would say little.
+- **Which probability does a draw report?** Both: among the sequences that meet the demands, and
+  under the model alone.
+- **How exact is "exactly"?** Whether a sequence is possible is decided exactly. Probabilities are
+  rounded as 64-bit floats are, but never to zero.
+
+## Rules that must always hold
+1. Every result has a length in my range, and an allowed symbol at each position that I chose.
+2. A result only takes steps that the model permits, and that includes how it starts and ends.
+3. Sequences that meet my demands keep their relative probabilities, and the probability that I'm
+   told is the one that the result was drawn with.
+4. If my demands are impossible, I'm told before I draw. If they're possible, however unlikely,
+   I'm never refused and every draw succeeds.
+5. Removing an example leaves exactly the counts that I'd have had without it. Removing one that I
+   never added is refused, and changes nothing.
