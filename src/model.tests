@@ -1,0 +1,68 @@
+// With only three, generated examples often overlap.
+type Letter = a | b | c
+
+fn chain_of(words: [Str], settings: Settings = Settings {}) -> Chain<Char> {
+  var chain = Chain<Char>.new(settings)
+  for word in words { chain.learn(word.char_list()) }
+  chain
+}
+
+// In a run, "|" is a boundary.
+fn seen(chain: Chain<Char>, run: Str) -> Int {
+  tokens: List<Token<Char>> =
+    run.char_list().map(c => if c == '|' { :boundary } else { :symbol(c) })
+  chain.counts.get(tokens) else 0
+}
+
+test "it counts what follows each context, including the start and the end" {
+  chain = chain_of(["anna", "an"], Settings { max_context: 2 })
+  expect seen(chain, "|a") == 2 and seen(chain, "|an") == 2 and seen(chain, "|n") == 0
+  expect seen(chain, "an") == 2 and seen(chain, "ann") == 1 and seen(chain, "an|") == 1
+  expect seen(chain, "n") == 3 and seen(chain, "|") == 2 and seen(chain, "") == 8
+  expect seen(chain, "anna") == 0
+}
+
+test "an example that's learned twice has to be forgotten twice" {
+  var chain = chain_of(["ab", "ab"])
+  chain.forget(['a', 'b'])
+  expect chain.times_learned(['a', 'b']) == 1 and chain == chain_of(["ab"])
+  chain.forget(['a', 'b'])
+  expect chain == chain_of([])
+  expect chain.forget(['a', 'b']) fails NotLearned {}
+}
+
+test "an example isn't forgotten just because others have all of its steps" {
+  settings = Settings { max_context: 1 }
+  var chain = chain_of(["abc", "xbd"], settings)
+  expect chain.forget(['a', 'b', 'd']) fails NotLearned {}
+  expect chain == chain_of(["abc", "xbd"], settings)
+}
+
+type Step = learn(List<Letter>) | forget(List<Letter>) | forget_held(u8)
+
+test "a chain equals one that only learned the examples that remain" (
+  settings: Settings,
+  steps: List<Step>,
+) {
+  var chain = Chain<Letter>.new(settings), held = List<List<Letter>>()
+  for step in steps {
+    match step {
+      :learn(example) => {
+        chain.learn(example)
+        held.push(example)
+      }
+      :forget(example) => if held.find(example) is some(at) {
+        chain.forget(held.remove(at))
+      } else {
+        expect chain.forget(example) fails NotLearned {}
+      }
+      :forget_held(pick) => if not held.is_empty() {
+        chain.forget(held.remove(Int(pick) % held.size))
+      }
+    }
+  }
+
+  var fresh = Chain<Letter>.new(settings)
+  for example in held { fresh.learn(example) }
+  expect chain == fresh
+}
