@@ -4,7 +4,9 @@
 pub module
 
 import ./src/model
+import ./src/probability
 
 pub type Chain<Symbol: Key + Copy + Owned> = model.Chain<Symbol>
 pub type Settings = model.Settings
 pub type NotLearned = model.NotLearned
+pub type Probability = probability.Probability
