@@ -8,5 +8,6 @@ import ./src/probability
 
 pub type Chain<Symbol: Key + Copy + Owned> = model.Chain<Symbol>
 pub type Settings = model.Settings
+pub type Evidence = model.Evidence
 pub type NotLearned = model.NotLearned
 pub type Probability = probability.Probability

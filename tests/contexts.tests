@@ -1,0 +1,37 @@
+import chains { Evidence, Settings }
+import ./reference { Reference, chain_of, is_close, sequences_up_to }
+
+test "a context with enough evidence is used, and a thin one gives way to a shorter one" {
+  chain = chain_of(["xab", "xab", "yac"], Settings { max_context: 2, min_evidence: 2 })
+  expect chain.evidence(['x', 'a'], 'b') == Evidence { context_size: 2, count: 2, total: 2 }
+  expect chain.evidence(['x', 'a'], 'c') == Evidence { context_size: 2, count: 0, total: 2 }
+  expect chain.evidence(['y', 'a'], 'b') == Evidence { context_size: 1, count: 2, total: 3 }
+  expect chain.evidence(['y', 'a', 'c'], none) == Evidence { context_size: 1, count: 1, total: 1 }
+
+  expect is_close(chain.probability("yab".char_list()).to_float(), 2.0 / 9.0)
+  expect chain.probability("xac".char_list()).is_zero()
+}
+
+test "anything may follow a rare symbol only if the context may be empty" {
+  expect chain_of(["ab"]).probability(['b', 'a']).is_zero()
+
+  loose = chain_of(["ab"], Settings { min_context: 0 })
+  expect is_close(loose.probability(['b', 'a']).to_float(), 1.0 / 27.0)
+}
+
+test "a chain with no examples produces nothing" {
+  expect chain_of([]).probability([]).is_zero()
+  expect chain_of([]).evidence(['a'], 'b') == Evidence { context_size: 1, count: 0, total: 0 }
+}
+
+test "every short sequence has the probability that the plain version gives it" (plain: Reference) {
+  chain = plain.chain()
+  for sequence in sequences_up_to(3) + plain.examples {
+    expect is_close(chain.probability(sequence).to_float(), plain.probability(sequence))
+  }
+}
+
+test "a chain can produce each of its own examples" (plain: Reference) {
+  chain = plain.chain()
+  expect plain.examples.all(example => not chain.probability(example).is_zero())
+}
