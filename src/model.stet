@@ -95,7 +95,7 @@ fn Chain.evidence_for_last(self, tokens: [Token<Symbol>]) -> Evidence {
 }
 
 // Returns the longest end of a history that's trusted to decide the next step.
-fn Chain.context_after(self, history: [Token<Symbol>]) -> [Token<Symbol>] {
+internal fn Chain.context_after(self, history: [Token<Symbol>]) -> [Token<Symbol>] {
   from history
 
   var size = min(history.size, @settings.max_context)
@@ -110,7 +110,17 @@ fn Chain.trusts(self, context: [Token<Symbol>]) -> Bool {
 // Something follows every symbol, so a context's own count is also the total of what followed it.
 // That holds for the start too: a lone boundary is counted at each end, and there are as many
 // starts.
-fn Chain.count(self, run: [Token<Symbol>]) -> Int { @counts.get(run) else 0 }
+internal fn Chain.count(self, run: [Token<Symbol>]) -> Int { @counts.get(run) else 0 }
+
+// Returns each context, with the runs that carry it one token further.
+internal fn Chain.runs_by_context(self) -> Map<[Token<Symbol>], List<[Token<Symbol>]>> {
+  var groups = Map<[Token<Symbol>], List<[Token<Symbol>]>>()
+  for run, _ in @counts {
+    if not run.is_empty() { groups.get_or_insert(run[..run.size - 1], []).push(run) }
+  }
+
+  groups
+}
 
 fn count_down<Item: Key + Copy + Owned>(edit counts: Map<List<Item>, Int>, key: [Item]) {
   edit count = counts.get(key) else panic("only what was counted is taken away")
