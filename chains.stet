@@ -3,6 +3,7 @@
 
 pub module
 
+import ./src/demands
 import ./src/model
 import ./src/probability
 
@@ -11,3 +12,5 @@ pub type Settings = model.Settings
 pub type Evidence = model.Evidence
 pub type NotLearned = model.NotLearned
 pub type Probability = probability.Probability
+pub type Demands<Symbol: Key + Copy + Owned> = demands.Demands<Symbol>
+pub type Position = demands.Position

@@ -1,7 +1,7 @@
 // A slow, plain version of the package, which the other tests compare it with. It shares none of
 // the package's logic: it keeps no counts, and searches the examples' text for every answer.
 
-import chains { Chain, Settings }
+import chains { Chain, Demands, Settings }
 
 // With only three letters, generated examples often overlap.
 pub type Letter = a | b | c
@@ -56,6 +56,33 @@ fn Reference.followers(self, context: Str) -> List<u8> {
 }
 
 fn framed(sequence: [Letter]) -> Text { "^{sequence.map(letter => letter.name).join("")}$" }
+
+// Demands, as a plain list. Each wish bars at most one letter, so that many lists can be met.
+pub data Wishes { min_length: Small, extra_length: Small, list: List<Wish> }
+  where min_length + extra_length <= 6 and list.size <= 4
+
+pub data Wish { from_end: Bool, offset: Small, barred: Letter? }
+
+// Returns the real demands for the same wishes.
+pub fn Wishes.demands(self) -> Demands<Letter> {
+  var demands = Demands<Letter>.new(@min_length, @min_length + @extra_length)
+  for wish in @list {
+    letters = Letter.all.filter(letter => wish.barred != letter)
+    demands.restrict(
+      if wish.from_end { :from_end(wish.offset) } else { :from_start(wish.offset) },
+      letters,
+    )
+  }
+
+  demands
+}
+
+pub fn Wishes.are_met_by(self, sequence: [Letter]) -> Bool {
+  @min_length <= sequence.size <= @min_length + @extra_length and @list.all(wish => {
+    letters = if wish.from_end { sequence.reversed() } else { copy sequence }
+    letters.get(wish.offset) is some(letter) and wish.barred != letter
+  })
+}
 
 // Returns every sequence of at most this many letters.
 pub fn sequences_up_to(length: Int) -> List<List<Letter>> {
