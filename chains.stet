@@ -6,6 +6,7 @@ pub module
 import ./src/demands
 import ./src/model
 import ./src/probability
+import ./src/sampler
 
 pub type Chain<Symbol: Key + Copy + Owned> = model.Chain<Symbol>
 pub type Settings = model.Settings
@@ -14,3 +15,5 @@ pub type NotLearned = model.NotLearned
 pub type Probability = probability.Probability
 pub type Demands<Symbol: Key + Copy + Owned> = demands.Demands<Symbol>
 pub type Position = demands.Position
+pub type Sampler<Symbol: Key + Copy + Owned> = sampler.Sampler<Symbol>
+pub type Impossible = sampler.Impossible

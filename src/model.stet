@@ -66,6 +66,8 @@ pub fn Chain.forget(edit self, example: [Symbol]) fails NotLearned {
 // Returns how many times an example has been learned, less the times that it was forgotten.
 pub fn Chain.times_learned(self, example: [Symbol]) -> Int { @examples.get(example) else 0 }
 
+pub fn Chain.is_empty(self) -> Bool { @examples.is_empty() }
+
 // Returns the evidence that a sequence with this beginning goes on with `next`, or ends there if
 // `next` is none.
 pub fn Chain.evidence(self, beginning: [Symbol], next: Symbol?) -> Evidence {

@@ -43,6 +43,13 @@ pub fn Reference.probability(self, sequence: [Letter]) -> F64 {
   product
 }
 
+// Returns the probability of each sequence that the model can produce and that meets the wishes.
+pub fn Reference.valid_sequences(self, wishes: Wishes) -> Map<List<Letter>, F64> {
+  candidates = sequences_up_to(wishes.min_length + wishes.extra_length)
+  valid = candidates.filter(sequence => wishes.are_met_by(sequence))
+  Map.of(valid, sequence => (sequence, @probability(sequence))).filter((_, p) => p > 0.0)
+}
+
 fn Reference.followers(self, context: Str) -> List<u8> {
   var found = List<u8>()
   for example in @examples {

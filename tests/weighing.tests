@@ -1,0 +1,49 @@
+import chains { Demands, Sampler, Settings }
+import math
+import ./reference { Reference, Wishes, chain_of, is_close }
+
+test "demands are refused just when nothing meets them, and otherwise weigh what their sequences do" (
+  plain: Reference,
+  wishes: Wishes,
+) {
+  valid = plain.valid_sequences(wishes)
+  sampler = Sampler.new(plain.chain(), wishes.demands()) catch _ {
+    expect valid.is_empty()
+    return
+  }
+
+  expect not valid.is_empty()
+  expect is_close(sampler.probability_of_demands().to_float(), math.sum(valid.values()))
+}
+
+test "a refusal says why" {
+  chain = chain_of(["ab", "ba"], Settings { min_evidence: 1 })
+  var demands = Demands<Char>.new(2, 4)
+  expect Sampler.new(chain_of([]), demands) fails :no_examples
+  expect Sampler.new(chain, Demands<Char>.new(3, 2)) fails :no_length
+  expect Sampler.new(chain, Demands<Char>.new(3, 9)) fails :no_sequence
+
+  demands.end_with(['a', 'a'])
+  expect Sampler.new(chain, demands) fails :no_sequence
+  demands.restrict(:from_start(1), ['z'])
+  expect Sampler.new(chain, demands) fails :no_symbol(:from_start(1))
+  demands.restrict(:from_end(each(4, Size.largest())), ['a'])
+  expect Sampler.new(chain, demands) fails :no_length
+}
+
+test "a position that allows nothing is reported" {
+  var demands = Demands<Char>.new(1, 4)
+  demands.restrict(:from_end(0), [])
+  expect Sampler.new(chain_of(["a"]), demands) fails :no_symbol(:from_end(0))
+}
+
+test "demands that are too unlikely for a float aren't taken for impossible" {
+  // Each "a" is followed by another once in ten times, while the "b"s go on far more readily.
+  chain = chain_of(["a", "a", "a", "a", "a", "a", "a", "a", "aa", "b".repeat(100)], Settings {
+    max_context: 1,
+  })
+
+  var demands = Demands<Char>.new(2000, 2000)
+  demands.start_with(['a'])
+  expect "{Sampler.new(chain, demands).probability_of_demands()}" == "8.1e-2000"
+}
