@@ -17,3 +17,4 @@ pub type Demands<Symbol: Key + Copy + Owned> = demands.Demands<Symbol>
 pub type Position = demands.Position
 pub type Sampler<Symbol: Key + Copy + Owned> = sampler.Sampler<Symbol>
 pub type Impossible = sampler.Impossible
+pub type Draw<Symbol: Owned> = sampler.Draw<Symbol>

@@ -1,10 +1,11 @@
 // Draws sequences from a chain, given that they meet some demands.
 
+import random { Rng }
 import ./demands { Demands, Position }
-import ./graph { Graph }
+import ./graph { Edge, Graph, start }
 import ./model { Chain }
 import ./probability { Probability }
-import ./weights { Weights }
+import ./weights { Layer, Weights, weight_through }
 
 // Why no sequence can be drawn. If several reasons apply, the first of them is given.
 pub type Impossible =
@@ -23,6 +24,16 @@ pub Impossible is Shown {
       :no_sequence => "no sequence that the chain can produce meets the demands"
     }
   }
+}
+
+pub data Draw<Symbol: Owned> {
+  symbols: List<Symbol>,
+
+  // The probability of drawing this sequence, from among those that meet the demands.
+  probability: Probability,
+
+  // The probability that the model would produce it if there were no demands.
+  model_probability: Probability,
 }
 
 // It keeps what it needs of the chain and the demands, so later changes to them don't affect it.
@@ -44,3 +55,62 @@ pub fn Sampler.new(chain: Chain<Symbol>, demands: Demands<Symbol>) -> Sampler<Sy
 
 // Returns the probability that the model would meet the demands by chance, which is never zero.
 pub fn Sampler.probability_of_demands(self) -> Probability { @weights.total() }
+
+// Draws a sequence that meets the demands. It only takes steps that have some weight, so it never
+// meets a dead end or has to start again.
+pub fn Sampler.draw(self, edit rng: Rng) -> Draw<Symbol> {
+  var walk = Walk<Symbol> { symbols: [], state: start, probability: Probability.one() }
+  while @next_in_body(walk.symbols.size, walk.state, rng.float()) is some(edge) {
+    walk.follow(@graph, edge)
+  }
+
+  ending = @weights.ending(walk.symbols.size + @weights.ending_size)
+  for after in reverse 0..@weights.ending_size {
+    edge = @choose(walk.state, ending[after + 1], ending[after], rng.float())
+      else panic("a state with weight has a way on")
+    walk.follow(@graph, edge)
+  }
+
+  model_probability = walk.probability.times(@graph.states[walk.state].end)
+  probability = model_probability.given(@weights.total())
+  Draw { symbols: take walk.symbols, probability, model_probability }
+}
+
+// The part of a sequence that's been drawn, and its probability under the model.
+type Walk<Symbol: Key + Copy + Owned> {
+  symbols: List<Symbol>,
+  state: Size,
+  probability: Probability,
+}
+
+fn Walk.follow(edit self, graph: Graph<Symbol>, edge: Edge) {
+  @symbols.push(graph.symbols[edge.symbol])
+  @state = edge.target
+  @probability = @probability.times(edge.probability)
+}
+
+// Chooses the body's next edge by a roll from 0 to 1, or returns none to begin the ending.
+fn Sampler.next_in_body(self, place: Size, state: Size, roll: F64) -> Edge? {
+  here = @weights.body[place]
+  ending = @weights.of_ending_at(place, state)
+  share = ending.given(here.weights[state]).to_float()
+  if not ending.is_zero() and roll < share { return none }
+  @choose(state, here, @weights.body[place + 1], roll - share)
+}
+
+// Gives each edge its share of the state's weight, and returns the one that the roll falls on.
+// Rounding can leave a sliver after the last share, which goes to the last edge that has any
+// weight.
+fn Sampler.choose(self, state: Size, here: Layer, next: Layer, roll: F64) -> Edge? {
+  var chosen: Edge? = none, left = roll
+  for edge in @graph.states[state].edges {
+    weight = weight_through(edge, here.allowed, next)
+    if weight.is_zero() { continue }
+
+    chosen = edge
+    left -= weight.given(here.weights[state]).to_float()
+    if left < 0.0 { break }
+  }
+
+  chosen
+}

@@ -70,6 +70,18 @@ pub fn Weights.new<Symbol: Key + Copy + Owned>(
 // Returns the probability that the model meets the demands by chance.
 pub fn Weights.total(self) -> Probability { @body[0].weights[start] }
 
+// Returns the probability of ending the body at this place and state, and then meeting the demands.
+pub fn Weights.of_ending_at(self, place: Int, state: Int) -> Probability {
+  length = place + @ending_size
+  if length < @shortest { Probability.zero() } else { @ending(length)[@ending_size].weights[state] }
+}
+
+pub fn Weights.ending(self, length: Int) -> [Layer] {
+  require length >= @shortest
+
+  @endings[min(length - @shortest, @endings.size - 1)]
+}
+
 // Returns the probability of taking an edge and then going on to meet the demands.
 pub fn weight_through(edge: Edge, allowed: [Bool], next: Layer) -> Probability {
   if allowed[edge.symbol] {

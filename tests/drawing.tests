@@ -1,0 +1,117 @@
+import chains { Chain, Demands, Sampler, Settings }
+import math
+import random
+import ./reference { Letter, Reference, Wish, Wishes, chain_of, is_close }
+
+// Expects that only valid sequences are drawn, each with the probability that the plain version
+// gives it, and about that often. Returns how many sequences are valid.
+fn check_draws(plain: Reference, wishes: Wishes, draws: Int) -> Int {
+  valid = plain.valid_sequences(wishes)
+  total = math.sum(valid.values())
+  sampler = Sampler.new(plain.chain(), wishes.demands()) catch _ {
+    expect valid.is_empty()
+    return 0
+  }
+
+  var rng = random.new(1), tally = Map<List<Letter>, Int>()
+  for _ in 0..draws {
+    draw = sampler.draw(edit rng)
+    expect valid.has(draw.symbols)
+    expect is_close(draw.model_probability.to_float(), valid[draw.symbols])
+    expect is_close(draw.probability.to_float(), valid[draw.symbols] / total)
+    tally.increment(draw.symbols)
+  }
+
+  // A fair tally is this far out less than once in a billion times.
+  for sequence, probability in valid {
+    expected = F64(draws) * probability / total
+    expect F64(tally.get(sequence) else 0).is_near(expected, 6.0 * expected.sqrt() + 6.0)
+  }
+
+  valid.size
+}
+
+// This one has loops, and both thin and well-seen contexts.
+fn tangled() -> Reference {
+  examples: List<List<Letter>> = [
+    [],
+    [:a, :b, :a, :c],
+    [:a, :a, :b],
+    [:c, :b, :b, :a, :b],
+    [:b, :c, :c, :a],
+  ]
+  Reference { examples, max_context: 2, min_evidence: 3, min_context: 1 }
+}
+
+test "draws follow the plain version, whatever the examples" (plain: Reference, wishes: Wishes) {
+  _ = check_draws(plain, wishes, 300)
+}
+
+test "draws follow the plain version, however the positions from each end overlap" {
+  first = Wish { from_end: false, offset: each(0..3), barred: :a }
+  last = Wish { from_end: true, offset: each(0..3), barred: :b }
+  (min_length, extra_length) = each((0, 4), (2, 4), (3, 0), (4, 2))
+  wishes = Wishes { min_length, extra_length, list: [first, last] }
+  expect check_draws(tangled(), wishes, 1000) > 1
+}
+
+test "a great many draws keep the sequences' relative probabilities" {
+  list: List<Wish> = each(
+    [],
+    [
+      Wish { from_end: true, offset: 0, barred: :b },
+      Wish { from_end: false, offset: 1, barred: :c },
+    ],
+  )
+  expect check_draws(tangled(), Wishes { min_length: 0, extra_length: 4, list }, 100_000) > 10
+}
+
+test "a demand on the ending changes the odds of the first step" {
+  // Most sequences start with "a", but only one of those ends with "z", as all of the "b"s do.
+  chain = chain_of(["ay", "ay", "ay", "ay", "az", "bz", "bz", "bz"])
+  var demands = Demands<Char>.new(0, 5), rng = random.new(each(0..20))
+  demands.end_with(['z'])
+  sampler = Sampler.new(chain, demands)
+  draw = sampler.draw(edit rng)
+  expect "{sampler.probability_of_demands()}" == "0.5"
+  expect (draw.symbols, "{draw.probability}") is (['a', 'z'], "0.25") | (['b', 'z'], "0.75")
+}
+
+test "a long draw reports a probability that's too small for a float" {
+  chain = chain_of(["aabba"], Settings { max_context: 1 })
+  var demands = Demands<Char>.new(5000, 5000), rng = random.new(1)
+  demands.restrict(:from_start(2500), ['b'])
+  demands.end_with(['b', 'b', 'a'])
+  sampler = Sampler.new(chain, demands)
+  draw = sampler.draw(edit rng)
+  expect demands.are_met_by(draw.symbols)
+  expect draw.model_probability == chain.probability(draw.symbols)
+  expect draw.probability.to_float() == 0.0 and draw.probability.ln().is_finite()
+}
+
+test "learning an example and forgetting it again leaves a seed's draws as they were" (
+  extra: List<Letter>,
+) {
+  var chain = tangled().chain()
+  before = ten_draws(chain)
+  chain.learn(extra)
+  chain.forget(extra)
+  expect ten_draws(chain) == before
+}
+
+fn ten_draws(chain: Chain<Letter>) -> List<List<Letter>> {
+  sampler = Sampler.new(chain, Demands<Letter>.new(0, 9))
+  var rng = random.new(1)
+  List.filled_by(10, _ => sampler.draw(edit rng).symbols)
+}
+
+data Note { pitch: Int, tie: Bool? }
+
+test "a symbol can be a record, or an optional" {
+  tune = [Note { pitch: 60, tie: none }, Note { pitch: 62, tie: true }]
+  var notes = Chain<Note>.new(), beats = Chain<Int?>.new(), rng = random.new(1)
+  notes.learn(tune)
+  beats.learn([1, none, 2])
+  expect Sampler.new(notes, Demands<Note>.new(0, 9)).draw(edit rng).symbols == tune
+  expect Sampler.new(beats, Demands<Int?>.new(0, 9)).draw(edit rng).symbols == [1, none, 2]
+}
