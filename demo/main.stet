@@ -1,0 +1,84 @@
+// A program that uses the package, to invent names, a tune and the paths of a shop's visitors.
+// Change the seed for other results.
+
+import chains { Chain, Demands, Sampler, Settings }
+import random { Rng }
+
+const seed = 1
+
+const names = """
+  adriana alessia amalia amelia anastasia antonia ariadne aurelia beatrice camilla carolina
+  cassandra cecilia celeste claudia cordelia cornelia daniela delia eleanor elena eliana emilia
+  fiona flavia gabriela helena isabella isadora juliana lavinia leonora liliana lorena lucia lucinda
+  madeline magdalena marcela margaret mariana marina matilda melania melinda melissa miranda mirella
+  natalia nerissa octavia olivia ophelia paloma rosalind sabrina selena serena silvia sofia
+  tatiana theodora valentina valeria veronica victoria viviana
+  """
+
+const tunes: List<Text> = [
+  "C C G G A A G F F E E D D C",
+  "E D C D E E E D D D E G G E D C D E E E E D D E D C",
+  "E E F G G F E D C C D E D C C",
+  "C D E C C D E C E F G E F G G A G F E C",
+]
+
+type Page = home | search | product | cart | checkout | help
+
+fn invent_names(edit rng: Rng) {
+  var chain = Chain<Char>.new(Settings { max_context: 2, min_evidence: 3 })
+  for name in names.words() { chain.learn(name.char_list()) }
+
+  var demands = Demands<Char>.new(6, 9)
+  demands.restrict(:from_start(0), ['m', 's', 'v'])
+  demands.end_with("ia".char_list())
+  sampler = Sampler.new(chain, demands)
+
+  Console.print("Names of 6 to 9 letters that start with m, s or v, and end with ia:")
+  for _ in 0..6 {
+    draw = sampler.draw(edit rng)
+    name = draw.symbols.map(letter => "{letter}").join("")
+    origin = if chain.times_learned(draw.symbols) > 0 { "an example" } else { "new" }
+    Console.print("  {name} ({origin}, probability {draw.probability})")
+  }
+}
+
+fn compose_tune(edit rng: Rng) {
+  var chain = Chain<Text>.new()
+  for tune in tunes { chain.learn(tune.words().map(note => copy note)) }
+
+  var demands = Demands<Text>.new(16, 16)
+  demands.restrict(:from_start(7), ["G"])
+  demands.end_with(["D", "C"])
+  draw = Sampler.new(chain, demands).draw(edit rng)
+  Console.print("A tune of 16 notes that's on G halfway, and comes home by D and C:")
+  Console.print("  {draw.symbols.join(" ")}")
+}
+
+fn find_paths(edit rng: Rng) {
+  var chain = Chain<Page>.new(Settings { max_context: 1 })
+  chain.learn([:home, :search, :product, :search, :product, :cart, :checkout])
+  chain.learn([:home, :help])
+  chain.learn([:home, :product, :cart, :help, :home])
+
+  Console.print("Visits that end at the checkout:")
+  for max_length in [7, 3] {
+    var demands = Demands<Page>.new(1, max_length)
+    demands.end_with([:checkout])
+    sampler = Sampler.new(chain, demands) catch why {
+      Console.print("  within {max_length} pages: {why}")
+      continue
+    }
+
+    path = sampler.draw(edit rng).symbols.map(page => page.name).join(" > ")
+    Console.print(
+      "  within {max_length} pages (probability {sampler.probability_of_demands()}): {path}"
+    )
+  }
+}
+
+fn main() {
+  var rng = random.new(seed)
+  invent_names(edit rng)
+  compose_tune(edit rng)
+  find_paths(edit rng)
+}
