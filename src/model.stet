@@ -29,6 +29,12 @@ pub type Chain<Symbol: Key + Copy + Owned> {
   // The empty run is counted at every step, and no count is 0.
   counts: Map<List<Token<Symbol>>, Int>,
 }
+  // The counts depend only on the examples that are held now, and not on what came and went.
+  claim every run: List<Token<Symbol>> {
+    count_in(@counts, run) == sightings_in_all(@examples, run, @settings.max_context)
+  }
+  claim every _, times in @examples { times > 0 }
+  claim every _, count in @counts { count > 0 }
 
 // Two chains are equal if they have the same settings, examples and counts.
 pub Chain is Equal
@@ -49,18 +55,34 @@ pub fn Chain.new(settings: Settings = Settings {}) -> Chain<Symbol> {
 
 // Adds an example. One that's learned twice counts twice.
 pub fn Chain.learn(edit self, example: [Symbol]) {
+  claim @settings == old @settings
+  claim every other: List<Symbol> {
+    @times_learned(other) == (old self).times_learned(other) + Int(other == example)
+  }
+
   @examples.get_or_insert(example, 0) += 1
   tokens = tokens_of(example)
-  for run in runs_in(tokens, @settings.max_context) { @counts.get_or_insert(run, 0) += 1 }
+  count_up(edit @counts, runs_in(tokens, @settings.max_context))
 }
 
 // Undoes one call of `learn` with this example.
 pub fn Chain.forget(edit self, example: [Symbol]) fails NotLearned {
-  if not @examples.has(example) { fail NotLearned {} }
+  claim never panics
+  claim fails == ((old self).times_learned(example) == 0)
+  claim if fails { identical(self, old self) }
+  claim @settings == old @settings
+  claim if succeeds {
+    every other: List<Symbol> {
+      @times_learned(other) == (old self).times_learned(other) - Int(other == example)
+    }
+  }
 
-  count_down(edit @examples, example)
+  edit times = @examples.get(example) else fail NotLearned {}
+  times -= 1
+  if times == 0 { @examples.swap_remove(example) }
+
   tokens = tokens_of(example)
-  for run in runs_in(tokens, @settings.max_context) { count_down(edit @counts, run) }
+  count_down(edit @counts, runs_in(tokens, @settings.max_context))
 }
 
 // Returns how many times an example has been learned, less the times that it was forgotten.
@@ -124,13 +146,76 @@ internal fn Chain.runs_by_context(self) -> Map<[Token<Symbol>], List<[Token<Symb
   groups
 }
 
-fn count_down<Item: Key + Copy + Owned>(edit counts: Map<List<Item>, Int>, key: [Item]) {
-  edit count = counts.get(key) else panic("only what was counted is taken away")
-  count -= 1
-  if count == 0 { counts.swap_remove(key) }
+// However two chains came to hold the same examples, they're equal in every count.
+pub proof fn same_examples_same_chain<Symbol: Key + Copy + Owned>(
+  a: Chain<Symbol>,
+  b: Chain<Symbol>,
+) {
+  require a.settings == b.settings
+  require every example: List<Symbol> { a.times_learned(example) == b.times_learned(example) }
+  claim a == b
+
+  prove every example, times in a.examples {
+    a.times_learned(example) == times and b.examples.get(example) == times
+  }
+
+  prove every example, times in b.examples {
+    b.times_learned(example) == times and a.examples.get(example) == times
+  }
+
+  prove a.examples == b.examples
+
+  permutation_of_equal_maps(a.examples, b.examples)
+  prove every run: List<Token<Symbol>> { count_in(a.counts, run) == count_in(b.counts, run) }
+  prove every run, count in a.counts {
+    count_in(a.counts, run) == count and b.counts.get(run) == count
+  }
+
+  prove every run, count in b.counts {
+    count_in(b.counts, run) == count and a.counts.get(run) == count
+  }
 }
 
-fn tokens_of<Symbol: Copy + Owned>(sequence: [Symbol]) -> List<Token<Symbol>> {
+fn count_up<Item: Key + Copy + Owned>(edit counts: Map<List<Item>, Int>, runs: [[Item]]) {
+  proved require every _, count in counts { count > 0 }
+  claim every _, count in counts { count > 0 }
+  claim every run: List<Item> {
+    count_in(counts, run) == count_in(old counts, run) + runs.count_of(run)
+  }
+
+  for at, seen in runs {
+    invariant every _, count in counts { count > 0 }
+    invariant every run: List<Item> {
+      count_in(counts, run) == count_in(old counts, run) + runs[..at].count_of(run)
+    }
+
+    counts.get_or_insert(seen, 0) += 1
+  }
+}
+
+fn count_down<Item: Key + Copy + Owned>(edit counts: Map<List<Item>, Int>, runs: [[Item]]) {
+  proved require every run: List<Item> { count_in(counts, run) >= runs.count_of(run) }
+  proved require every _, count in counts { count > 0 }
+  claim every _, count in counts { count > 0 }
+  claim every run: List<Item> {
+    count_in(counts, run) == count_in(old counts, run) - runs.count_of(run)
+  }
+
+  for at, seen in runs {
+    invariant every _, count in counts { count > 0 }
+    invariant every run: List<Item> {
+      count_in(counts, run) == count_in(old counts, run) - runs[..at].count_of(run)
+    }
+
+    edit count = counts.get(seen) else panic("only what was counted is taken away")
+    count -= 1
+    if count == 0 { counts.swap_remove(seen) }
+  }
+}
+
+fn tokens_of<Symbol: Key + Copy + Owned>(sequence: [Symbol]) -> List<Token<Symbol>> {
+  claim result == framed(sequence)
+
   var tokens: List<Token<Symbol>> = [:boundary]
   for symbol in sequence { tokens.push(:symbol(symbol)) }
   tokens.push(:boundary)
@@ -138,11 +223,60 @@ fn tokens_of<Symbol: Copy + Owned>(sequence: [Symbol]) -> List<Token<Symbol>> {
 }
 
 // Returns the runs that end at each token but the first, since the start doesn't follow anything.
-fn runs_in<Item>(tokens: [Item], max_context: Size) -> List<[Item]> {
+fn runs_in<Item: Key + Copy + Owned>(tokens: [Item], max_context: Size) -> List<[Item]> {
+  require not tokens.is_empty()
+  claim every run: List<Item> { result.count_of(run) == sightings(tokens, run, max_context) }
+
   var runs = List<[Item]>()
-  for end in 2..tokens.size + 1 {
-    for size in 0..min(max_context, end - 1) + 2 { runs.push(tokens[end - size..end]) }
+  for last in 1..tokens.size {
+    invariant every run: List<Item> {
+      runs.count_of(run) == sightings(tokens[..last], run, max_context)
+    }
+
+    history = tokens[..last + 1]
+    for size in 0..min(max_context, last) + 2 {
+      invariant every run: List<Item> {
+        runs.count_of(run)
+          == sightings(tokens[..last], run, max_context)
+            + Int(run.size < size and is_end_of(history, run))
+      }
+
+      runs.push(history.last_items(size))
+    }
   }
 
   runs
+}
+
+// The claims above are written in terms of these definitions, which are never compiled.
+
+spec fn count_in<Item: Key + Copy + Owned>(counts: Map<List<Item>, Int>, run: [Item]) -> Int {
+  counts.get(run) else 0
+}
+
+spec fn framed<Symbol: Key + Copy + Owned>(sequence: [Symbol]) -> [Token<Symbol>] {
+  [Token<Symbol>.boundary]
+    + sequence.map(symbol => Token<Symbol>.symbol(symbol))
+    + [Token<Symbol>.boundary]
+}
+
+spec fn is_end_of<Item: Exact>(whole: [Item], part: [Item]) -> Bool {
+  part.size <= whole.size and whole[whole.size - part.size..] == part
+}
+
+// How many of these tokens, apart from the first, end a run that's short enough to be counted.
+spec fn sightings<Item: Exact>(tokens: [Item], run: [Item], max_context: Int) -> Int {
+  claim result >= 0
+
+  if tokens.size <= 1 or run.size > max_context + 1 { return 0 }
+  sightings(tokens[..tokens.size - 1], run, max_context) + Int(is_end_of(tokens, run))
+}
+
+spec fn sightings_in_all<Symbol: Key + Copy + Owned>(
+  examples: Map<List<Symbol>, Int>,
+  run: [Token<Symbol>],
+  max_context: Int,
+) -> Int {
+  examples.entry_list()
+    .sum(example => example.value * sightings(framed(example.key), run, max_context))
 }
