@@ -7,54 +7,94 @@ pub type Demands<Symbol: Key + Copy + Owned> {
   pub readonly min_length: Size,
   pub readonly max_length: Size,
   allowed: Map<Position, Set<Symbol>>,
+
+  // How many symbols at each end of a sequence it takes to cover the restricted positions.
+  internal readonly start_reach: Int = 0,
+  internal readonly end_reach: Int = 0,
 }
+  claim every position, _ in @allowed { fits_within(position, @start_reach, @end_reach) }
+  claim @start_reach == 0
+    or any position, _ in @allowed { position is :from_start(n) and n + 1 == @start_reach }
+  claim @end_reach == 0
+    or any position, _ in @allowed { position is :from_end(n) and n + 1 == @end_reach }
 
 // The range includes both of its ends.
 pub fn Demands.new(min_length: Size, max_length: Size) -> Demands<Symbol> {
+  claim every sequence: List<Symbol> {
+    result.hold_for(sequence) == (min_length <= sequence.size <= max_length)
+  }
+
   Demands { min_length, max_length, allowed: Map() }
 }
 
 // Demands that a sequence reach this position, and have one of these symbols there. Earlier demands
 // still hold, so restricting a position again can only narrow it.
 pub fn Demands.restrict(edit self, position: Position, symbols: [Symbol]) {
+  claim every sequence: List<Symbol> {
+    @hold_for(sequence)
+      == ((old self).hold_for(sequence)
+        and symbol_at(sequence, position) is some(symbol)
+        and symbols.has(symbol))
+  }
+
   var allowed = Set.of(symbols)
   if @allowed.get(position) is some(earlier) { allowed.retain(symbol => earlier.has(symbol)) }
   @allowed[position] = allowed
+  match position {
+    :from_start(before) => @start_reach = max(@start_reach, before + 1)
+    :from_end(after) => @end_reach = max(@end_reach, after + 1)
+  }
 }
 
 pub fn Demands.start_with(edit self, symbols: [Symbol]) {
-  for at, symbol in symbols { @restrict(:from_start(at), [symbol]) }
+  claim every sequence: List<Symbol> {
+    @hold_for(sequence)
+      == ((old self).hold_for(sequence)
+        and sequence.size >= symbols.size
+        and every i, symbol in symbols { sequence[i] == symbol })
+  }
+
+  for at, symbol in symbols {
+    invariant every sequence: List<Symbol> {
+      @hold_for(sequence)
+        == ((old self).hold_for(sequence)
+          and sequence.size >= at
+          and every i in 0..at { sequence[i] == symbols[i] })
+    }
+
+    @restrict(:from_start(at), [symbol])
+  }
 }
 
 pub fn Demands.end_with(edit self, symbols: [Symbol]) {
-  for at, symbol in symbols { @restrict(:from_end(symbols.size - 1 - at), [symbol]) }
+  claim every sequence: List<Symbol> {
+    @hold_for(sequence)
+      == ((old self).hold_for(sequence)
+        and sequence.size >= symbols.size
+        and every i, symbol in symbols { sequence[sequence.size - symbols.size + i] == symbol })
+  }
+
+  for at, symbol in symbols {
+    invariant every sequence: List<Symbol> {
+      @hold_for(sequence)
+        == ((old self).hold_for(sequence)
+          and (at == 0 or sequence.size >= symbols.size)
+          and every i in 0..at { sequence[sequence.size - symbols.size + i] == symbols[i] })
+    }
+
+    @restrict(:from_end(symbols.size - 1 - at), [symbol])
+  }
 }
 
 pub fn Demands.are_met_by(self, sequence: [Symbol]) -> Bool {
+  claim result == @hold_for(sequence)
+
   @min_length <= sequence.size <= @max_length
     and @allowed.all((position, symbols) => has_one_of(sequence, position, symbols))
 }
 
-// How many symbols at each end of a sequence it takes to cover all of the restricted positions.
-internal data Reach { from_start: Int, from_end: Int }
-
-internal fn Demands.reach(self) -> Reach {
-  var reach = Reach { from_start: 0, from_end: 0 }
-  for position, _ in @allowed {
-    match position {
-      :from_start(before) => reach.from_start = max(reach.from_start, before + 1)
-      :from_end(after) => reach.from_end = max(reach.from_end, after + 1)
-    }
-  }
-
-  reach
-}
-
 // Returns the least length from `min_length` up that has all of the restricted positions.
-internal fn Demands.shortest(self) -> Int {
-  reach = @reach()
-  max(@min_length, max(reach.from_start, reach.from_end))
-}
+internal fn Demands.shortest(self) -> Int { max(@min_length, max(@start_reach, @end_reach)) }
 
 // Says which of these symbols may stand at a place that has this many others before and after it.
 internal fn Demands.allowed_among(
@@ -63,6 +103,9 @@ internal fn Demands.allowed_among(
   before: Size,
   after: Size,
 ) -> List<Bool> {
+  claim result.size == symbols.size
+  claim every i, symbol in symbols { result[i] == @allow_at(symbol, before, after) }
+
   from_start = @allowed.get(:from_start(before))
   from_end = @allowed.get(:from_end(after))
   symbols.map(symbol => (from_start?.has(symbol) else true) and (from_end?.has(symbol) else true))
@@ -70,6 +113,14 @@ internal fn Demands.allowed_among(
 
 // Returns a position that allows none of these symbols, if there is one.
 internal fn Demands.position_without(self, symbols: [Symbol]) -> Position? {
+  claim if result is not none {
+    every sequence: List<Symbol> {
+      if @hold_for(sequence) {
+        any symbol in sequence { not symbols.has(symbol) }
+      }
+    }
+  }
+
   for position, allowed in @allowed {
     if not symbols.any(symbol => allowed.has(symbol)) { return position }
   }
@@ -84,4 +135,46 @@ fn has_one_of<Symbol: Key>(sequence: [Symbol], position: Position, symbols: Set<
   }
 
   0 <= at < sequence.size and symbols.has(sequence[at])
+}
+
+// The claims are written in terms of these definitions, which are never compiled.
+
+pub spec fn Demands.hold_for(self, sequence: [Symbol]) -> Bool {
+  @min_length <= sequence.size <= @max_length and every position, symbols in @allowed {
+    symbol_at(sequence, position) is some(symbol) and symbols.has(symbol)
+  }
+}
+
+pub spec fn symbol_at<Symbol: Exact>(sequence: [Symbol], position: Position) -> Symbol? {
+  match position {
+    :from_start(n) => if n < sequence.size { sequence[n] } else { none }
+    :from_end(n) => if n < sequence.size { sequence[sequence.size - 1 - n] } else { none }
+  }
+}
+
+// Whether a symbol may stand at a place that has this many others before and after it.
+internal spec fn Demands.allow_at(self, symbol: Symbol, before: Int, after: Int) -> Bool {
+  every position, symbols in @allowed {
+    symbols.has(symbol) or match position {
+      :from_start(n) => n != before
+      :from_end(n) => n != after
+    }
+  }
+}
+
+spec fn fits_within(position: Position, start_reach: Int, end_reach: Int) -> Bool {
+  match position {
+    :from_start(n) => n < start_reach
+    :from_end(n) => n < end_reach
+  }
+}
+
+// Demands can be checked one place at a time, which is how a sequence is weighed and drawn.
+internal proof fn hold_place_by_place<Symbol: Key + Copy + Owned>(
+  demands: Demands<Symbol>,
+  sequence: [Symbol],
+) {
+  claim demands.hold_for(sequence)
+    == (demands.shortest() <= sequence.size <= demands.max_length
+      and every at, symbol in sequence { demands.allow_at(symbol, at, sequence.size - 1 - at) })
 }

@@ -41,22 +41,21 @@ pub fn Weights.new<Symbol: Key + Copy + Owned>(
 ) -> Weights {
   require demands.shortest() <= demands.max_length
 
-  reach = demands.reach()
   shortest = demands.shortest()
-  last_distinct = (reach.from_start + reach.from_end).clamp(shortest, demands.max_length)
+  last_distinct = (demands.start_reach + demands.end_reach).clamp(shortest, demands.max_length)
   var endings = List<Ending>()
   for length in shortest..last_distinct + 1 {
-    endings.push(weigh_ending(graph, demands, length, reach.from_end))
+    endings.push(weigh_ending(graph, demands, length, demands.end_reach))
   }
 
   var body: List<Layer> = [
     Layer { allowed: [], weights: graph.states.map(_ => Probability.zero()) },
   ]
-  for length in reverse reach.from_end..demands.max_length + 1 {
-    allowed = demands.allowed_among(graph.symbols, length - reach.from_end, reach.from_end)
+  for length in reverse demands.end_reach..demands.max_length + 1 {
+    allowed = demands.allowed_among(graph.symbols, length - demands.end_reach, demands.end_reach)
     var layer = step_back(graph, allowed, body[body.size - 1])
     if length >= shortest {
-      ending = endings[min(length, last_distinct) - shortest][reach.from_end]
+      ending = endings[min(length, last_distinct) - shortest][demands.end_reach]
       for state, edit weight in layer.weights { weight = weight.plus(ending.weights[state]) }
     }
 
@@ -64,7 +63,7 @@ pub fn Weights.new<Symbol: Key + Copy + Owned>(
   }
 
   body.reverse()
-  Weights { shortest, ending_size: reach.from_end, body, endings }
+  Weights { shortest, ending_size: demands.end_reach, body, endings }
 }
 
 // Returns the probability that the model meets the demands by chance.
