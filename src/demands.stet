@@ -12,6 +12,7 @@ pub type Demands<Symbol: Key + Copy + Owned> {
   internal readonly start_reach: Int = 0,
   internal readonly end_reach: Int = 0,
 }
+  claim @start_reach >= 0 and @end_reach >= 0
   claim every position, _ in @allowed { fits_within(position, @start_reach, @end_reach) }
   claim @start_reach == 0
     or any position, _ in @allowed { position is :from_start(n) and n + 1 == @start_reach }
@@ -37,9 +38,7 @@ pub fn Demands.restrict(edit self, position: Position, symbols: [Symbol]) {
         and symbols.has(symbol))
   }
 
-  var allowed = Set.of(symbols)
-  if @allowed.get(position) is some(earlier) { allowed.retain(symbol => earlier.has(symbol)) }
-  @allowed[position] = allowed
+  @allowed[position] = narrowed(@allowed.get(position), symbols)
   match position {
     :from_start(before) => @start_reach = max(@start_reach, before + 1)
     :from_end(after) => @end_reach = max(@end_reach, after + 1)
@@ -126,6 +125,17 @@ internal fn Demands.position_without(self, symbols: [Symbol]) -> Position? {
   }
 
   none
+}
+
+fn narrowed<Symbol: Key + Copy + Owned>(
+  earlier: read Set<Symbol>?,
+  symbols: [Symbol],
+) -> Set<Symbol> {
+  claim every symbol: Symbol {
+    result.has(symbol) == (symbols.has(symbol) and (earlier?.has(symbol) else true))
+  }
+
+  Set.of(symbols.filter(symbol => earlier?.has(symbol) else true))
 }
 
 fn has_one_of<Symbol: Key>(sequence: [Symbol], position: Position, symbols: Set<Symbol>) -> Bool {

@@ -15,6 +15,8 @@ pub type Graph<Symbol: Key + Copy + Owned> {
   pub readonly symbols: List<Symbol>,
   pub readonly states: List<State>,
 }
+  claim @states.size > start
+  claim every state in @states { state.stays_within(@symbols.size, @states.size) }
 
 // A state can forget all that came before its context. If a context is trusted, then so is the one
 // that lacks its last symbol, so the next context never reaches further back than this one.
@@ -25,6 +27,9 @@ pub fn Graph.new(chain: Chain<Symbol>) -> Graph<Symbol> {
   contexts.add(chain.context_after(opening))
 
   while states.size < contexts.size {
+    invariant states.size <= contexts.size and contexts.size > start
+    invariant every state in states { state.stays_within(symbols.size, contexts.size) }
+
     context = contexts.key_at(states.size)
     total = chain.count(context)
     var state = State { edges: [], end: Probability.zero() }
@@ -32,6 +37,10 @@ pub fn Graph.new(chain: Chain<Symbol>) -> Graph<Symbol> {
     // Only a chain with no examples has a context that nothing follows.
     if runs_by_context.get(context) is some(runs) {
       for run in runs {
+        invariant states.size < contexts.size
+        invariant state.stays_within(symbols.size, contexts.size)
+        invariant every done in states { done.stays_within(symbols.size, contexts.size) }
+
         probability = Probability.of(chain.count(run), total)
         match run[run.size - 1] {
           :boundary => state.end = probability
@@ -57,4 +66,26 @@ fn number_of<Item: Key + Copy>(edit items: Set<Item>, item: Item) -> Size {
   if items.position(item) is some(number) { return number }
   items.add(item)
   items.size - 1
+}
+
+// The claims are written in terms of these definitions, which are never compiled.
+
+pub spec fn State.stays_within(self, symbol_count: Int, state_count: Int) -> Bool {
+  every edge in @edges { edge.symbol < symbol_count and edge.target < state_count }
+}
+
+// Whether some path from the start spells this beginning, and comes to this state.
+pub spec fn Graph.leads_to(self, beginning: [Symbol], state: Int) -> Bool {
+  last = beginning.last() else return state == start
+  any earlier in 0..@states.size {
+    @leads_to(beginning[..beginning.size - 1], earlier) and any edge in @states[earlier].edges {
+      edge.target == state and @symbols.get(edge.symbol) == last and not edge.probability.is_zero()
+    }
+  }
+}
+
+pub spec fn Graph.produces(self, sequence: [Symbol]) -> Bool {
+  any state in 0..@states.size {
+    @leads_to(sequence, state) and not @states[state].end.is_zero()
+  }
 }

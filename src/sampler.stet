@@ -64,8 +64,8 @@ pub fn Sampler.draw(self, edit rng: Rng) -> Draw<Symbol> {
     walk.follow(@graph, edge)
   }
 
-  ending = @weights.ending(walk.symbols.size + @weights.ending_size)
-  for after in reverse 0..@weights.ending_size {
+  ending = @weights.endings.for_length(walk.symbols.size + @weights.endings.size)
+  for after in reverse 0..@weights.endings.size {
     edge = @choose(walk.state, ending[after + 1], ending[after], rng.float())
       else panic("a state with weight has a way on")
     walk.follow(@graph, edge)
@@ -92,7 +92,7 @@ fn Walk.follow(edit self, graph: Graph<Symbol>, edge: Edge) {
 // Chooses the body's next edge by a roll from 0 to 1, or returns none to begin the ending.
 fn Sampler.next_in_body(self, place: Size, state: Size, roll: F64) -> Edge? {
   here = @weights.body[place]
-  ending = @weights.of_ending_at(place, state)
+  ending = @weights.endings.weight_at(place, state)
   share = ending.given(here.weights[state]).to_float()
   if not ending.is_zero() and roll < share { return none }
   @choose(state, here, @weights.body[place + 1], roll - share)

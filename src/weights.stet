@@ -23,16 +23,19 @@ pub data Layer {
 // An ending's layers, by how many symbols are left. The first has the weights of stopping.
 pub type Ending = List<Layer>
 
-pub type Weights {
-  pub readonly shortest: Int,
-  pub readonly ending_size: Int,
+pub type Endings {
+  pub readonly size: Int,
+  shortest: Int,
 
+  // By the sequence's length, from `shortest` up. The last also serves for every greater length,
+  // since it lies beyond all of the positions that are counted from the start.
+  by_length: List<Ending>,
+} where not by_length.is_empty()
+
+pub type Weights {
   // The body's layers, by place. The last is past the longest body, so its weights are all zero.
   pub readonly body: List<Layer>,
-
-  // The endings, by length from `shortest` up. The last also serves for every greater length, since
-  // it lies beyond all of the positions that are counted from the start.
-  endings: List<Ending>,
+  pub readonly endings: Endings,
 }
 
 pub fn Weights.new<Symbol: Key + Copy + Owned>(
@@ -40,49 +43,71 @@ pub fn Weights.new<Symbol: Key + Copy + Owned>(
   demands: Demands<Symbol>,
 ) -> Weights {
   require demands.shortest() <= demands.max_length
+  claim result.are_for(graph, demands)
 
-  shortest = demands.shortest()
-  last_distinct = (demands.start_reach + demands.end_reach).clamp(shortest, demands.max_length)
-  var endings = List<Ending>()
-  for length in shortest..last_distinct + 1 {
-    endings.push(weigh_ending(graph, demands, length, demands.end_reach))
-  }
-
-  var body: List<Layer> = [
-    Layer { allowed: [], weights: graph.states.map(_ => Probability.zero()) },
-  ]
-  for length in reverse demands.end_reach..demands.max_length + 1 {
-    allowed = demands.allowed_among(graph.symbols, length - demands.end_reach, demands.end_reach)
-    var layer = step_back(graph, allowed, body[body.size - 1])
-    if length >= shortest {
-      ending = endings[min(length, last_distinct) - shortest][demands.end_reach]
-      for state, edit weight in layer.weights { weight = weight.plus(ending.weights[state]) }
+  endings = Endings.new(graph, demands)
+  longest_body = demands.max_length - endings.size
+  var body = List.filled(longest_body + 2, Layer { allowed: [], weights: [] })
+  body[longest_body + 1].weights = graph.states.map(_ => Probability.zero())
+  for place in reverse 0..longest_body + 1 {
+    invariant body.size == longest_body + 2 and is_dead_end(graph, body[longest_body + 1])
+    invariant body[place].weights.size == graph.states.size
+    invariant every done in place..longest_body + 1 {
+      is_body_layer(graph, demands, endings, done, body[done], body[done + 1])
     }
 
-    body.push(layer)
+    body[place] = weigh_body_place(graph, demands, endings, place, body[place + 1])
   }
 
-  body.reverse()
-  Weights { shortest, ending_size: demands.end_reach, body, endings }
+  Weights { body, endings }
 }
 
 // Returns the probability that the model meets the demands by chance.
 pub fn Weights.total(self) -> Probability { @body[0].weights[start] }
 
-// Returns the probability of ending the body at this place and state, and then meeting the demands.
-pub fn Weights.of_ending_at(self, place: Int, state: Int) -> Probability {
-  length = place + @ending_size
-  if length < @shortest { Probability.zero() } else { @ending(length)[@ending_size].weights[state] }
+fn Endings.new<Symbol: Key + Copy + Owned>(
+  graph: Graph<Symbol>,
+  demands: Demands<Symbol>,
+) -> Endings {
+  require demands.shortest() <= demands.max_length
+  claim result.are_for(graph, demands)
+
+  shortest = demands.shortest()
+  last_distinct = (demands.start_reach + demands.end_reach).clamp(shortest, demands.max_length)
+  var by_length = List<Ending>()
+  for length in shortest..last_distinct + 1 {
+    invariant by_length.size == length - shortest
+    invariant every i, ending in by_length { is_ending(graph, demands, shortest + i, ending) }
+
+    by_length.push(weigh_ending(graph, demands, length))
+  }
+
+  prove every length in last_distinct + 1..demands.max_length + 1 {
+    is_ending(graph, demands, length, by_length[by_length.size - 1])
+  } by {
+    ending_is_shared(graph, demands, last_distinct, length, by_length[by_length.size - 1])
+  }
+
+  Endings { size: demands.end_reach, shortest, by_length }
 }
 
-pub fn Weights.ending(self, length: Int) -> [Layer] {
+pub fn Endings.for_length(self, length: Int) -> [Layer] {
   require length >= @shortest
 
-  @endings[min(length - @shortest, @endings.size - 1)]
+  @by_length[min(length - @shortest, @by_length.size - 1)]
+}
+
+// Returns the probability of leaving the body at this place and state, and then meeting the
+// demands.
+pub fn Endings.weight_at(self, place: Int, state: Int) -> Probability {
+  length = place + @size
+  if length < @shortest { Probability.zero() } else { @for_length(length)[@size].weights[state] }
 }
 
 // Returns the probability of taking an edge and then going on to meet the demands.
 pub fn weight_through(edge: Edge, allowed: [Bool], next: Layer) -> Probability {
+  claim result.is_zero() == not is_open(edge, allowed, next)
+
   if allowed[edge.symbol] {
     edge.probability.times(next.weights[edge.target])
   } else {
@@ -90,33 +115,203 @@ pub fn weight_through(edge: Edge, allowed: [Bool], next: Layer) -> Probability {
   }
 }
 
+fn weight_through_any(edges: [Edge], allowed: [Bool], next: Layer) -> Probability {
+  claim result.is_zero() == not has_open(edges, allowed, next)
+
+  var sum = Probability.zero()
+  for at, edge in edges {
+    invariant sum.is_zero() == not has_open(edges[..at], allowed, next)
+
+    sum = sum.plus(weight_through(edge, allowed, next))
+  }
+
+  sum
+}
+
 fn weigh_ending<Symbol: Key + Copy + Owned>(
   graph: Graph<Symbol>,
   demands: Demands<Symbol>,
   length: Int,
-  size: Int,
 ) -> Ending {
+  claim is_ending(graph, demands, length, result)
+
   var layers: List<Layer> = [Layer { allowed: [], weights: graph.states.map(state => state.end) }]
-  for after in 0..size {
+  for after in 0..demands.end_reach {
+    invariant layers.size == after + 1 and is_stop(graph, layers[0])
+    invariant every done in 0..after {
+      is_ending_layer(graph, demands, length, done, layers[done + 1], layers[done])
+    }
+
     allowed = demands.allowed_among(graph.symbols, length - 1 - after, after)
-    layers.push(step_back(graph, allowed, layers[after]))
+    weights = graph.states.map(state => weight_through_any(state.edges, allowed, layers[after]))
+    layers.push(Layer { allowed, weights })
   }
 
   layers
 }
 
-// Returns the layer that comes one symbol before `next`.
-fn step_back<Symbol: Key + Copy + Owned>(
+// In the body, a sequence can either begin its ending or take another step.
+fn weigh_body_place<Symbol: Key + Copy + Owned>(
   graph: Graph<Symbol>,
-  take allowed: List<Bool>,
+  demands: Demands<Symbol>,
+  endings: Endings,
+  place: Size,
   next: Layer,
 ) -> Layer {
-  weights = graph.states.map(state => weight_through_any(state.edges, allowed, next))
+  claim is_body_layer(graph, demands, endings, place, result, next)
+
+  allowed = demands.allowed_among(graph.symbols, place, demands.end_reach)
+  var weights = List<Probability>()
+  for number, state in graph.states {
+    invariant weights.size == number
+    invariant every done in 0..number {
+      weights[done].is_zero()
+        == not (endings.can_begin(place, done) or has_open(graph.states[done].edges, allowed, next))
+    }
+
+    weights.push(
+      endings.weight_at(place, number).plus(weight_through_any(state.edges, allowed, next))
+    )
+  }
+
   Layer { allowed, weights }
 }
 
-fn weight_through_any(edges: [Edge], allowed: [Bool], next: Layer) -> Probability {
-  var sum = Probability.zero()
-  for edge in edges { sum = sum.plus(weight_through(edge, allowed, next)) }
-  sum
+// The claims are written in terms of these definitions, which are never compiled. They say which
+// weights are zero, and leave the sizes of the others to the tests.
+
+pub spec fn Weights.are_for<Symbol: Key + Copy + Owned>(
+  self,
+  graph: Graph<Symbol>,
+  demands: Demands<Symbol>,
+) -> Bool {
+  @endings.are_for(graph, demands)
+    and @body.size == demands.max_length - demands.end_reach + 2
+    and is_dead_end(graph, @body[@body.size - 1])
+    and every place in 0..@body.size - 1 {
+      is_body_layer(graph, demands, @endings, place, @body[place], @body[place + 1])
+    }
+}
+
+pub spec fn Endings.are_for<Symbol: Key + Copy + Owned>(
+  self,
+  graph: Graph<Symbol>,
+  demands: Demands<Symbol>,
+) -> Bool {
+  @size == demands.end_reach
+    and @shortest == demands.shortest()
+    and @shortest <= demands.max_length
+    and every length in @shortest..demands.max_length + 1 {
+      is_ending(graph, demands, length, @layers(length))
+    }
+}
+
+pub spec fn Endings.layers(self, length: Int) -> [Layer] {
+  @by_length[max(0, min(length - @shortest, @by_length.size - 1))]
+}
+
+pub spec fn Endings.can_begin(self, place: Int, state: Int) -> Bool {
+  place + @size >= @shortest
+    and @layers(place + @size).get(@size) is some(first)
+    and first.has_weight(state)
+}
+
+pub spec fn Layer.has_weight(self, state: Int) -> Bool {
+  0 <= state < @weights.size and not @weights[state].is_zero()
+}
+
+pub spec fn is_open(edge: Edge, allowed: [Bool], next: Layer) -> Bool {
+  edge.symbol < allowed.size
+    and allowed[edge.symbol]
+    and not edge.probability.is_zero()
+    and next.has_weight(edge.target)
+}
+
+pub spec fn has_open(edges: [Edge], allowed: [Bool], next: Layer) -> Bool {
+  any edge in edges { is_open(edge, allowed, next) }
+}
+
+pub spec fn is_place<Symbol: Key + Copy + Owned>(
+  graph: Graph<Symbol>,
+  demands: Demands<Symbol>,
+  before: Int,
+  after: Int,
+  layer: Layer,
+) -> Bool {
+  layer.weights.size == graph.states.size
+    and layer.allowed.size == graph.symbols.size
+    and every i, symbol in graph.symbols {
+      layer.allowed[i] == demands.allow_at(symbol, before, after)
+    }
+}
+
+pub spec fn is_body_layer<Symbol: Key + Copy + Owned>(
+  graph: Graph<Symbol>,
+  demands: Demands<Symbol>,
+  endings: Endings,
+  place: Int,
+  layer: Layer,
+  next: Layer,
+) -> Bool {
+  is_place(graph, demands, place, demands.end_reach, layer)
+    and every number, state in graph.states {
+      layer.has_weight(number)
+        == (endings.can_begin(place, number) or has_open(state.edges, layer.allowed, next))
+    }
+}
+
+pub spec fn is_dead_end<Symbol: Key + Copy + Owned>(graph: Graph<Symbol>, layer: Layer) -> Bool {
+  layer.weights.size == graph.states.size and every weight in layer.weights { weight.is_zero() }
+}
+
+pub spec fn is_ending<Symbol: Key + Copy + Owned>(
+  graph: Graph<Symbol>,
+  demands: Demands<Symbol>,
+  length: Int,
+  layers: [Layer],
+) -> Bool {
+  layers.size > 0
+    and layers.size == demands.end_reach + 1
+    and is_stop(graph, layers[0])
+    and every after in 0..demands.end_reach {
+      is_ending_layer(graph, demands, length, after, layers[after + 1], layers[after])
+    }
+}
+
+pub spec fn is_ending_layer<Symbol: Key + Copy + Owned>(
+  graph: Graph<Symbol>,
+  demands: Demands<Symbol>,
+  length: Int,
+  after: Int,
+  layer: Layer,
+  next: Layer,
+) -> Bool {
+  is_place(graph, demands, length - 1 - after, after, layer)
+    and every number, state in graph.states {
+      layer.has_weight(number) == has_open(state.edges, layer.allowed, next)
+    }
+}
+
+pub spec fn is_stop<Symbol: Key + Copy + Owned>(graph: Graph<Symbol>, layer: Layer) -> Bool {
+  layer.weights.size == graph.states.size
+    and every number, state in graph.states { layer.has_weight(number) == not state.end.is_zero() }
+}
+
+proof fn ending_is_shared<Symbol: Key + Copy + Owned>(
+  graph: Graph<Symbol>,
+  demands: Demands<Symbol>,
+  length: Int,
+  greater: Int,
+  layers: [Layer],
+) {
+  require demands.start_reach + demands.end_reach <= length <= greater
+  require is_ending(graph, demands, length, layers)
+  claim is_ending(graph, demands, greater, layers)
+
+  prove every after in 0..demands.end_reach {
+    every symbol in graph.symbols {
+      demands.allow_at(symbol, length - 1 - after, after)
+        == demands.allow_at(symbol, greater - 1 - after, after)
+    }
+  }
 }
