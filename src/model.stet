@@ -1,5 +1,7 @@
 // Counts what follows each short context in a set of examples, and decides which context to trust.
 
+part proofs/model
+
 import ./probability { Probability }
 
 // A sequence is counted with a boundary on each side of it, so that how it starts and how it ends
@@ -100,10 +102,14 @@ pub fn Chain.evidence(self, beginning: [Symbol], next: Symbol?) -> Evidence {
 
 // Returns the probability that the model, with no demands, produces exactly this sequence.
 pub fn Chain.probability(self, sequence: [Symbol]) -> Probability {
+  claim result.is_zero() == not @permits(sequence)
+
   tokens = tokens_of(sequence)
   var product = Probability.one()
-  for end in 2..tokens.size + 1 {
-    evidence = @evidence_for_last(tokens[..end])
+  for last in 1..tokens.size {
+    invariant product.is_zero() == not @permits_steps(tokens[..last])
+
+    evidence = @evidence_for_last(tokens[..last + 1])
     product = product.times(Probability.of(evidence.count, evidence.total))
   }
 
@@ -112,6 +118,7 @@ pub fn Chain.probability(self, sequence: [Symbol]) -> Probability {
 
 fn Chain.evidence_for_last(self, tokens: [Token<Symbol>]) -> Evidence {
   require not tokens.is_empty()
+  claim (result.count != 0) == @permits_last(tokens)
 
   context = @context_after(tokens[..tokens.size - 1])
   run = tokens.last_items(context.size + 1)
@@ -121,9 +128,17 @@ fn Chain.evidence_for_last(self, tokens: [Token<Symbol>]) -> Evidence {
 // Returns the longest end of a history that's trusted to decide the next step.
 internal fn Chain.context_after(self, history: [Token<Symbol>]) -> [Token<Symbol>] {
   from history
+  claim result == @context_of(history)
 
   var size = min(history.size, @settings.max_context)
-  while size > 0 and not @trusts(history.last_items(size)) { size -= 1 }
+  while size > 0 and not @trusts(history.last_items(size)) {
+    invariant 0 <= size <= min(history.size, @settings.max_context)
+    invariant @trusted_size(history, size)
+      == @trusted_size(history, min(history.size, @settings.max_context))
+
+    size -= 1
+  }
+
   history.last_items(size)
 }
 
@@ -134,46 +149,44 @@ fn Chain.trusts(self, context: [Token<Symbol>]) -> Bool {
 // Something follows every symbol, so a context's own count is also the total of what followed it.
 // That holds for the start too: a lone boundary is counted at each end, and there are as many
 // starts.
-internal fn Chain.count(self, run: [Token<Symbol>]) -> Int { @counts.get(run) else 0 }
+internal fn Chain.count(self, run: [Token<Symbol>]) -> Int {
+  claim result == count_in(@counts, run) and (result != 0) == @has_seen(run)
+
+  @counts.get(run) else 0
+}
 
 // Returns each context, with the runs that carry it one token further.
 internal fn Chain.runs_by_context(self) -> Map<[Token<Symbol>], List<[Token<Symbol>]>> {
+  claim every context, runs in result {
+    every run in runs {
+      @has_seen(run) and run.size > 0 and run[..run.size - 1] == context
+    }
+  }
+
+  claim every run: List<Token<Symbol>> {
+    if @has_seen(run) and run.size > 0 {
+      result.get(run[..run.size - 1]) is some(runs) and runs.has(run)
+    }
+  }
+
   var groups = Map<[Token<Symbol>], List<[Token<Symbol>]>>()
   for run, _ in @counts {
+    invariant every context, runs in groups {
+      every done in runs {
+        @has_seen(done) and done.size > 0 and done[..done.size - 1] == context
+      }
+    }
+
+    invariant every done, _ in @counts {
+      if done.size > 0 and not _rest.has(done) {
+        groups.get(done[..done.size - 1]) is some(runs) and runs.has(done)
+      }
+    }
+
     if not run.is_empty() { groups.get_or_insert(run[..run.size - 1], []).push(run) }
   }
 
   groups
-}
-
-// However two chains came to hold the same examples, they're equal in every count.
-pub proof fn same_examples_same_chain<Symbol: Key + Copy + Owned>(
-  a: Chain<Symbol>,
-  b: Chain<Symbol>,
-) {
-  require a.settings == b.settings
-  require every example: List<Symbol> { a.times_learned(example) == b.times_learned(example) }
-  claim a == b
-
-  prove every example, times in a.examples {
-    a.times_learned(example) == times and b.examples.get(example) == times
-  }
-
-  prove every example, times in b.examples {
-    b.times_learned(example) == times and a.examples.get(example) == times
-  }
-
-  prove a.examples == b.examples
-
-  permutation_of_equal_maps(a.examples, b.examples)
-  prove every run: List<Token<Symbol>> { count_in(a.counts, run) == count_in(b.counts, run) }
-  prove every run, count in a.counts {
-    count_in(a.counts, run) == count and b.counts.get(run) == count
-  }
-
-  prove every run, count in b.counts {
-    count_in(b.counts, run) == count and a.counts.get(run) == count
-  }
 }
 
 fn count_up<Item: Key + Copy + Owned>(edit counts: Map<List<Item>, Int>, runs: [[Item]]) {
@@ -250,11 +263,45 @@ fn runs_in<Item: Key + Copy + Owned>(tokens: [Item], max_context: Size) -> List<
 
 // The claims above are written in terms of these definitions, which are never compiled.
 
-spec fn count_in<Item: Key + Copy + Owned>(counts: Map<List<Item>, Int>, run: [Item]) -> Int {
-  counts.get(run) else 0
+// Whether the model can produce a sequence: its start, each of its steps and its end.
+pub spec fn Chain.permits(self, sequence: [Symbol]) -> Bool { @permits_steps(framed(sequence)) }
+
+internal spec fn Chain.permits_steps(self, tokens: [Token<Symbol>]) -> Bool {
+  tokens.size <= 1 or (@permits_steps(tokens[..tokens.size - 1]) and @permits_last(tokens))
 }
 
-spec fn framed<Symbol: Key + Copy + Owned>(sequence: [Symbol]) -> [Token<Symbol>] {
+// Whether the last token has been seen to follow the context of those before it.
+internal spec fn Chain.permits_last(self, tokens: [Token<Symbol>]) -> Bool {
+  last = tokens.last() else return false
+  @has_seen(@context_of(tokens[..tokens.size - 1]) + [last])
+}
+
+internal spec fn Chain.has_seen(self, run: [Token<Symbol>]) -> Bool { count_in(@counts, run) > 0 }
+
+internal spec fn Chain.context_of(self, history: [Token<Symbol>]) -> [Token<Symbol>] {
+  history[history.size - @trusted_size(history, min(history.size, @settings.max_context))..]
+}
+
+// The size of the longest end of a history that's trusted, and has at most `limit` tokens.
+spec fn Chain.trusted_size(self, history: [Token<Symbol>], limit: Int) -> Int {
+  require 0 <= limit <= history.size
+  claim 0 <= result <= limit and @trusts_end(history, result)
+  claim every size in result + 1..limit + 1 { not @trusts_end(history, size) }
+
+  if @trusts_end(history, limit) { limit } else { @trusted_size(history, limit - 1) }
+}
+
+spec fn Chain.trusts_end(self, history: [Token<Symbol>], size: Int) -> Bool {
+  size <= @settings.min_context
+    or (size <= history.size
+      and count_in(@counts, history[history.size - size..]) >= @settings.min_evidence)
+}
+
+spec fn count_in<Item: Key + Copy + Owned>(counts: Map<List<Item>, Int>, run: [Item]) -> Int {
+  if run.size > Size.max_items() { 0 } else { counts.get(run) else 0 }
+}
+
+internal spec fn framed<Symbol: Key + Copy + Owned>(sequence: [Symbol]) -> [Token<Symbol>] {
   [Token<Symbol>.boundary]
     + sequence.map(symbol => Token<Symbol>.symbol(symbol))
     + [Token<Symbol>.boundary]
