@@ -1,7 +1,9 @@
 // A chain as a graph, with a state for each context that a sequence can reach, and an edge for each
 // step that the model permits. States and symbols are numbered, so weighing needs no hashing.
 
-import ./model { Chain, Token }
+part proofs/graph
+
+import ./model { Chain, Token, context_is_enough, framed }
 import ./probability { Probability }
 
 pub const start = 0
@@ -21,6 +23,8 @@ pub type Graph<Symbol: Key + Copy + Owned> {
 // A state can forget all that came before its context. If a context is trusted, then so is the one
 // that lacks its last symbol, so the next context never reaches further back than this one.
 pub fn Graph.new(chain: Chain<Symbol>) -> Graph<Symbol> {
+  claim every sequence: List<Symbol> { result.produces(sequence) == chain.permits(sequence) }
+
   runs_by_context = chain.runs_by_context()
   opening: List<Token<Symbol>> = [:boundary]
   var symbols = Set<Symbol>(), contexts = Set<[Token<Symbol>]>(), states = List<State>()
@@ -28,40 +32,85 @@ pub fn Graph.new(chain: Chain<Symbol>) -> Graph<Symbol> {
 
   while states.size < contexts.size {
     invariant states.size <= contexts.size and contexts.size > start
-    invariant every state in states { state.stays_within(symbols.size, contexts.size) }
+    invariant contexts.keys()[start] == chain.context_of(opening)
+    invariant every number, state in states {
+      state.stands_for(contexts.keys()[number], chain, symbols.keys(), contexts.keys())
+    }
 
-    context = contexts.key_at(states.size)
-    total = chain.count(context)
-    var state = State { edges: [], end: Probability.zero() }
+    context = copy contexts.key_at(states.size)
 
     // Only a chain with no examples has a context that nothing follows.
-    if runs_by_context.get(context) is some(runs) {
-      for run in runs {
-        invariant states.size < contexts.size
-        invariant state.stays_within(symbols.size, contexts.size)
-        invariant every done in states { done.stays_within(symbols.size, contexts.size) }
+    runs = runs_by_context.get(context) else []
+    states.push(state_for(chain, context, runs, edit symbols, edit contexts))
+  }
 
-        probability = Probability.of(chain.count(run), total)
-        match run[run.size - 1] {
-          :boundary => state.end = probability
-          :symbol(next) => {
-            symbol = number_of(edit symbols, next)
-            target = number_of(edit contexts, chain.context_after(run))
-            state.edges.push(Edge { symbol, target, probability })
-          }
-        }
+  graph = Graph { symbols: symbols.keys(), states }
+  prove every sequence: List<Symbol> { graph.produces(sequence) == chain.permits(sequence) } by {
+    produces_what_is_permitted(graph, chain, contexts.keys(), sequence)
+  }
+
+  graph
+}
+
+// Returns a context's state, given the runs that carry it one token further. Any symbol or context
+// that it newly leads to is numbered.
+fn state_for<Symbol: Key + Copy + Owned>(
+  chain: Chain<Symbol>,
+  context: [Token<Symbol>],
+  runs: [[Token<Symbol>]],
+  edit symbols: Set<Symbol>,
+  edit contexts: Set<[Token<Symbol>]>,
+) -> State {
+  from runs
+
+  proved require every run in runs {
+    chain.has_seen(run) and run.size > 0 and run[..run.size - 1] == context
+  }
+
+  proved require every next: Token<Symbol> {
+    if chain.has_seen(context + [next]) { runs.has(context + [next]) }
+  }
+
+  claim (old symbols).keys().is_prefix_of(symbols.keys())
+  claim (old contexts).keys().is_prefix_of(contexts.keys())
+  claim result.stands_for(context, chain, symbols.keys(), contexts.keys())
+
+  total = chain.count(context)
+  var edges = List<Edge>(), end = Probability.zero()
+  for at, run in runs {
+    invariant (old symbols).keys().is_prefix_of(symbols.keys())
+    invariant (old contexts).keys().is_prefix_of(contexts.keys())
+    invariant every edge in edges {
+      edge.follows(context, chain, symbols.keys(), contexts.keys())
+    }
+
+    invariant end.is_zero() == not any done in runs[..at] { done[done.size - 1] is :boundary }
+    invariant every done in runs[..at] {
+      if done[done.size - 1] is :symbol(next) {
+        any edge in edges { symbols.keys()[edge.symbol] == next }
       }
     }
 
-    states.push(state)
+    probability = Probability.of(chain.count(run), total)
+    prove run == context + [run[run.size - 1]]
+    match run[run.size - 1] {
+      :boundary => end = probability
+      :symbol(next) => {
+        symbol = number_of(edit symbols, next)
+        target = number_of(edit contexts, chain.context_after(run))
+        edges.push(Edge { symbol, target, probability })
+      }
+    }
   }
 
-  Graph { symbols: symbols.into_list(), states }
+  State { edges, end }
 }
 
 // Returns an item's position in the set, first adding it if it's new.
 fn number_of<Item: Key + Copy>(edit items: Set<Item>, item: Item) -> Size {
   from item
+  claim (old items).keys().is_prefix_of(items.keys())
+  claim result < items.size and items.keys()[result] == item
 
   if items.position(item) is some(number) { return number }
   items.add(item)

@@ -1,0 +1,107 @@
+part of graph
+
+// Whether a state has just the steps that the chain permits after a context.
+spec fn State.stands_for<Symbol: Key + Copy + Owned>(
+  self,
+  context: [Token<Symbol>],
+  chain: Chain<Symbol>,
+  symbols: [Symbol],
+  contexts: [[Token<Symbol>]],
+) -> Bool {
+  @end.is_zero() == not chain.has_seen(context + [Token<Symbol>.boundary])
+    and (every edge in @edges { edge.follows(context, chain, symbols, contexts) })
+    and every next: Symbol {
+      if chain.has_seen(context + [Token<Symbol>.symbol(next)]) {
+        any edge in @edges { symbols.get(edge.symbol) == next }
+      }
+    }
+}
+
+spec fn Edge.follows<Symbol: Key + Copy + Owned>(
+  self,
+  context: [Token<Symbol>],
+  chain: Chain<Symbol>,
+  symbols: [Symbol],
+  contexts: [[Token<Symbol>]],
+) -> Bool {
+  if @symbol >= symbols.size or @target >= contexts.size { return false }
+  run = context + [Token<Symbol>.symbol(symbols[@symbol])]
+  chain.has_seen(run) and contexts[@target] == chain.context_of(run) and not @probability.is_zero()
+}
+
+spec fn Graph.stands_for(self, chain: Chain<Symbol>, contexts: [[Token<Symbol>]]) -> Bool {
+  contexts.size == @states.size
+    and contexts[start] == chain.context_of([Token<Symbol>.boundary])
+    and every number, state in @states {
+      state.stands_for(contexts[number], chain, @symbols, contexts)
+    }
+}
+
+// The tokens of a sequence that has begun, and hasn't ended yet.
+spec fn opened<Symbol: Key + Copy + Owned>(beginning: [Symbol]) -> [Token<Symbol>] {
+  [Token<Symbol>.boundary] + beginning.map(symbol => Token<Symbol>.symbol(symbol))
+}
+
+proof fn produces_what_is_permitted<Symbol: Key + Copy + Owned>(
+  graph: Graph<Symbol>,
+  chain: Chain<Symbol>,
+  contexts: [[Token<Symbol>]],
+  sequence: [Symbol],
+) {
+  require graph.stands_for(chain, contexts)
+  claim graph.produces(sequence) == chain.permits(sequence)
+
+  paths_follow_contexts(graph, chain, contexts, sequence)
+  prove framed(sequence) == opened(sequence) + [Token<Symbol>.boundary]
+  one_more_token(chain, opened(sequence), Token<Symbol>.boundary)
+}
+
+proof fn one_more_token<Symbol: Key + Copy + Owned>(
+  chain: Chain<Symbol>,
+  history: [Token<Symbol>],
+  next: Token<Symbol>,
+) {
+  require history.size > 0
+  claim chain.permits_steps(history + [next])
+    == (chain.permits_steps(history) and chain.has_seen(chain.context_of(history) + [next]))
+
+  prove (history + [next])[..history.size] == history
+}
+
+proof fn paths_follow_contexts<Symbol: Key + Copy + Owned>(
+  graph: Graph<Symbol>,
+  chain: Chain<Symbol>,
+  contexts: [[Token<Symbol>]],
+  beginning: [Symbol],
+) {
+  require graph.stands_for(chain, contexts)
+  claim every state in 0..graph.states.size {
+    if graph.leads_to(beginning, state) {
+      chain.permits_steps(opened(beginning))
+        and contexts[state] == chain.context_of(opened(beginning))
+    }
+  }
+
+  claim if chain.permits_steps(opened(beginning)) {
+    any state in 0..graph.states.size { graph.leads_to(beginning, state) }
+  }
+
+  if beginning.last() is some(last) {
+    earlier = beginning[..beginning.size - 1]
+    next = Token<Symbol>.symbol(last)
+    paths_follow_contexts(graph, chain, contexts, earlier)
+    prove opened(beginning) == opened(earlier) + [next]
+    one_more_token(chain, opened(earlier), next)
+    context_is_enough(chain, opened(earlier), next)
+    prove every state in 0..graph.states.size {
+      every edge in graph.states[state].edges {
+        if graph.leads_to(earlier, state) and graph.symbols[edge.symbol] == last {
+          graph.leads_to(beginning, edge.target)
+        }
+      }
+    }
+  } else {
+    prove opened(beginning) == [Token<Symbol>.boundary]
+    prove graph.leads_to(beginning, start)
+  }
+}
