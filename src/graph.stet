@@ -123,6 +123,10 @@ pub spec fn State.stays_within(self, symbol_count: Int, state_count: Int) -> Boo
   every edge in @edges { edge.symbol < symbol_count and edge.target < state_count }
 }
 
+pub spec fn State.has_edge(self, edge: Edge) -> Bool {
+  any own in @edges { identical(own, edge) }
+}
+
 // Whether some path from the start spells this beginning, and comes to this state.
 pub spec fn Graph.leads_to(self, beginning: [Symbol], state: Int) -> Bool {
   last = beginning.last() else return state == start

@@ -1,11 +1,11 @@
 // Draws sequences from a chain, given that they meet some demands.
 
 import random { Rng }
-import ./demands { Demands, Position }
+import ./demands { Demands, Position, hold_place_by_place }
 import ./graph { Edge, Graph, start }
 import ./model { Chain }
 import ./probability { Probability }
-import ./weights { Layer, Weights, weight_through }
+import ./weights { Layer, Weights, has_open, is_ending, is_open, weight_through }
 
 // Why no sequence can be drawn. If several reasons apply, the first of them is given.
 pub type Impossible =
@@ -37,11 +37,21 @@ pub data Draw<Symbol: Owned> {
 }
 
 // It keeps what it needs of the chain and the demands, so later changes to them don't affect it.
-pub type Sampler<Symbol: Key + Copy + Owned> { graph: Graph<Symbol>, weights: Weights }
+pub type Sampler<Symbol: Key + Copy + Owned> {
+  pub readonly demands: Demands<Symbol>,
+  graph: Graph<Symbol>,
+  weights: Weights,
+}
+  claim @weights.are_for(@graph, @demands) and @weights.body[0].has_weight(start)
 
 // Weighs every way of meeting the demands, and fails if there's none.
 pub fn Sampler.new(chain: Chain<Symbol>, demands: Demands<Symbol>) -> Sampler<Symbol>
     fails Impossible {
+  claim if succeeds {
+    identical(result.demands, demands)
+      and every sequence: List<Symbol> { result.permits(sequence) == chain.permits(sequence) }
+  }
+
   if chain.is_empty() { fail :no_examples }
   if demands.shortest() > demands.max_length { fail :no_length }
 
@@ -50,7 +60,7 @@ pub fn Sampler.new(chain: Chain<Symbol>, demands: Demands<Symbol>) -> Sampler<Sy
 
   weights = Weights.new(graph, demands)
   if weights.total().is_zero() { fail :no_sequence }
-  Sampler { graph, weights }
+  Sampler { demands, graph, weights }
 }
 
 // Returns the probability that the model would meet the demands by chance, which is never zero.
@@ -59,18 +69,39 @@ pub fn Sampler.probability_of_demands(self) -> Probability { @weights.total() }
 // Draws a sequence that meets the demands. It only takes steps that have some weight, so it never
 // meets a dead end or has to start again.
 pub fn Sampler.draw(self, edit rng: Rng) -> Draw<Symbol> {
+  claim @demands.hold_for(result.symbols) and @permits(result.symbols)
+  claim not result.probability.is_zero() and not result.model_probability.is_zero()
+  claim terminates
+
+  // A probability's scale could overflow, but only after some 2^56 steps.
+  claim never panics except [Probability.times, Probability.to_float, probability.normalized]
+
   var walk = Walk<Symbol> { symbols: [], state: start, probability: Probability.one() }
   while @next_in_body(walk.symbols.size, walk.state, rng.float()) is some(edge) {
+    invariant walk.symbols.size < @weights.body.size - 1
+    invariant @weights.body[walk.symbols.size].has_weight(walk.state)
+    invariant @graph.leads_to(walk.symbols, walk.state) and not walk.probability.is_zero()
+    invariant every at, symbol in walk.symbols { @demands.allow_at(symbol, at, @demands.end_reach) }
+    decreases @weights.body.size - walk.symbols.size
+
     walk.follow(@graph, edge)
   }
 
-  ending = @weights.endings.for_length(walk.symbols.size + @weights.endings.size)
+  length = walk.symbols.size + @weights.endings.size
+  ending = @weights.endings.for_length(length)
+  prove is_ending(@graph, @demands, length, ending)
   for after in reverse 0..@weights.endings.size {
+    invariant walk.symbols.size == length - after and ending[after].has_weight(walk.state)
+    invariant walk.state < @graph.states.size
+    invariant @graph.leads_to(walk.symbols, walk.state) and not walk.probability.is_zero()
+    invariant every at, symbol in walk.symbols { @demands.allow_at(symbol, at, length - 1 - at) }
+
     edge = @choose(walk.state, ending[after + 1], ending[after], rng.float())
       else panic("a state with weight has a way on")
     walk.follow(@graph, edge)
   }
 
+  proof hold_place_by_place(@demands, walk.symbols)
   model_probability = walk.probability.times(@graph.states[walk.state].end)
   probability = model_probability.given(@weights.total())
   Draw { symbols: take walk.symbols, probability, model_probability }
@@ -84,6 +115,11 @@ type Walk<Symbol: Key + Copy + Owned> {
 }
 
 fn Walk.follow(edit self, graph: Graph<Symbol>, edge: Edge) {
+  proved require @state < graph.states.size and graph.states[@state].has_edge(edge)
+  proved require graph.leads_to(@symbols, @state) and not edge.probability.is_zero()
+  claim @symbols == old @symbols + [graph.symbols[edge.symbol]] and @state == edge.target
+  claim graph.leads_to(@symbols, @state) and @probability.is_zero() == (old @probability).is_zero()
+
   @symbols.push(graph.symbols[edge.symbol])
   @state = edge.target
   @probability = @probability.times(edge.probability)
@@ -91,6 +127,13 @@ fn Walk.follow(edit self, graph: Graph<Symbol>, edge: Edge) {
 
 // Chooses the body's next edge by a roll from 0 to 1, or returns none to begin the ending.
 fn Sampler.next_in_body(self, place: Size, state: Size, roll: F64) -> Edge? {
+  proved require place < @weights.body.size - 1 and @weights.body[place].has_weight(state)
+
+  spec length = place + @weights.endings.size
+  prove if length >= @demands.shortest() {
+    is_ending(@graph, @demands, length, @weights.endings.layers(length))
+  }
+
   here = @weights.body[place]
   ending = @weights.endings.weight_at(place, state)
   share = ending.given(here.weights[state]).to_float()
@@ -102,8 +145,23 @@ fn Sampler.next_in_body(self, place: Size, state: Size, roll: F64) -> Edge? {
 // Rounding can leave a sliver after the last share, which goes to the last edge that has any
 // weight.
 fn Sampler.choose(self, state: Size, here: Layer, next: Layer, roll: F64) -> Edge? {
+  proved require state < @graph.states.size and here.has_weight(state)
+  proved require here.allowed.size == @graph.symbols.size
+    and next.weights.size == @graph.states.size
+  claim if result is some(edge) {
+    @graph.states[state].has_edge(edge) and is_open(edge, here.allowed, next)
+  } else {
+    not has_open(@graph.states[state].edges, here.allowed, next)
+  }
+
   var chosen: Edge? = none, left = roll
-  for edge in @graph.states[state].edges {
+  for at, edge in @graph.states[state].edges {
+    invariant if chosen is some(last) {
+      @graph.states[state].has_edge(last) and is_open(last, here.allowed, next)
+    } else {
+      not has_open(@graph.states[state].edges[..at], here.allowed, next)
+    }
+
     weight = weight_through(edge, here.allowed, next)
     if weight.is_zero() { continue }
 
@@ -114,3 +172,6 @@ fn Sampler.choose(self, state: Size, here: Layer, next: Layer, roll: F64) -> Edg
 
   chosen
 }
+
+// Whether the chain permitted a sequence when this sampler was made.
+pub spec fn Sampler.permits(self, sequence: [Symbol]) -> Bool { @graph.produces(sequence) }

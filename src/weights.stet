@@ -106,6 +106,7 @@ pub fn Endings.weight_at(self, place: Int, state: Int) -> Probability {
 
 // Returns the probability of taking an edge and then going on to meet the demands.
 pub fn weight_through(edge: Edge, allowed: [Bool], next: Layer) -> Probability {
+  require edge.symbol < allowed.size, edge.target < next.weights.size
   claim result.is_zero() == not is_open(edge, allowed, next)
 
   if allowed[edge.symbol] {

@@ -93,10 +93,24 @@ proof fn paths_follow_contexts<Symbol: Key + Copy + Owned>(
     prove opened(beginning) == opened(earlier) + [next]
     one_more_token(chain, opened(earlier), next)
     context_is_enough(chain, opened(earlier), next)
-    prove every state in 0..graph.states.size {
-      every edge in graph.states[state].edges {
-        if graph.leads_to(earlier, state) and graph.symbols[edge.symbol] == last {
-          graph.leads_to(beginning, edge.target)
+    if chain.permits_steps(opened(beginning)) {
+      prove every state in 0..graph.states.size {
+        if graph.leads_to(earlier, state) {
+          any target in 0..graph.states.size { graph.leads_to(beginning, target) }
+        }
+      } by {
+        edges = graph.states[state].edges
+        seen_step_has_edge(
+          graph.states[state],
+          contexts[state],
+          chain,
+          graph.symbols,
+          contexts,
+          last,
+        )
+        if edges.find_where(edge => graph.symbols.get(edge.symbol) == last) is some(at) {
+          prove edges[at].follows(contexts[state], chain, graph.symbols, contexts)
+          prove graph.leads_to(beginning, edges[at].target)
         }
       }
     }
@@ -104,4 +118,17 @@ proof fn paths_follow_contexts<Symbol: Key + Copy + Owned>(
     prove opened(beginning) == [Token<Symbol>.boundary]
     prove graph.leads_to(beginning, start)
   }
+}
+
+proof fn seen_step_has_edge<Symbol: Key + Copy + Owned>(
+  state: State,
+  context: [Token<Symbol>],
+  chain: Chain<Symbol>,
+  symbols: [Symbol],
+  contexts: [[Token<Symbol>]],
+  next: Symbol,
+) {
+  require state.stands_for(context, chain, symbols, contexts)
+  require chain.has_seen(context + [Token<Symbol>.symbol(next)])
+  claim any edge in state.edges { symbols.get(edge.symbol) == next }
 }
