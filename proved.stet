@@ -1,6 +1,9 @@
 // Laws about several calls. This file is only here for its proofs, and users can't import it.
 
+import random { Rng }
+import ./src/demands { Demands }
 import ./src/model { Chain, same_examples_same_chain }
+import ./src/sampler { Sampler }
 
 // An example that was just learned can always be forgotten, which leaves the chain as it was.
 pub fn learn_then_forget(edit chain: Chain<Int>, example: [Int]) {
@@ -9,4 +12,16 @@ pub fn learn_then_forget(edit chain: Chain<Int>, example: [Int]) {
   chain.learn(example)
   chain.forget(example)
   proof same_examples_same_chain(chain, old chain)
+}
+
+// Either the demands are refused and nothing could meet them, or a draw meets them.
+pub fn weigh_then_draw(chain: Chain<Int>, demands: Demands<Int>, edit rng: Rng) -> List<Int>? {
+  claim if result is some(drawn) {
+    demands.hold_for(drawn) and chain.permits(drawn)
+  } else {
+    every sequence: List<Int> { not (demands.hold_for(sequence) and chain.permits(sequence)) }
+  }
+
+  sampler = Sampler.new(chain, demands) catch _ { return none }
+  sampler.draw(edit rng).symbols
 }

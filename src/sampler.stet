@@ -1,11 +1,15 @@
 // Draws sequences from a chain, given that they meet some demands.
 
+part proofs/sampler
+
 import random { Rng }
 import ./demands { Demands, Position, hold_place_by_place }
 import ./graph { Edge, Graph, start }
-import ./model { Chain }
+import ./model { Chain, empty_permits_nothing }
 import ./probability { Probability }
-import ./weights { Layer, Weights, has_open, is_ending, is_open, weight_through }
+import ./weights {
+  Layer, Weights, has_open, is_body_layer, is_ending, is_ending_layer, is_open, weight_through,
+}
 
 // Why no sequence can be drawn. If several reasons apply, the first of them is given.
 pub type Impossible =
@@ -47,19 +51,54 @@ pub type Sampler<Symbol: Key + Copy + Owned> {
 // Weighs every way of meeting the demands, and fails if there's none.
 pub fn Sampler.new(chain: Chain<Symbol>, demands: Demands<Symbol>) -> Sampler<Symbol>
     fails Impossible {
+  // Demands are never refused if some sequence could meet them, however unlikely it is.
+  claim if fails {
+    every sequence: List<Symbol> { not (demands.hold_for(sequence) and chain.permits(sequence)) }
+  }
+
   claim if succeeds {
     identical(result.demands, demands)
       and every sequence: List<Symbol> { result.permits(sequence) == chain.permits(sequence) }
   }
 
-  if chain.is_empty() { fail :no_examples }
-  if demands.shortest() > demands.max_length { fail :no_length }
+  if chain.is_empty() {
+    prove every sequence: List<Symbol> { not chain.permits(sequence) } by {
+      empty_permits_nothing(chain, sequence)
+    }
+
+    fail :no_examples
+  }
+
+  if demands.shortest() > demands.max_length {
+    prove every sequence: List<Symbol> { not demands.hold_for(sequence) } by {
+      hold_place_by_place(demands, sequence)
+    }
+
+    fail :no_length
+  }
 
   graph = Graph.new(chain)
-  if demands.position_without(graph.symbols) is some(position) { fail :no_symbol(position) }
+  if demands.position_without(graph.symbols) is some(position) {
+    prove every sequence: List<Symbol> {
+      not (demands.hold_for(sequence) and graph.produces(sequence))
+    } by {
+      paths_use_known_symbols(graph, sequence)
+    }
+
+    fail :no_symbol(position)
+  }
 
   weights = Weights.new(graph, demands)
-  if weights.total().is_zero() { fail :no_sequence }
+  if weights.total().is_zero() {
+    prove every sequence: List<Symbol> {
+      not (demands.hold_for(sequence) and graph.produces(sequence))
+    } by {
+      valid_sequence_has_weight(graph, demands, weights, sequence)
+    }
+
+    fail :no_sequence
+  }
+
   Sampler { demands, graph, weights }
 }
 
