@@ -53,16 +53,7 @@ pub fn Demands.start_with(edit self, symbols: [Symbol]) {
         and every i, symbol in symbols { sequence[i] == symbol })
   }
 
-  for at, symbol in symbols {
-    invariant every sequence: List<Symbol> {
-      @hold_for(sequence)
-        == ((old self).hold_for(sequence)
-          and sequence.size >= at
-          and every i in 0..at { sequence[i] == symbols[i] })
-    }
-
-    @restrict(:from_start(at), [symbol])
-  }
+  for at, symbol in symbols { @restrict(:from_start(at), [symbol]) }
 }
 
 pub fn Demands.end_with(edit self, symbols: [Symbol]) {

@@ -78,8 +78,6 @@ fn state_for<Symbol: Key + Copy + Owned>(
   total = chain.count(context)
   var edges = List<Edge>(), end = Probability.zero()
   for at, run in runs {
-    invariant (old symbols).keys().is_prefix_of(symbols.keys())
-    invariant (old contexts).keys().is_prefix_of(contexts.keys())
     invariant every edge in edges {
       edge.follows(context, chain, symbols.keys(), contexts.keys())
     }

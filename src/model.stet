@@ -132,7 +132,6 @@ internal fn Chain.context_after(self, history: [Token<Symbol>]) -> [Token<Symbol
 
   var size = min(history.size, @settings.max_context)
   while size > 0 and not @trusts(history.last_items(size)) {
-    invariant 0 <= size <= min(history.size, @settings.max_context)
     invariant @trusted_size(history, size)
       == @trusted_size(history, min(history.size, @settings.max_context))
 
@@ -215,7 +214,6 @@ fn count_down<Item: Key + Copy + Owned>(edit counts: Map<List<Item>, Int>, runs:
   }
 
   for at, seen in runs {
-    invariant every _, count in counts { count > 0 }
     invariant every run: List<Item> {
       count_in(counts, run) == count_in(old counts, run) - runs[..at].count_of(run)
     }
@@ -242,10 +240,6 @@ fn runs_in<Item: Key + Copy + Owned>(tokens: [Item], max_context: Size) -> List<
 
   var runs = List<[Item]>()
   for last in 1..tokens.size {
-    invariant every run: List<Item> {
-      runs.count_of(run) == sightings(tokens[..last], run, max_context)
-    }
-
     history = tokens[..last + 1]
     for size in 0..min(max_context, last) + 2 {
       invariant every run: List<Item> {

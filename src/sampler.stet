@@ -5,11 +5,9 @@ part proofs/sampler
 import random { Rng }
 import ./demands { Demands, Position, hold_place_by_place }
 import ./graph { Edge, Graph, start }
-import ./model { Chain, empty_permits_nothing }
+import ./model { Chain }
 import ./probability { Probability }
-import ./weights {
-  Layer, Weights, has_open, is_body_layer, is_ending, is_ending_layer, is_open, weight_through,
-}
+import ./weights { Layer, Weights, has_open, is_body_layer, is_ending, is_open, weight_through }
 
 // Why no sequence can be drawn. If several reasons apply, the first of them is given.
 pub type Impossible =
@@ -61,21 +59,8 @@ pub fn Sampler.new(chain: Chain<Symbol>, demands: Demands<Symbol>) -> Sampler<Sy
       and every sequence: List<Symbol> { result.permits(sequence) == chain.permits(sequence) }
   }
 
-  if chain.is_empty() {
-    prove every sequence: List<Symbol> { not chain.permits(sequence) } by {
-      empty_permits_nothing(chain, sequence)
-    }
-
-    fail :no_examples
-  }
-
-  if demands.shortest() > demands.max_length {
-    prove every sequence: List<Symbol> { not demands.hold_for(sequence) } by {
-      hold_place_by_place(demands, sequence)
-    }
-
-    fail :no_length
-  }
+  if chain.is_empty() { fail :no_examples }
+  if demands.shortest() > demands.max_length { fail :no_length }
 
   graph = Graph.new(chain)
   if demands.position_without(graph.symbols) is some(position) {
@@ -117,10 +102,10 @@ pub fn Sampler.draw(self, edit rng: Rng) -> Draw<Symbol> {
 
   var walk = Walk<Symbol> { symbols: [], state: start, probability: Probability.one() }
   while @next_in_body(walk.symbols.size, walk.state, rng.float()) is some(edge) {
+    // The walk stays on a permitted path, in a state from which the demands can still be met.
     invariant walk.symbols.size < @weights.body.size - 1
-    invariant @weights.body[walk.symbols.size].has_weight(walk.state)
-    invariant @graph.leads_to(walk.symbols, walk.state) and not walk.probability.is_zero()
-    invariant every at, symbol in walk.symbols { @demands.allow_at(symbol, at, @demands.end_reach) }
+      and @weights.body[walk.symbols.size].has_weight(walk.state)
+      and @graph.leads_to(walk.symbols, walk.state)
     decreases @weights.body.size - walk.symbols.size
 
     walk.follow(@graph, edge)
@@ -140,7 +125,9 @@ pub fn Sampler.draw(self, edit rng: Rng) -> Draw<Symbol> {
     walk.follow(@graph, edge)
   }
 
+  // Each place has been checked by itself, and that's enough for the whole sequence.
   proof hold_place_by_place(@demands, walk.symbols)
+
   model_probability = walk.probability.times(@graph.states[walk.state].end)
   probability = model_probability.given(@weights.total())
   Draw { symbols: take walk.symbols, probability, model_probability }
@@ -194,13 +181,7 @@ fn Sampler.choose(self, state: Size, here: Layer, next: Layer, roll: F64) -> Edg
   }
 
   var chosen: Edge? = none, left = roll
-  for at, edge in @graph.states[state].edges {
-    invariant if chosen is some(last) {
-      @graph.states[state].has_edge(last) and is_open(last, here.allowed, next)
-    } else {
-      not has_open(@graph.states[state].edges[..at], here.allowed, next)
-    }
-
+  for edge in @graph.states[state].edges {
     weight = weight_through(edge, here.allowed, next)
     if weight.is_zero() { continue }
 

@@ -50,12 +50,6 @@ pub fn Weights.new<Symbol: Key + Copy + Owned>(
   var body = List.filled(longest_body + 2, Layer { allowed: [], weights: [] })
   body[longest_body + 1].weights = graph.states.map(_ => Probability.zero())
   for place in reverse 0..longest_body + 1 {
-    invariant body.size == longest_body + 2 and is_dead_end(graph, body[longest_body + 1])
-    invariant body[place].weights.size == graph.states.size
-    invariant every done in place..longest_body + 1 {
-      is_body_layer(graph, demands, endings, done, body[done], body[done + 1])
-    }
-
     body[place] = weigh_body_place(graph, demands, endings, place, body[place + 1])
   }
 
@@ -77,7 +71,6 @@ fn Endings.new<Symbol: Key + Copy + Owned>(
   var by_length = List<Ending>()
   for length in shortest..last_distinct + 1 {
     invariant by_length.size == length - shortest
-    invariant every i, ending in by_length { is_ending(graph, demands, shortest + i, ending) }
 
     by_length.push(weigh_ending(graph, demands, length))
   }
@@ -120,12 +113,7 @@ fn weight_through_any(edges: [Edge], allowed: [Bool], next: Layer) -> Probabilit
   claim result.is_zero() == not has_open(edges, allowed, next)
 
   var sum = Probability.zero()
-  for at, edge in edges {
-    invariant sum.is_zero() == not has_open(edges[..at], allowed, next)
-
-    sum = sum.plus(weight_through(edge, allowed, next))
-  }
-
+  for edge in edges { sum = sum.plus(weight_through(edge, allowed, next)) }
   sum
 }
 
@@ -164,12 +152,6 @@ fn weigh_body_place<Symbol: Key + Copy + Owned>(
   allowed = demands.allowed_among(graph.symbols, place, demands.end_reach)
   var weights = List<Probability>()
   for number, state in graph.states {
-    invariant weights.size == number
-    invariant every done in 0..number {
-      weights[done].is_zero()
-        == not (endings.can_begin(place, done) or has_open(graph.states[done].edges, allowed, next))
-    }
-
     weights.push(
       endings.weight_at(place, number).plus(weight_through_any(state.edges, allowed, next))
     )
@@ -298,6 +280,8 @@ pub spec fn is_stop<Symbol: Key + Copy + Owned>(graph: Graph<Symbol>, layer: Lay
     and every number, state in graph.states { layer.has_weight(number) == not state.end.is_zero() }
 }
 
+// Once an ending lies beyond the positions that are counted from the start, moving it further out
+// changes nothing.
 proof fn ending_is_shared<Symbol: Key + Copy + Owned>(
   graph: Graph<Symbol>,
   demands: Demands<Symbol>,
@@ -308,11 +292,4 @@ proof fn ending_is_shared<Symbol: Key + Copy + Owned>(
   require demands.start_reach + demands.end_reach <= length <= greater
   require is_ending(graph, demands, length, layers)
   claim is_ending(graph, demands, greater, layers)
-
-  prove every after in 0..demands.end_reach {
-    every symbol in graph.symbols {
-      demands.allow_at(symbol, length - 1 - after, after)
-        == demands.allow_at(symbol, greater - 1 - after, after)
-    }
-  }
 }

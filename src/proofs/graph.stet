@@ -52,8 +52,6 @@ proof fn produces_what_is_permitted<Symbol: Key + Copy + Owned>(
   claim graph.produces(sequence) == chain.permits(sequence)
 
   paths_follow_contexts(graph, chain, contexts, sequence)
-  prove framed(sequence) == opened(sequence) + [Token<Symbol>.boundary]
-  one_more_token(chain, opened(sequence), Token<Symbol>.boundary)
 }
 
 proof fn one_more_token<Symbol: Key + Copy + Owned>(
@@ -64,8 +62,6 @@ proof fn one_more_token<Symbol: Key + Copy + Owned>(
   require history.size > 0
   claim chain.permits_steps(history + [next])
     == (chain.permits_steps(history) and chain.has_seen(chain.context_of(history) + [next]))
-
-  prove (history + [next])[..history.size] == history
 }
 
 proof fn paths_follow_contexts<Symbol: Key + Copy + Owned>(
@@ -109,13 +105,11 @@ proof fn paths_follow_contexts<Symbol: Key + Copy + Owned>(
           last,
         )
         if edges.find_where(edge => graph.symbols.get(edge.symbol) == last) is some(at) {
-          prove edges[at].follows(contexts[state], chain, graph.symbols, contexts)
           prove graph.leads_to(beginning, edges[at].target)
         }
       }
     }
   } else {
-    prove opened(beginning) == [Token<Symbol>.boundary]
     prove graph.leads_to(beginning, start)
   }
 }

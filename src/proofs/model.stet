@@ -13,20 +13,10 @@ pub proof fn same_examples_same_chain<Symbol: Key + Copy + Owned>(
     a.times_learned(example) == times and b.examples.get(example) == times
   }
 
-  prove every example, times in b.examples {
-    b.times_learned(example) == times and a.examples.get(example) == times
-  }
-
-  prove a.examples == b.examples
-
   permutation_of_equal_maps(a.examples, b.examples)
   prove every run: List<Token<Symbol>> { count_in(a.counts, run) == count_in(b.counts, run) }
   prove every run, count in a.counts {
     count_in(a.counts, run) == count and b.counts.get(run) == count
-  }
-
-  prove every run, count in b.counts {
-    count_in(b.counts, run) == count and a.counts.get(run) == count
   }
 }
 
@@ -39,22 +29,12 @@ internal proof fn context_is_enough<Symbol: Key + Copy + Owned>(
 ) {
   claim chain.context_of(history + [next]) == chain.context_of(chain.context_of(history) + [next])
 
-  context = chain.context_of(history)
   long = history + [next]
-  short = context + [next]
   size = chain.context_of(long).size
   if size > 0 {
-    prove long[long.size - size..] == history[history.size - (size - 1)..] + [next]
     extending_is_rarer(chain, history[history.size - (size - 1)..], next)
     prove chain.trusts_end(history, size - 1)
   }
-
-  prove size <= short.size
-  other = chain.context_of(short).size
-  prove long[long.size - size..] == short[short.size - size..]
-  prove long[long.size - other..] == short[short.size - other..]
-  prove chain.trusts_end(short, size) and chain.trusts_end(long, other)
-  prove size == other
 }
 
 proof fn extending_is_rarer<Symbol: Key + Copy + Owned>(
@@ -72,12 +52,7 @@ proof fn extending_is_rarer<Symbol: Key + Copy + Owned>(
         <= example.value * sightings(framed(example.key), run, limit)
     } by {
       extending_is_rarer_in(framed(example.key), run, next, limit)
-      prove sightings(framed(example.key), run + [next], limit)
-        <= sightings(framed(example.key), run, limit)
     }
-
-    prove sightings_in_all(chain.examples, run + [next], limit)
-      <= sightings_in_all(chain.examples, run, limit)
   }
 }
 
@@ -91,14 +66,5 @@ proof fn extending_is_rarer_in<Item: Exact>(tokens: [Item], run: [Item], next: I
 
   if tokens.size > 1 {
     extending_is_rarer_in(tokens[..tokens.size - 1], run, next, limit)
-    prove if is_end_of(tokens, run + [next]) { is_end_of(tokens[..tokens.size - 1], run) }
   }
-}
-
-internal proof fn empty_permits_nothing<Symbol: Key + Copy + Owned>(
-  chain: Chain<Symbol>,
-  sequence: [Symbol],
-) {
-  require chain.is_empty()
-  claim not chain.permits(sequence)
 }

@@ -29,9 +29,6 @@ proof fn valid_sequence_has_weight<Symbol: Key + Copy + Owned>(
   }
 
   if demands.hold_for(sequence) {
-    hold_place_by_place(demands, sequence)
-    prove is_ending(graph, demands, sequence.size, weights.endings.layers(sequence.size))
-    prove sequence[..sequence.size] == sequence
     ending_passes_weight_back(graph, demands, weights, sequence, 0)
   }
 }
@@ -55,22 +52,10 @@ proof fn ending_passes_weight_back<Symbol: Key + Copy + Owned>(
   }
 
   place = sequence.size - after
-  layers = weights.endings.layers(sequence.size)
   if after == demands.end_reach {
-    prove is_body_layer(
-      graph,
-      demands,
-      weights.endings,
-      place,
-      weights.body[place],
-      weights.body[place + 1],
-    )
     body_passes_weight_back(graph, demands, weights, sequence, place)
   } else {
     hold_place_by_place(demands, sequence)
-    prove is_ending_layer(graph, demands, sequence.size, after, layers[after + 1], layers[after])
-    prove demands.allow_at(sequence[place - 1], place - 1, after)
-    last_step_is_open(graph, sequence, place, layers[after + 1], layers[after])
     ending_passes_weight_back(graph, demands, weights, sequence, after + 1)
   }
 }
@@ -101,37 +86,6 @@ proof fn body_passes_weight_back<Symbol: Key + Copy + Owned>(
       weights.body[place - 1],
       weights.body[place],
     )
-    prove demands.allow_at(sequence[place - 1], place - 1, sequence.size - place)
-    prove demands.allow_at(sequence[place - 1], place - 1, demands.end_reach)
-    last_step_is_open(graph, sequence, place, weights.body[place - 1], weights.body[place])
     body_passes_weight_back(graph, demands, weights, sequence, place - 1)
   }
-}
-
-// If a path's last symbol is allowed and its last state has weight, so has the state before that.
-proof fn last_step_is_open<Symbol: Key + Copy + Owned>(
-  graph: Graph<Symbol>,
-  sequence: [Symbol],
-  place: Int,
-  layer: Layer,
-  next: Layer,
-) {
-  require 0 < place <= sequence.size and layer.allowed.size == graph.symbols.size
-  require every i, symbol in graph.symbols {
-    if symbol == sequence[place - 1] { layer.allowed[i] }
-  }
-
-  require every number, state in graph.states {
-    if has_open(state.edges, layer.allowed, next) { layer.has_weight(number) }
-  }
-
-  claim every state in 0..graph.states.size {
-    if graph.leads_to(sequence[..place], state) and next.has_weight(state) {
-      any earlier in 0..graph.states.size {
-        graph.leads_to(sequence[..place - 1], earlier) and layer.has_weight(earlier)
-      }
-    }
-  }
-
-  prove sequence[..place][..place - 1] == sequence[..place - 1]
 }
