@@ -52,6 +52,9 @@ NotLearned is Shown {
 }
 
 pub fn Chain.new(settings: Settings = Settings {}) -> Chain<Symbol> {
+  claim result.settings == settings
+  claim every example: List<Symbol> { result.times_learned(example) == 0 }
+
   Chain { settings, examples: Map(), counts: Map() }
 }
 

@@ -115,3 +115,39 @@ test "a symbol can be a record, or an optional" {
   expect Sampler.new(notes, Demands<Note>.new(0, 9)).draw(edit rng).symbols == tune
   expect Sampler.new(beats, Demands<Int?>.new(0, 9)).draw(edit rng).symbols == [1, none, 2]
 }
+
+test "by default, a result starts, ends and pairs its symbols only as some example did" (
+  examples: List<List<Letter>>,
+) {
+  if examples.is_empty() { return }
+  var chain = Chain<Letter>.new(), rng = random.new(1)
+  for example in examples { chain.learn(example) }
+  sampler = Sampler.new(chain, Demands<Letter>.new(0, examples[0].size + 5))
+  for _ in 0..20 {
+    drawn = sampler.draw(edit rng).symbols
+    expect examples.any(example => example.first() == drawn.first())
+    expect examples.any(example => example.last() == drawn.last())
+    for at in 1..drawn.size {
+      expect examples.any(example => has_pair(example, drawn[at - 1..at + 1]))
+    }
+  }
+}
+
+fn has_pair(example: [Letter], pair: [Letter]) -> Bool {
+  for at in 1..example.size {
+    if example[at - 1..at + 1] == pair { return true }
+  }
+
+  false
+}
+
+test "choices are still fair where every weight is too small for a float" {
+  // The first symbol is "x" three times in four, and either is followed by the same long run.
+  chain = chain_of(["xaa", "xa", "xa", "ya"], Settings { max_context: 1 })
+  sampler = Sampler.new(chain, Demands<Char>.new(600, 600))
+  expect sampler.probability_of_demands().to_float() == 0.0
+
+  var rng = random.new(1), xs = 0
+  for _ in 0..1000 { xs += Int(sampler.draw(edit rng).symbols[0] == 'x') }
+  expect 700 < xs < 800
+}
