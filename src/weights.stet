@@ -150,12 +150,10 @@ fn weigh_body_place<Symbol: Key + Copy + Owned>(
   claim is_body_layer(graph, demands, endings, place, result, next)
 
   allowed = demands.allowed_among(graph.symbols, place, demands.end_reach)
-  var weights = List<Probability>()
-  for number, state in graph.states {
-    weights.push(
-      endings.weight_at(place, number).plus(weight_through_any(state.edges, allowed, next))
-    )
-  }
+  weights = List.filled_by(graph.states.size, state => {
+    stepping = weight_through_any(graph.states[state].edges, allowed, next)
+    endings.weight_at(place, state).plus(stepping)
+  })
 
   Layer { allowed, weights }
 }
