@@ -19,3 +19,14 @@
    I'm never refused and every draw succeeds.
 5. Removing an example leaves exactly the counts that I'd have had without it. Removing one that I
    never added is refused, and changes nothing.
+
+## Other rules
+- A draw may repeat an example, or an earlier draw.
+- The empty sequence can be an example, and can be drawn if the range includes 0.
+- A sampler isn't affected by later changes to its chain or its demands.
+- The same calls and the same seed give the same draws. Chains that got the same examples in another
+  order are equal and have the same odds, but may turn a seed into other draws.
+- An allowed symbol that the chain has never seen is ignored, unless that leaves its position with
+  none.
+- If `min_context` is more than `max_context`, contexts have at most `max_context` places and never
+  give way.
