@@ -38,6 +38,10 @@ test "an example isn't forgotten just because others have all of its steps" {
   expect chain == chain_of(["abc", "xbd"], settings)
 }
 
+test "a refusal to forget says why" {
+  expect "{NotLearned {}}" == "the chain doesn't have that example"
+}
+
 type Step = learn(List<Letter>) | forget(List<Letter>) | forget_held(u8)
 
 test "a chain equals one that only learned the examples that remain" (

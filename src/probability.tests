@@ -44,3 +44,17 @@ test "rounding never takes a probability past 1" {
   for _ in 0..9 { sum = sum.plus(Probability.of(1, 9)) }  // As floats, these add up to more than 1.
   expect sum == Probability.one()
 }
+
+test "a probability is shown to six digits, however small it is" {
+  (count, total, digits) = each((1, 1, "1"), (1, 4, "2.5"), (2, 3, "6.66667"), (1, 7, "1.42857"))
+  exponent = each(5, 76, 77, 78, 154, 155, 500)
+  tiny = power(Probability.of(1, 10), exponent).times(Probability.of(count, total))
+  expect "{tiny}" == "{digits}e-{(exponent + Int(count < total)).zero_pad(2)}"
+}
+
+test "digits that round up to a power of ten carry into the exponent" {
+  exponent = each(10, 76, 77, 78, 500)
+  tiny = power(Probability.of(1, 10), exponent)
+  expect "{tiny.times(Probability.of(99_999_999, 100_000_000))}" == "1e-{exponent}"
+  expect "{tiny.times(Probability.of(999_999, 1_000_000))}" == "9.99999e-{exponent + 1}"
+}

@@ -1,5 +1,10 @@
-import chains { Evidence, Settings }
+import chains { Chain, Evidence, Settings }
 import ./reference { Reference, chain_of, is_close, sequences_up_to }
+
+test "the default settings are those that the README gives" {
+  expect Settings {} == Settings { max_context: 3, min_evidence: 2, min_context: 1 }
+  expect Chain<Char>.new().settings == Settings {}
+}
 
 test "a context with enough evidence is used, and a thin one gives way to a shorter one" {
   chain = chain_of(["xab", "xab", "yac"], Settings { max_context: 2, min_evidence: 2 })

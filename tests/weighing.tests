@@ -1,4 +1,4 @@
-import chains { Demands, Sampler, Settings }
+import chains { Demands, Impossible, Sampler, Settings }
 import math
 import ./reference { Reference, Wishes, chain_of, is_close }
 
@@ -29,6 +29,16 @@ test "a refusal says why" {
   expect Sampler.new(chain, demands) fails :no_symbol(:from_start(1))
   demands.restrict(:from_end(each(4, Size.largest())), ['a'])
   expect Sampler.new(chain, demands) fails :no_length
+}
+
+fn wording(reason: Impossible) -> Text { "{reason}" }
+
+test wording {
+  :no_examples               => "the chain has no examples"
+  :no_length                 => "the range of lengths is empty, or too short for a restricted position"
+  :no_symbol(:from_start(2)) => "no learned symbol is allowed at position 2 from the start"
+  :no_symbol(:from_end(3))   => "no learned symbol is allowed at position 3 from the end"
+  :no_sequence               => "no sequence that the chain can produce meets the demands"
 }
 
 test "a position that allows nothing is reported" {
