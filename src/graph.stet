@@ -3,7 +3,7 @@
 
 part proofs/graph
 
-import ./model { Chain, Token, context_is_enough, framed }
+import ./model { Chain, Token, context_is_enough, framed, opened }
 import ./probability { Probability }
 
 pub const start = 0

@@ -98,8 +98,11 @@ pub fn Chain.is_empty(self) -> Bool { @examples.is_empty() }
 // Returns the evidence that a sequence with this beginning goes on with `next`, or ends there if
 // `next` is none.
 pub fn Chain.evidence(self, beginning: [Symbol], next: Symbol?) -> Evidence {
+  claim @is_evidence(result, opened(beginning), token_for(next))
+
   var tokens = tokens_of(beginning)
   if next is some(symbol) { tokens[tokens.size - 1] = :symbol(symbol) }
+  prove tokens == opened(beginning) + [token_for(next)]
   @evidence_for_last(tokens)
 }
 
@@ -122,6 +125,7 @@ pub fn Chain.probability(self, sequence: [Symbol]) -> Probability {
 fn Chain.evidence_for_last(self, tokens: [Token<Symbol>]) -> Evidence {
   require not tokens.is_empty()
   claim (result.count != 0) == @permits_last(tokens)
+  claim @is_evidence(result, tokens[..tokens.size - 1], tokens[tokens.size - 1])
 
   context = @context_after(tokens[..tokens.size - 1])
   run = tokens.last_items(context.size + 1)
@@ -273,6 +277,21 @@ internal spec fn Chain.permits_last(self, tokens: [Token<Symbol>]) -> Bool {
   @has_seen(@context_of(tokens[..tokens.size - 1]) + [last])
 }
 
+// Whether these are the numbers behind a step. Chain's own claim ties each to the examples.
+internal spec fn Chain.is_evidence(
+  self,
+  evidence: Evidence,
+  history: [Token<Symbol>],
+  next: Token<Symbol>,
+) -> Bool {
+  context = @context_of(history)
+  evidence.context_size == context.size
+    and evidence.count == @times_seen(context + [next])
+    and evidence.total == @times_seen(context)
+}
+
+internal spec fn Chain.times_seen(self, run: [Token<Symbol>]) -> Int { count_in(@counts, run) }
+
 internal spec fn Chain.has_seen(self, run: [Token<Symbol>]) -> Bool { count_in(@counts, run) > 0 }
 
 internal spec fn Chain.context_of(self, history: [Token<Symbol>]) -> [Token<Symbol>] {
@@ -302,6 +321,15 @@ internal spec fn framed<Symbol: Key + Copy + Owned>(sequence: [Symbol]) -> [Toke
   [Token<Symbol>.boundary]
     + sequence.map(symbol => Token<Symbol>.symbol(symbol))
     + [Token<Symbol>.boundary]
+}
+
+// The tokens of a sequence that has begun, and hasn't ended yet.
+internal spec fn opened<Symbol: Key + Copy + Owned>(beginning: [Symbol]) -> [Token<Symbol>] {
+  [Token<Symbol>.boundary] + beginning.map(symbol => Token<Symbol>.symbol(symbol))
+}
+
+internal spec fn token_for<Symbol: Key + Copy + Owned>(next: Symbol?) -> Token<Symbol> {
+  if next is some(symbol) { :symbol(symbol) } else { :boundary }
 }
 
 spec fn is_end_of<Item: Exact>(whole: [Item], part: [Item]) -> Bool {

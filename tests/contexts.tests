@@ -1,5 +1,6 @@
 import chains { Chain, Evidence, Settings }
-import ./reference { Reference, chain_of, is_close, sequences_up_to }
+import random
+import ./reference { Corpus, Reference, chain_of, is_close, sequences_up_to }
 
 test "the default settings are those that the README gives" {
   expect Settings {} == Settings { max_context: 3, min_evidence: 2, min_context: 1 }
@@ -15,6 +16,37 @@ test "a context with enough evidence is used, and a thin one gives way to a shor
 
   expect is_close(chain.probability("yab".char_list()).to_float(), 2.0 / 9.0)
   expect chain.probability("xac".char_list()).is_zero()
+}
+
+test "a step looks as far back as the settings allow, and no further" {
+  max_context = each(0..=8)
+  chain = chain_of(["xabcdey", "zabcdew"], Settings { max_context, min_evidence: 1 })
+  total = match max_context {
+    0 => 16
+    1..=5 => 2
+    else => 1
+  }
+
+  expect chain.evidence("xabcde".char_list(), 'y')
+    == Evidence { context_size: min(max_context, 7), count: 1, total }
+}
+
+test "every step has the evidence that the plain version finds for it" (seed: u64) {
+  var rng = random.new(seed)
+  corpus = Corpus.made_up(edit rng, longest_context: 9)
+  chain = corpus.chain()
+
+  // Two words in a row have both familiar stretches and a join that may be new.
+  word = corpus.words[0] + corpus.words[corpus.words.size - 1]
+  for size in 0..=word.size {
+    context = corpus.context("^{word[..size]}")
+    followers = corpus.followers(context)
+    for next in Set.of("{word}z$".bytes) {
+      count = followers.count(follower => follower == next)
+      expect chain.evidence(word[..size].char_list(), if next == '$' { none } else { Char(next) })
+        == Evidence { context_size: context.size, count, total: followers.size }
+    }
+  }
 }
 
 test "anything may follow a rare symbol only if the context may be empty" {

@@ -2,8 +2,74 @@
 // the package's logic: it keeps no counts, and searches the examples' text for every answer.
 
 import chains { Chain, Demands, Settings }
+import random { Rng }
 
-// With only three letters, generated examples often overlap.
+// The model, for words of lowercase letters. Here "^" stands for a start, and "$" for an end.
+pub data Corpus { words: List<Text>, max_context: Size, min_evidence: Size, min_context: Size }
+
+// Makes up words from pieces of one long text, so that even long contexts come up more than once.
+pub fn Corpus.made_up(edit rng: Rng, longest_context: Size) -> Corpus {
+  alphabet = 2 + rng.below(25)
+  source = List.filled_by(40, _ => u8('a' + rng.below(alphabet))).utf8_lossy()
+  words = List.filled_by(1 + rng.below(8), _ => {
+    var word = ""
+    for _ in 0..rng.below(4) {
+      from = rng.below(source.size)
+      word.add(source[from..].first_bytes(1 + rng.below(16)))
+    }
+
+    word
+  })
+
+  max_context = rng.below(longest_context + 1)
+  Corpus { words, max_context, min_evidence: rng.below(5), min_context: rng.below(4) }
+}
+
+// Returns the real chain for the same words and settings.
+pub fn Corpus.chain(self) -> Chain<Char> {
+  chain_of(@words.map(word => word[..]), Settings {
+    max_context: @max_context,
+    min_evidence: @min_evidence,
+    min_context: @min_context,
+  })
+}
+
+// Returns the context that decides the step after a history.
+pub fn Corpus.context(self, history: Str) -> Text {
+  var context = history.last_bytes(@max_context)
+  while context.size > @min_context and @followers(context).size < @min_evidence {
+    context = context[1..]
+  }
+
+  context
+}
+
+// Returns what came next, at each place where the words have this context.
+pub fn Corpus.followers(self, context: Str) -> List<u8> {
+  var found = List<u8>()
+  for word in @words {
+    text = "^{word}$"
+    for at in 1..text.size {
+      if text[..at].ends_with(context) { found.push(text[at]) }
+    }
+  }
+
+  found
+}
+
+pub fn Corpus.probability(self, word: Str) -> F64 {
+  text = "^{word}$"
+  var product = 1.0
+  for at in 1..text.size {
+    followers = @followers(@context(text[..at]))
+    if not followers.has(text[at]) { return 0.0 }
+    product *= F64(followers.count(next => next == text[at])) / F64(followers.size)
+  }
+
+  product
+}
+
+// With only three letters, generated examples often overlap, and every sequence can be listed.
 pub type Letter = a | b | c
 pub type Small = Int where 0 <= it <= 4
 
@@ -27,21 +93,17 @@ pub fn Reference.chain(self) -> Chain<Letter> {
 }
 
 pub fn Reference.probability(self, sequence: [Letter]) -> F64 {
-  text = framed(sequence)
-  var product = 1.0
-  for at in 1..text.size {
-    var context = text[max(0, at - @max_context)..at]
-    while context.size > @min_context and @followers(context).size < @min_evidence {
-      context = context[1..]
-    }
-
-    followers = @followers(context)
-    if not followers.has(text[at]) { return 0.0 }
-    product *= F64(followers.count(next => next == text[at])) / F64(followers.size)
+  corpus = Corpus {
+    words: @examples.map(example => spelled(example)),
+    max_context: @max_context,
+    min_evidence: @min_evidence,
+    min_context: @min_context,
   }
 
-  product
+  corpus.probability(spelled(sequence))
 }
+
+fn spelled(sequence: [Letter]) -> Text { sequence.map(letter => letter.name).join("") }
 
 // Returns the probability of each sequence that the model can produce and that meets the wishes.
 pub fn Reference.valid_sequences(self, wishes: Wishes) -> Map<List<Letter>, F64> {
@@ -49,20 +111,6 @@ pub fn Reference.valid_sequences(self, wishes: Wishes) -> Map<List<Letter>, F64>
   valid = candidates.filter(sequence => wishes.are_met_by(sequence))
   Map.of(valid, sequence => (sequence, @probability(sequence))).filter((_, p) => p > 0.0)
 }
-
-fn Reference.followers(self, context: Str) -> List<u8> {
-  var found = List<u8>()
-  for example in @examples {
-    text = framed(example)
-    for at in 1..text.size {
-      if text[..at].ends_with(context) { found.push(text[at]) }
-    }
-  }
-
-  found
-}
-
-fn framed(sequence: [Letter]) -> Text { "^{sequence.map(letter => letter.name).join("")}$" }
 
 // Demands, as a plain list. Each wish bars at most one letter, so that many lists can be met.
 pub data Wishes { min_length: Small, extra_length: Small, list: List<Wish> }

@@ -37,11 +37,6 @@ spec fn Graph.stands_for(self, chain: Chain<Symbol>, contexts: [[Token<Symbol>]]
     }
 }
 
-// The tokens of a sequence that has begun, and hasn't ended yet.
-spec fn opened<Symbol: Key + Copy + Owned>(beginning: [Symbol]) -> [Token<Symbol>] {
-  [Token<Symbol>.boundary] + beginning.map(symbol => Token<Symbol>.symbol(symbol))
-}
-
 proof fn produces_what_is_permitted<Symbol: Key + Copy + Owned>(
   graph: Graph<Symbol>,
   chain: Chain<Symbol>,
