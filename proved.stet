@@ -2,7 +2,7 @@
 
 import random { Rng }
 import ./src/demands { Demands }
-import ./src/model { Chain, same_examples_same_chain }
+import ./src/model { Chain, counts_add_up, same_examples_same_chain }
 import ./src/sampler { Sampler }
 
 // An example that was just learned can always be forgotten, which leaves the chain as it was.
@@ -12,6 +12,30 @@ pub fn learn_then_forget(edit chain: Chain<Int>, example: [Int]) {
   chain.learn(example)
   chain.forget(example)
   proof same_examples_same_chain(chain, old chain)
+}
+
+// After any beginning, the counts of the end and of each symbol add up to each one's total. So a
+// step's probabilities add up to 1 before they're rounded.
+pub fn counts_make_the_total(
+  chain: Chain<Int>,
+  beginning: [Int],
+  alphabet: [Int],
+  next: Int?,
+) -> Bool {
+  proved require chain.is_alphabet(alphabet)
+  claim result
+
+  var sum = chain.evidence(beginning, none).count
+  for at, symbol in alphabet {
+    invariant sum
+      == chain.count_after(beginning, none)
+        + alphabet[..at].sum(done => chain.count_after(beginning, done))
+
+    sum += chain.evidence(beginning, symbol).count
+  }
+
+  proof counts_add_up(chain, beginning, alphabet)
+  sum == chain.evidence(beginning, next).total
 }
 
 // Either the demands are refused and nothing could meet them, or a draw meets them.

@@ -99,6 +99,7 @@ pub fn Chain.is_empty(self) -> Bool { @examples.is_empty() }
 // `next` is none.
 pub fn Chain.evidence(self, beginning: [Symbol], next: Symbol?) -> Evidence {
   claim @is_evidence(result, opened(beginning), token_for(next))
+  claim result.count == @count_after(beginning, next)
 
   var tokens = tokens_of(beginning)
   if next is some(symbol) { tokens[tokens.size - 1] = :symbol(symbol) }
@@ -288,6 +289,18 @@ internal spec fn Chain.is_evidence(
   evidence.context_size == context.size
     and evidence.count == @times_seen(context + [next])
     and evidence.total == @times_seen(context)
+}
+
+// How often this step followed the context of a beginning. A `next` of none is the end.
+pub spec fn Chain.count_after(self, beginning: [Symbol], next: Symbol?) -> Int {
+  @times_seen(@context_of(opened(beginning)) + [token_for(next)])
+}
+
+// Whether these symbols are all different, and include each one that the examples have.
+pub spec fn Chain.is_alphabet(self, symbols: [Symbol]) -> Bool {
+  symbols.all_distinct(symbol => symbol) and every example, _ in @examples {
+    every symbol in example { symbols.has(symbol) }
+  }
 }
 
 internal spec fn Chain.times_seen(self, run: [Token<Symbol>]) -> Int { count_in(@counts, run) }

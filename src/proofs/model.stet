@@ -68,3 +68,124 @@ proof fn extending_is_rarer_in<Item: Exact>(tokens: [Item], run: [Item], next: I
     extending_is_rarer_in(tokens[..tokens.size - 1], run, next, limit)
   }
 }
+
+// Whatever came before, the counts of the ways to go on add up to their total.
+pub proof fn counts_add_up<Symbol: Key + Copy + Owned>(
+  chain: Chain<Symbol>,
+  beginning: [Symbol],
+  alphabet: [Symbol],
+) {
+  require chain.is_alphabet(alphabet) and beginning.size + 2 <= Size.max_items()
+  claim chain.count_after(beginning, none)
+      + alphabet.sum(symbol => chain.count_after(beginning, symbol))
+    == chain.times_seen(chain.context_of(opened(beginning)))
+
+  context = chain.context_of(opened(beginning))
+  limit = chain.settings.max_context
+  examples = chain.examples.entry_list()
+  prove context.size <= 1 or context[context.size - 1] is :symbol(_)
+  prove every example in examples {
+    example.value * sightings(framed(example.key), context + [Token<Symbol>.boundary], limit)
+        + alphabet.sum(symbol => share_of_count(example, context, symbol, limit))
+      == example.value * sightings(framed(example.key), context, limit)
+  } by {
+    prove chain.times_learned(example.key) > 0
+    counts_add_up_in_example(example, context, alphabet, limit)
+  }
+
+  prove every symbol in alphabet {
+    chain.count_after(beginning, symbol)
+      == examples.sum(example => share_of_count(example, context, symbol, limit))
+  } by {
+    prove chain.count_after(beginning, symbol)
+      == sightings_in_all(chain.examples, context + [Token<Symbol>.symbol(symbol)], limit)
+  }
+
+  sum_by_rows_or_columns(
+    examples,
+    alphabet,
+    (example, symbol) => share_of_count(example, context, symbol, limit),
+    example => alphabet.sum(symbol => share_of_count(example, context, symbol, limit)),
+    symbol => chain.count_after(beginning, symbol),
+  )
+}
+
+// What one example adds to the count of a symbol after a context.
+spec fn share_of_count<Symbol: Key + Copy + Owned>(
+  example: MapEntry<List<Symbol>, Int>,
+  context: [Token<Symbol>],
+  symbol: Symbol,
+  limit: Int,
+) -> Int {
+  example.value * sightings(framed(example.key), context + [Token<Symbol>.symbol(symbol)], limit)
+}
+
+proof fn counts_add_up_in_example<Symbol: Key + Copy + Owned>(
+  example: MapEntry<List<Symbol>, Int>,
+  context: [Token<Symbol>],
+  alphabet: [Symbol],
+  limit: Int,
+) {
+  require alphabet.all_distinct(symbol => symbol) and context.size <= limit
+  require every symbol in example.key { alphabet.has(symbol) }
+  require context.size <= 1 or context[context.size - 1] is :symbol(_)
+  claim example.value * sightings(framed(example.key), context + [Token<Symbol>.boundary], limit)
+      + alphabet.sum(symbol => share_of_count(example, context, symbol, limit))
+    == example.value * sightings(framed(example.key), context, limit)
+
+  tokens = framed(example.key)
+  followers_add_up_in(tokens, context, alphabet, limit)
+  prove is_end_of(tokens, context) == is_end_of(tokens[..1], context)
+  sum_scaled(
+    alphabet,
+    example.value,
+    symbol => sightings(tokens, context + [Token<Symbol>.symbol(symbol)], limit),
+    symbol => share_of_count(example, context, symbol, limit),
+  )
+}
+
+// Something follows each sighting of a context but one at the very end, and the start is followed
+// without being sighted.
+proof fn followers_add_up_in<Symbol: Key + Copy + Owned>(
+  tokens: [Token<Symbol>],
+  context: [Token<Symbol>],
+  alphabet: [Symbol],
+  limit: Int,
+) {
+  require alphabet.all_distinct(symbol => symbol) and context.size <= limit and tokens.size > 0
+  require every token in tokens {
+    if token is :symbol(symbol) { alphabet.has(symbol) }
+  }
+
+  claim sightings(tokens, context + [Token<Symbol>.boundary], limit)
+      + alphabet.sum(symbol => sightings(tokens, context + [Token<Symbol>.symbol(symbol)], limit))
+      + Int(is_end_of(tokens, context))
+    == sightings(tokens, context, limit) + Int(is_end_of(tokens[..1], context))
+
+  if tokens.size > 1 {
+    earlier = tokens[..tokens.size - 1]
+    followers_add_up_in(earlier, context, alphabet, limit)
+    prove every next: Token<Symbol> {
+      is_end_of(tokens, context + [next])
+        == (is_end_of(earlier, context) and tokens[tokens.size - 1] == next)
+    }
+
+    if is_end_of(earlier, context)
+        and tokens[tokens.size - 1] is :symbol(last)
+        and alphabet.find(last) is some(at) {
+      only_key(alphabet, symbol => symbol, at)
+      sum_differs_at(
+        alphabet,
+        at,
+        symbol => sightings(tokens, context + [Token<Symbol>.symbol(symbol)], limit),
+        symbol => sightings(earlier, context + [Token<Symbol>.symbol(symbol)], limit),
+      )
+    } else {
+      sum_same(
+        alphabet,
+        symbol => sightings(tokens, context + [Token<Symbol>.symbol(symbol)], limit),
+        symbol => sightings(earlier, context + [Token<Symbol>.symbol(symbol)], limit),
+      )
+    }
+  }
+}
