@@ -1,6 +1,7 @@
 import chains { Chain, Demands, Sampler, Settings }
 import math
 import random
+import ./long_reference { long_case }
 import ./reference { Letter, Reference, Wish, Wishes, chain_of, is_close }
 
 // Expects that only valid sequences are drawn, each with the probability that the plain version
@@ -64,6 +65,20 @@ test "a great many draws keep the sequences' relative probabilities" {
     ],
   )
   expect check_draws(tangled(), Wishes { min_length: 0, extra_length: 4, list }, 100_000) > 10
+}
+
+test "long draws from many letters report the plain version's probabilities" (seed: u64) {
+  var rng = random.new(seed)
+  (corpus, pattern) = long_case(edit rng)
+  sampler = Sampler.new(corpus.chain(), pattern.demands())
+  total = pattern.probability(corpus)
+  expect is_close(sampler.probability_of_demands().to_float(), total)
+  for _ in 0..3 {
+    draw = sampler.draw(edit rng)
+    probability = corpus.probability(draw.symbols.map(letter => "{letter}").join(""))
+    expect is_close(draw.model_probability.to_float(), probability)
+    expect is_close(draw.probability.to_float(), probability / total)
+  }
 }
 
 test "a demand on the ending changes the odds of the first step" {
