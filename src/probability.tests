@@ -58,3 +58,44 @@ test "digits that round up to a power of ten carry into the exponent" {
   expect "{tiny.times(Probability.of(99_999_999, 100_000_000))}" == "1e-{exponent}"
   expect "{tiny.times(Probability.of(999_999, 1_000_000))}" == "9.99999e-{exponent + 1}"
 }
+
+// Returns number / 2^halvings, or 1 if that's less, without any of the module's arithmetic.
+fn exactly(number: F64, halvings: Int) -> Probability {
+  if number > 1.0 { return exactly(number / 2.0, halvings - 1) }
+  if number <= 0.5 { return exactly(number * 2.0, halvings + 1) }
+  if halvings < 0 { return Probability { fraction: 1.0, scale: 0 } }
+  Probability { fraction: number.ldexp(-(halvings % 256)), scale: halvings / 256 }
+}
+
+// Returns a float that's more than 0.5 and at most 1.
+fn upper_half(bits: u64) -> F64 { 1.0 - F64(bits % (1 << 52)).ldexp(-53) }
+
+// The claims about weights rest on these operations, which the prover can't follow through floats.
+test "arithmetic rounds just as a float's would if its exponent had no limit" (
+  a_bits: u64,
+  b_bits: u64,
+  nudge: u8,
+) {
+  a = upper_half(a_bits)
+  b = upper_half(b_bits)
+  for halvings in [0, 1, 254, 255, 256, 511, 512, 100_000, Int(nudge)] {
+    for gap in [0, 1, 2, 52, 53, 54, 255, 256, 257, 511, 512, 513, 2000, Int(nudge)] {
+      large = exactly(a, halvings)
+      small = exactly(b, halvings + gap)
+      expect large.times(small) == exactly(a * b, 2 * halvings + gap)
+      expect large.plus(small) == exactly(a + b.ldexp(-gap), halvings)
+      expect small.plus(large) == large.plus(small)
+      expect small.given(large) == exactly(b / a, gap)
+      expect small.to_float() == b.ldexp(-halvings - gap)
+      expect small.ln().is_near(b.ln() - F64(halvings + gap) * F64(2).ln(), 1e-10)
+    }
+  }
+}
+
+test "a count's probability is its part of the total, however large that is" (
+  count: Size,
+  rest: Size,
+) {
+  if count == 0 { return }
+  expect Probability.of(count, count + rest) == exactly(F64(count) / F64(count + rest), 0)
+}
