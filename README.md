@@ -67,9 +67,14 @@ was seen often enough, and the start of a sequence takes up one place in it.
 
 ## Cost
 Make a sampler once, and draw from it many times. It keeps 16 bytes for each context at each place
-up to the maximum length, so give the longest length that you want, and not a huge one that stands
-for "any". If the shortest lengths let the positions from the start and from the end overlap, each
-of those lengths also weighs its own ending.
+that it weighs. If the shortest lengths let the positions from the start and from the end overlap,
+each of those lengths also weighs its own ending.
+
+The maximum length can be `Size.largest()`, for "any". Weighing stops once more room would change no
+weight, which is typically after 35 times the examples' mean length. That's cheap for names, but for
+a thousand melodies of a thousand notes it took 3 GB, so give a large chain the length that you want.
+Every place up to the minimum length and the restricted positions is always weighed. If the weights
+don't fit in memory, the program stops, as it does when any list is too large.
 
 bench/main.stet times a million symbols. On one core, learning them took 0.15 to 0.4 s, making a
 sampler 0.01 to 1.1 s, and drawing a thousand sequences 0.4 to 100 ms, in at most 420 MB.

@@ -49,6 +49,13 @@ pub Probability is Shown {
   }
 }
 
+// This is `==` in a form that shows a proof that either can stand in for the other.
+internal fn Probability.is_same_as(self, other: Probability) -> Bool {
+  claim result == identical(self, other)
+
+  @scale == other.scale and @fraction.bits() == other.fraction.bits()
+}
+
 internal fn Probability.times(self, other: Probability) -> Probability {
   if @is_zero() or other.is_zero() { return Probability.zero() }
   normalized(@fraction * other.fraction, @scale + other.scale)

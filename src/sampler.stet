@@ -44,7 +44,7 @@ pub type Sampler<Symbol: Key + Copy + Owned> {
   graph: Graph<Symbol>,
   weights: Weights,
 }
-  claim @weights.are_for(@graph, @demands) and @weights.body[0].has_weight(start)
+  claim @weights.are_for(@graph, @demands) and @weights.body.layer(0).has_weight(start)
 
 // Weighs every way of meeting the demands, and fails if there's none.
 pub fn Sampler.new(chain: Chain<Symbol>, demands: Demands<Symbol>) -> Sampler<Symbol>
@@ -103,8 +103,8 @@ pub fn Sampler.draw(self, edit rng: Rng) -> Draw<Symbol> {
   var walk = Walk<Symbol> { symbols: [], state: start, probability: Probability.one() }
   while @next_in_body(walk.symbols.size, walk.state, rng.float()) is some(edge) {
     // The walk stays on a permitted path, in a state from which the demands can still be met.
-    invariant walk.symbols.size < @weights.body.size - 1
-      and @weights.body[walk.symbols.size].has_weight(walk.state)
+    invariant walk.symbols.size < @weights.body.size
+      and @weights.body.layer(walk.symbols.size).has_weight(walk.state)
       and @graph.leads_to(walk.symbols, walk.state)
     decreases @weights.body.size - walk.symbols.size
 
@@ -153,18 +153,18 @@ fn Walk.follow(edit self, graph: Graph<Symbol>, edge: Edge) {
 
 // Chooses the body's next edge by a roll from 0 to 1, or returns none to begin the ending.
 fn Sampler.next_in_body(self, place: Size, state: Size, roll: F64) -> Edge? {
-  proved require place < @weights.body.size - 1 and @weights.body[place].has_weight(state)
+  proved require place < @weights.body.size and @weights.body.layer(place).has_weight(state)
 
   spec length = place + @weights.endings.size
   prove if length >= @demands.shortest() {
     is_ending(@graph, @demands, length, @weights.endings.layers(length))
   }
 
-  here = @weights.body[place]
+  here = @weights.body.at(place)
   ending = @weights.endings.weight_at(place, state)
   share = ending.given(here.weights[state]).to_float()
   if not ending.is_zero() and roll < share { return none }
-  @choose(state, here, @weights.body[place + 1], roll - share)
+  @choose(state, here, @weights.body.at(place + 1), roll - share)
 }
 
 // Gives each edge its share of the state's weight, and returns the one that the roll falls on.

@@ -32,11 +32,21 @@ pub type Endings {
   by_length: List<Ending>,
 } where not by_length.is_empty()
 
-pub type Weights {
-  // The body's layers, by place. The last is past the longest body, so its weights are all zero.
-  pub readonly body: List<Layer>,
-  pub readonly endings: Endings,
-}
+// Has a layer for each place from 0 to `size`. That last is past the longest body, so its weights
+// are all zero.
+pub type Body {
+  pub readonly size: Int,
+
+  // By place, until the least length and the positions from the start are behind.
+  early: List<Layer>,
+
+  // The rest, from `size` backward. These places differ only in how much room they have left, and
+  // at some point more room stops changing any weight. So the last also serves for every place
+  // between it and the early ones, and a huge maximum length costs no more than an ample one.
+  late: List<Layer>,
+} where not late.is_empty()
+
+pub type Weights { pub readonly body: Body, pub readonly endings: Endings }
 
 pub fn Weights.new<Symbol: Key + Copy + Owned>(
   graph: Graph<Symbol>,
@@ -46,18 +56,50 @@ pub fn Weights.new<Symbol: Key + Copy + Owned>(
   claim result.are_for(graph, demands)
 
   endings = Endings.new(graph, demands)
-  longest_body = demands.max_length - endings.size
-  var body = List.filled(longest_body + 2, Layer { allowed: [], weights: [] })
-  body[longest_body + 1].weights = graph.states.map(_ => Probability.zero())
-  for place in reverse 0..longest_body + 1 {
-    body[place] = weigh_body_place(graph, demands, endings, place, body[place + 1])
-  }
-
-  Weights { body, endings }
+  Weights { body: Body.new(graph, demands, endings), endings }
 }
 
 // Returns the probability that the model meets the demands by chance.
-pub fn Weights.total(self) -> Probability { @body[0].weights[start] }
+pub fn Weights.total(self) -> Probability { @body.at(0).weights[start] }
+
+fn Body.new<Symbol: Key + Copy + Owned>(
+  graph: Graph<Symbol>,
+  demands: Demands<Symbol>,
+  endings: Endings,
+) -> Body {
+  proved require endings.are_for(graph, demands)
+  claim result.is_for(graph, demands, endings)
+
+  size = demands.max_length - endings.size + 1
+  first_late = min(max(demands.start_reach, demands.shortest() - endings.size), size)
+  late = weigh_late_places(graph, demands, endings, first_late, size)
+  var early = List.filled(first_late, Layer { allowed: [], weights: [] })
+  for place in reverse 0..first_late {
+    invariant early.size == first_late
+    invariant every done in place..first_late {
+      is_body_layer(
+        graph,
+        demands,
+        endings,
+        done,
+        early[done],
+        if done + 1 < first_late { early[done + 1] } else { late[late.size - 1] },
+      )
+    }
+
+    next = if place + 1 < first_late { early[place + 1] } else { late[late.size - 1] }
+    early[place] = weigh_body_place(graph, demands, endings, place, next)
+  }
+
+  Body { size, early, late }
+}
+
+pub fn Body.at(self, place: Int) -> read Layer {
+  require 0 <= place <= @size
+  claim identical(result, @layer(place))
+
+  if place < @early.size { @early[place] } else { @late[min(@size - place, @late.size - 1)] }
+}
 
 fn Endings.new<Symbol: Key + Copy + Owned>(
   graph: Graph<Symbol>,
@@ -139,6 +181,80 @@ fn weigh_ending<Symbol: Key + Copy + Owned>(
   layers
 }
 
+// Weighs the body from its last place back to `first`, or until a layer repeats the one after it.
+// More room never lowers a weight, and a float has only so many digits, so one always does.
+fn weigh_late_places<Symbol: Key + Copy + Owned>(
+  graph: Graph<Symbol>,
+  demands: Demands<Symbol>,
+  endings: Endings,
+  first: Size,
+  size: Int,
+) -> List<Layer> {
+  proved require endings.are_for(graph, demands) and size == demands.max_length - endings.size + 1
+  proved require first == size
+    or max(demands.start_reach, demands.shortest() - endings.size) <= first < size
+  claim 0 < result.size <= size - first + 1 and is_dead_end(graph, result[0])
+  claim every place in first..size {
+    is_body_layer(
+      graph,
+      demands,
+      endings,
+      place,
+      result[min(size - place, result.size - 1)],
+      result[min(size - place - 1, result.size - 1)],
+    )
+  }
+
+  var layers: List<Layer> = [
+    Layer { allowed: [], weights: graph.states.map(_ => Probability.zero()) },
+  ]
+  for place in reverse first..size {
+    invariant layers.size == size - place + 1 and is_dead_end(graph, layers[0])
+    invariant every done in place..size {
+      is_body_layer(graph, demands, endings, done, layers[size - done], layers[size - done - 1])
+    }
+
+    layers.push(weigh_body_place(graph, demands, endings, place, layers[layers.size - 1]))
+    if has_same_weights(layers[layers.size - 1], layers[layers.size - 2]) {
+      prove every earlier in first..place {
+        is_body_layer(
+          graph,
+          demands,
+          endings,
+          earlier,
+          layers[layers.size - 1],
+          layers[layers.size - 1],
+        )
+      } by {
+        layer_is_shared(
+          graph,
+          demands,
+          endings,
+          place,
+          earlier,
+          layers[layers.size - 1],
+          layers[layers.size - 2],
+        )
+      }
+
+      break
+    }
+  }
+
+  layers
+}
+
+fn has_same_weights(a: Layer, b: Layer) -> Bool {
+  require a.weights.size == b.weights.size
+  claim result == identical(a.weights, b.weights)
+
+  for state, weight in a.weights {
+    if not weight.is_same_as(b.weights[state]) { return false }
+  }
+
+  true
+}
+
 // In the body, a sequence can either begin its ending or take another step.
 fn weigh_body_place<Symbol: Key + Copy + Owned>(
   graph: Graph<Symbol>,
@@ -166,12 +282,29 @@ pub spec fn Weights.are_for<Symbol: Key + Copy + Owned>(
   graph: Graph<Symbol>,
   demands: Demands<Symbol>,
 ) -> Bool {
-  @endings.are_for(graph, demands)
-    and @body.size == demands.max_length - demands.end_reach + 2
-    and is_dead_end(graph, @body[@body.size - 1])
-    and every place in 0..@body.size - 1 {
-      is_body_layer(graph, demands, @endings, place, @body[place], @body[place + 1])
+  @endings.are_for(graph, demands) and @body.is_for(graph, demands, @endings)
+}
+
+pub spec fn Body.is_for<Symbol: Key + Copy + Owned>(
+  self,
+  graph: Graph<Symbol>,
+  demands: Demands<Symbol>,
+  endings: Endings,
+) -> Bool {
+  @size == demands.max_length - demands.end_reach + 1
+    and @size > 0
+    and is_dead_end(graph, @layer(@size))
+    and every place in 0..@size {
+      is_body_layer(graph, demands, endings, place, @layer(place), @layer(place + 1))
     }
+}
+
+pub spec fn Body.layer(self, place: Int) -> Layer {
+  if 0 <= place < @early.size {
+    @early[place]
+  } else {
+    @late[max(0, min(@size - place, @late.size - 1))]
+  }
 }
 
 pub spec fn Endings.are_for<Symbol: Key + Copy + Owned>(
@@ -182,6 +315,7 @@ pub spec fn Endings.are_for<Symbol: Key + Copy + Owned>(
   @size == demands.end_reach
     and @shortest == demands.shortest()
     and @shortest <= demands.max_length
+    and @by_length.size - 1 <= max(0, demands.start_reach + demands.end_reach - @shortest)
     and every length in @shortest..demands.max_length + 1 {
       is_ending(graph, demands, length, @layers(length))
     }
@@ -290,4 +424,21 @@ proof fn ending_is_shared<Symbol: Key + Copy + Owned>(
   require demands.start_reach + demands.end_reach <= length <= greater
   require is_ending(graph, demands, length, layers)
   claim is_ending(graph, demands, greater, layers)
+}
+
+// A late layer that repeats the one after it is right for every late place before it too.
+proof fn layer_is_shared<Symbol: Key + Copy + Owned>(
+  graph: Graph<Symbol>,
+  demands: Demands<Symbol>,
+  endings: Endings,
+  place: Int,
+  earlier: Int,
+  layer: Layer,
+  next: Layer,
+) {
+  require endings.are_for(graph, demands)
+  require max(demands.start_reach, demands.shortest() - endings.size) <= earlier <= place
+  require is_body_layer(graph, demands, endings, place, layer, next)
+  require identical(layer.weights, next.weights)
+  claim is_body_layer(graph, demands, endings, earlier, layer, layer)
 }

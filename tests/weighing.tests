@@ -1,6 +1,7 @@
 import chains { Demands, Impossible, Sampler, Settings }
 import math
-import ./reference { Reference, Wishes, chain_of, is_close }
+import random
+import ./reference { Corpus, Reference, Wishes, chain_of, is_close }
 
 test "demands are refused just when nothing meets them, and otherwise weigh what their sequences do" (
   plain: Reference,
@@ -56,4 +57,28 @@ test "demands that are too unlikely for a float aren't taken for impossible" {
   var demands = Demands<Char>.new(2000, 2000)
   demands.start_with(['a'])
   expect "{Sampler.new(chain, demands).probability_of_demands()}" == "8.1e-2000"
+}
+
+test "the maximum length may be as large as a Size can be" {
+  // After each "a" come "a", "b" and the end, equally often. So half of all sequences end in "b".
+  chain = chain_of(["aab", "a"], Settings { max_context: 1 })
+  max_length = each(1000, 1 << 32, Size.largest())
+  var demands = Demands<Char>.new(0, max_length), rng = random.new(1)
+  expect is_close(Sampler.new(chain, demands).probability_of_demands().to_float(), 1.0)
+
+  demands.end_with(['b'])
+  demands.restrict(:from_start(2), ['a'])
+  sampler = Sampler.new(chain, demands)
+  expect is_close(sampler.probability_of_demands().to_float(), 1.0 / 18.0)
+  for _ in 0..100 { expect demands.are_met_by(sampler.draw(edit rng).symbols) }
+
+  demands.end_with(['b', 'b'])
+  expect Sampler.new(chain, demands) fails :no_sequence
+}
+
+test "with no demands and no real maximum, the model's sequences add up to 1" (seed: u64) {
+  var rng = random.new(seed)
+  chain = Corpus.made_up(edit rng, longest_context: 4).chain()
+  sampler = Sampler.new(chain, Demands<Char>.new(0, Size.largest()))
+  expect is_close(sampler.probability_of_demands().to_float(), 1.0)
 }

@@ -25,7 +25,7 @@ proof fn valid_sequence_has_weight<Symbol: Key + Copy + Owned>(
 ) {
   require weights.are_for(graph, demands)
   claim if demands.hold_for(sequence) and graph.produces(sequence) {
-    weights.body[0].has_weight(start)
+    weights.body.layer(0).has_weight(start)
   }
 
   if demands.hold_for(sequence) {
@@ -47,7 +47,7 @@ proof fn ending_passes_weight_back<Symbol: Key + Copy + Owned>(
   claim every state in 0..graph.states.size {
     if graph.leads_to(sequence[..sequence.size - after], state)
         and weights.endings.layers(sequence.size)[after].has_weight(state) {
-      weights.body[0].has_weight(start)
+      weights.body.layer(0).has_weight(start)
     }
   }
 
@@ -71,8 +71,8 @@ proof fn body_passes_weight_back<Symbol: Key + Copy + Owned>(
   require 0 <= place <= sequence.size - demands.end_reach
   decreases place
   claim every state in 0..graph.states.size {
-    if graph.leads_to(sequence[..place], state) and weights.body[place].has_weight(state) {
-      weights.body[0].has_weight(start)
+    if graph.leads_to(sequence[..place], state) and weights.body.layer(place).has_weight(state) {
+      weights.body.layer(0).has_weight(start)
     }
   }
 
@@ -83,8 +83,8 @@ proof fn body_passes_weight_back<Symbol: Key + Copy + Owned>(
       demands,
       weights.endings,
       place - 1,
-      weights.body[place - 1],
-      weights.body[place],
+      weights.body.layer(place - 1),
+      weights.body.layer(place),
     )
     body_passes_weight_back(graph, demands, weights, sequence, place - 1)
   }
