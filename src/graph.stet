@@ -24,6 +24,7 @@ pub type Graph<Symbol: Key + Copy + Owned> {
 // that lacks its last symbol, so the next context never reaches further back than this one.
 pub fn Graph.new(chain: Chain<Symbol>) -> Graph<Symbol> {
   claim every sequence: List<Symbol> { result.produces(sequence) == chain.permits(sequence) }
+  claim terminates
 
   runs_by_context = chain.runs_by_context()
   opening: List<Token<Symbol>> = [:boundary]
@@ -37,6 +38,10 @@ pub fn Graph.new(chain: Chain<Symbol>) -> Graph<Symbol> {
       state.stands_for(contexts.keys()[number], chain, symbols.keys(), contexts.keys())
     }
 
+    invariant every known in contexts.keys() { possible_contexts(chain).has(known) }
+    decreases possible_contexts(chain).size - states.size
+
+    proof pigeonhole(contexts.keys(), known => known, possible_contexts(chain))
     context = copy contexts.key_at(states.size)
 
     // Only a chain with no examples has a context that nothing follows.
@@ -73,6 +78,10 @@ fn state_for<Symbol: Key + Copy + Owned>(
 
   claim (old symbols).keys().is_prefix_of(symbols.keys())
   claim (old contexts).keys().is_prefix_of(contexts.keys())
+  claim every known in contexts.keys() {
+    (old contexts).keys().has(known) or possible_contexts(chain).has(known)
+  }
+
   claim result.stands_for(context, chain, symbols.keys(), contexts.keys())
 
   total = chain.count(context)
@@ -80,6 +89,10 @@ fn state_for<Symbol: Key + Copy + Owned>(
   for at, run in runs {
     invariant every edge in edges {
       edge.follows(context, chain, symbols.keys(), contexts.keys())
+    }
+
+    invariant every known in contexts.keys() {
+      (old contexts).keys().has(known) or possible_contexts(chain).has(known)
     }
 
     invariant end.is_zero() == not any done in runs[..at] { done[done.size - 1] is :boundary }
@@ -94,6 +107,7 @@ fn state_for<Symbol: Key + Copy + Owned>(
     match run[run.size - 1] {
       :boundary => end = probability
       :symbol(next) => {
+        proof seen_run_has_possible_context(chain, run)
         symbol = number_of(edit symbols, next)
         target = number_of(edit contexts, chain.context_after(run))
         edges.push(Edge { symbol, target, probability })
@@ -108,6 +122,7 @@ fn state_for<Symbol: Key + Copy + Owned>(
 fn number_of<Item: Key + Copy>(edit items: Set<Item>, item: Item) -> Size {
   from item
   claim (old items).keys().is_prefix_of(items.keys())
+  claim every known in items.keys() { known == item or (old items).keys().has(known) }
   claim result < items.size and items.keys()[result] == item
 
   if items.position(item) is some(number) { return number }

@@ -305,6 +305,8 @@ pub spec fn Chain.is_alphabet(self, symbols: [Symbol]) -> Bool {
 
 internal spec fn Chain.times_seen(self, run: [Token<Symbol>]) -> Int { count_in(@counts, run) }
 
+internal spec fn Chain.seen_runs(self) -> [List<Token<Symbol>>] { @counts.keys() }
+
 internal spec fn Chain.has_seen(self, run: [Token<Symbol>]) -> Bool { count_in(@counts, run) > 0 }
 
 internal spec fn Chain.context_of(self, history: [Token<Symbol>]) -> [Token<Symbol>] {

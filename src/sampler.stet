@@ -59,6 +59,11 @@ pub fn Sampler.new(chain: Chain<Symbol>, demands: Demands<Symbol>) -> Sampler<Sy
       and every sequence: List<Symbol> { result.permits(sequence) == chain.permits(sequence) }
   }
 
+  claim terminates
+
+  // As in `draw`, a probability's scale could only overflow after some 2^56 steps.
+  claim never panics except [Probability.times, probability.normalized]
+
   if chain.is_empty() { fail :no_examples }
   if demands.shortest() > demands.max_length { fail :no_length }
 
@@ -74,6 +79,14 @@ pub fn Sampler.new(chain: Chain<Symbol>, demands: Demands<Symbol>) -> Sampler<Sy
   }
 
   weights = Weights.new(graph, demands)
+  prove is_body_layer(
+    graph,
+    demands,
+    weights.endings,
+    0,
+    weights.body.layer(0),
+    weights.body.layer(1),
+  )
   if weights.total().is_zero() {
     prove every sequence: List<Symbol> {
       not (demands.hold_for(sequence) and graph.produces(sequence))

@@ -60,7 +60,11 @@ pub fn Weights.new<Symbol: Key + Copy + Owned>(
 }
 
 // Returns the probability that the model meets the demands by chance.
-pub fn Weights.total(self) -> Probability { @body.at(0).weights[start] }
+pub fn Weights.total(self) -> Probability {
+  proved require @body.size > 0 and @body.layer(0).weights.size > start
+
+  @body.at(0).weights[start]
+}
 
 fn Body.new<Symbol: Key + Copy + Owned>(
   graph: Graph<Symbol>,
@@ -152,6 +156,10 @@ pub fn weight_through(edge: Edge, allowed: [Bool], next: Layer) -> Probability {
 }
 
 fn weight_through_any(edges: [Edge], allowed: [Bool], next: Layer) -> Probability {
+  proved require every edge in edges {
+    edge.symbol < allowed.size and edge.target < next.weights.size
+  }
+
   claim result.is_zero() == not has_open(edges, allowed, next)
 
   var sum = Probability.zero()
@@ -164,6 +172,7 @@ fn weigh_ending<Symbol: Key + Copy + Owned>(
   demands: Demands<Symbol>,
   length: Int,
 ) -> Ending {
+  proved require demands.end_reach <= length <= demands.max_length
   claim is_ending(graph, demands, length, result)
 
   var layers: List<Layer> = [Layer { allowed: [], weights: graph.states.map(state => state.end) }]
@@ -245,7 +254,7 @@ fn weigh_late_places<Symbol: Key + Copy + Owned>(
 }
 
 fn has_same_weights(a: Layer, b: Layer) -> Bool {
-  require a.weights.size == b.weights.size
+  proved require a.weights.size == b.weights.size
   claim result == identical(a.weights, b.weights)
 
   for state, weight in a.weights {
@@ -263,7 +272,14 @@ fn weigh_body_place<Symbol: Key + Copy + Owned>(
   place: Size,
   next: Layer,
 ) -> Layer {
+  proved require endings.are_for(graph, demands) and place + endings.size <= demands.max_length
+  proved require next.weights.size == graph.states.size
   claim is_body_layer(graph, demands, endings, place, result, next)
+  claim never panics except [Probability.times, probability.normalized]
+
+  prove if place + endings.size >= demands.shortest() {
+    is_ending(graph, demands, place + endings.size, endings.layers(place + endings.size))
+  }
 
   allowed = demands.allowed_among(graph.symbols, place, demands.end_reach)
   weights = List.filled_by(graph.states.size, state => {

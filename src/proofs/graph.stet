@@ -121,3 +121,20 @@ proof fn seen_step_has_edge<Symbol: Key + Copy + Owned>(
   require chain.has_seen(context + [Token<Symbol>.symbol(next)])
   claim any edge in state.edges { symbols.get(edge.symbol) == next }
 }
+
+// A graph has no more states than this has items, however its steps loop.
+spec fn possible_contexts<Symbol: Key + Copy + Owned>(chain: Chain<Symbol>) -> [[Token<Symbol>]] {
+  [chain.context_of([Token<Symbol>.boundary])] + chain.seen_runs().map(run => chain.context_of(run))
+}
+
+proof fn seen_run_has_possible_context<Symbol: Key + Copy + Owned>(
+  chain: Chain<Symbol>,
+  run: [Token<Symbol>],
+) {
+  require chain.has_seen(run)
+  claim possible_contexts(chain).has(chain.context_of(run))
+
+  if chain.seen_runs().find(run) is some(at) {
+    prove possible_contexts(chain)[at + 1] == chain.context_of(run)
+  }
+}
