@@ -4,7 +4,7 @@
 part proofs/graph
 
 import ./model { Chain, Token, context_is_enough, framed, opened }
-import ./probability { Probability }
+import ./probability { Probability, product_of }
 
 pub const start = 0
 
@@ -20,10 +20,20 @@ pub type Graph<Symbol: Key + Copy + Owned> {
   claim @states.size > start
   claim every state in @states { state.stays_within(@symbols.size, @states.size) }
 
+  // A sequence has at most one path, so none is weighed twice.
+  claim @symbols.all_distinct(symbol => symbol)
+  claim every state in @states { state.edges.all_distinct(edge => edge.symbol) }
+
 // A state can forget all that came before its context. If a context is trusted, then so is the one
 // that lacks its last symbol, so the next context never reaches further back than this one.
 pub fn Graph.new(chain: Chain<Symbol>) -> Graph<Symbol> {
   claim every sequence: List<Symbol> { result.produces(sequence) == chain.permits(sequence) }
+  claim every sequence: List<Symbol> {
+    if chain.permits(sequence) {
+      identical(result.probability_of(sequence), chain.probability_of(sequence))
+    }
+  }
+
   claim terminates
 
   runs_by_context = chain.runs_by_context()
@@ -49,9 +59,20 @@ pub fn Graph.new(chain: Chain<Symbol>) -> Graph<Symbol> {
     states.push(state_for(chain, context, runs, edit symbols, edit contexts))
   }
 
+  prove symbols.keys().all_distinct(symbol => symbol)
   graph = Graph { symbols: symbols.keys(), states }
+  prove graph.symbols.all_distinct(symbol => symbol)
+  prove graph.stands_for(chain, contexts.keys())
   prove every sequence: List<Symbol> { graph.produces(sequence) == chain.permits(sequence) } by {
     produces_what_is_permitted(graph, chain, contexts.keys(), sequence)
+  }
+
+  prove every sequence: List<Symbol> {
+    if chain.permits(sequence) {
+      identical(graph.probability_of(sequence), chain.probability_of(sequence))
+    }
+  } by {
+    keeps_probabilities(graph, chain, contexts.keys(), sequence)
   }
 
   graph
@@ -72,6 +93,7 @@ fn state_for<Symbol: Key + Copy + Owned>(
     chain.has_seen(run) and run.size > 0 and run[..run.size - 1] == context
   }
 
+  proved require runs.all_distinct(run => run)
   proved require every next: Token<Symbol> {
     if chain.has_seen(context + [next]) { runs.has(context + [next]) }
   }
@@ -93,6 +115,13 @@ fn state_for<Symbol: Key + Copy + Owned>(
 
     invariant every known in contexts.keys() {
       (old contexts).keys().has(known) or possible_contexts(chain).has(known)
+    }
+
+    invariant end.is_zero() or identical(end, chain.probability_of_step(context, :boundary))
+    invariant not end.is_zero() or identical(end, Probability.zero())
+    invariant edges.all_distinct(edge => edge.symbol)
+    invariant every edge in edges {
+      runs[..at].has(context + [Token<Symbol>.symbol(symbols.keys()[edge.symbol])])
     }
 
     invariant end.is_zero() == not any done in runs[..at] { done[done.size - 1] is :boundary }
@@ -154,4 +183,30 @@ pub spec fn Graph.produces(self, sequence: [Symbol]) -> Bool {
   any state in 0..@states.size {
     @leads_to(sequence, state) and not @states[state].end.is_zero()
   }
+}
+
+// The product of the probabilities on a sequence's path, and of ending where that stops.
+pub spec fn Graph.probability_of(self, sequence: [Symbol]) -> Probability {
+  state = @states.get(@state_after(sequence)) else return Probability.zero()
+  product_of(@probability_along(sequence), state.end)
+}
+
+pub spec fn Graph.probability_along(self, beginning: [Symbol]) -> Probability {
+  last = beginning.last() else return Probability.one()
+  earlier = beginning[..beginning.size - 1]
+  edge = @edge_for(@state_after(earlier), last) else return Probability.zero()
+  product_of(@probability_along(earlier), edge.probability)
+}
+
+// The state that a beginning's path comes to, or -1 if it has no path.
+pub spec fn Graph.state_after(self, beginning: [Symbol]) -> Int {
+  last = beginning.last() else return start
+  edge = @edge_for(@state_after(beginning[..beginning.size - 1]), last) else return -1
+  edge.target
+}
+
+pub spec fn Graph.edge_for(self, state: Int, symbol: Symbol) -> Edge? {
+  if not (0 <= state < @states.size) { return none }
+  at = @states[state].edges.find_where(edge => @symbols.get(edge.symbol) == symbol) else return none
+  @states[state].edges[at]
 }

@@ -2,7 +2,7 @@
 
 part proofs/model
 
-import ./probability { Probability }
+import ./probability { Probability, product_of }
 
 // A sequence is counted with a boundary on each side of it, so that how it starts and how it ends
 // are learned in the same way as its other steps.
@@ -110,11 +110,13 @@ pub fn Chain.evidence(self, beginning: [Symbol], next: Symbol?) -> Evidence {
 // Returns the probability that the model, with no demands, produces exactly this sequence.
 pub fn Chain.probability(self, sequence: [Symbol]) -> Probability {
   claim result.is_zero() == not @permits(sequence)
+  claim identical(result, @probability_of(sequence))
 
   tokens = tokens_of(sequence)
   var product = Probability.one()
   for last in 1..tokens.size {
     invariant product.is_zero() == not @permits_steps(tokens[..last])
+    invariant identical(product, @probability_of_steps(tokens[..last]))
 
     evidence = @evidence_for_last(tokens[..last + 1])
     product = product.times(Probability.of(evidence.count, evidence.total))
@@ -170,6 +172,7 @@ internal fn Chain.runs_by_context(self) -> Map<[Token<Symbol>], List<[Token<Symb
     }
   }
 
+  claim every _, runs in result { runs.all_distinct(run => run) }
   claim every run: List<Token<Symbol>> {
     if @has_seen(run) and run.size > 0 {
       result.get(run[..run.size - 1]) is some(runs) and runs.has(run)
@@ -182,6 +185,10 @@ internal fn Chain.runs_by_context(self) -> Map<[Token<Symbol>], List<[Token<Symb
       every done in runs {
         @has_seen(done) and done.size > 0 and done[..done.size - 1] == context
       }
+    }
+
+    invariant every _, runs in groups {
+      runs.all_distinct(done => done) and every done in runs { not _rest.has(done) }
     }
 
     invariant every done, _ in @counts {
@@ -276,6 +283,27 @@ internal spec fn Chain.permits_steps(self, tokens: [Token<Symbol>]) -> Bool {
 internal spec fn Chain.permits_last(self, tokens: [Token<Symbol>]) -> Bool {
   last = tokens.last() else return false
   @has_seen(@context_of(tokens[..tokens.size - 1]) + [last])
+}
+
+// A sequence's probability is the product of those of its steps, including its start and its end.
+pub spec fn Chain.probability_of(self, sequence: [Symbol]) -> Probability {
+  @probability_of_steps(framed(sequence))
+}
+
+internal spec fn Chain.probability_of_steps(self, tokens: [Token<Symbol>]) -> Probability {
+  if tokens.size <= 1 { return Probability.one() }
+
+  history = tokens[..tokens.size - 1]
+  step = @probability_of_step(@context_of(history), tokens[tokens.size - 1])
+  product_of(@probability_of_steps(history), step)
+}
+
+internal spec fn Chain.probability_of_step(
+  self,
+  context: [Token<Symbol>],
+  next: Token<Symbol>,
+) -> Probability {
+  Probability.of(@times_seen(context + [next]), @times_seen(context))
 }
 
 // Whether these are the numbers behind a step. Chain's own claim ties each to the examples.

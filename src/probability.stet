@@ -97,3 +97,10 @@ fn normalized(fraction: F64, scale: Int) -> Probability {
 }
 
 fn six_digits(number: F64) -> Text { printf.format_double(number, 'g', 6) }
+
+// The claims use these names for the operations above, with their rounding. A definition needs a
+// value for every input, so each is zero where a scale would overflow and the code would panic.
+
+internal spec fn product_of(a: Probability, b: Probability) -> Probability {
+  if a.times(b) returns _ { a.times(b) } else { Probability.zero() }
+}

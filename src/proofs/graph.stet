@@ -1,6 +1,7 @@
 part of graph
 
-// Whether a state has just the steps that the chain permits after a context.
+// Whether a state has just the steps that the chain permits after a context, each of them once and
+// with its probability.
 spec fn State.stands_for<Symbol: Key + Copy + Owned>(
   self,
   context: [Token<Symbol>],
@@ -9,6 +10,8 @@ spec fn State.stands_for<Symbol: Key + Copy + Owned>(
   contexts: [[Token<Symbol>]],
 ) -> Bool {
   @end.is_zero() == not chain.has_seen(context + [Token<Symbol>.boundary])
+    and identical(@end, chain.probability_of_step(context, :boundary))
+    and @edges.all_distinct(edge => edge.symbol)
     and (every edge in @edges { edge.follows(context, chain, symbols, contexts) })
     and every next: Symbol {
       if chain.has_seen(context + [Token<Symbol>.symbol(next)]) {
@@ -26,7 +29,10 @@ spec fn Edge.follows<Symbol: Key + Copy + Owned>(
 ) -> Bool {
   if @symbol >= symbols.size or @target >= contexts.size { return false }
   run = context + [Token<Symbol>.symbol(symbols[@symbol])]
-  chain.has_seen(run) and contexts[@target] == chain.context_of(run) and not @probability.is_zero()
+  chain.has_seen(run)
+    and contexts[@target] == chain.context_of(run)
+    and not @probability.is_zero()
+    and identical(@probability, chain.probability_of_step(context, :symbol(symbols[@symbol])))
 }
 
 spec fn Graph.stands_for(self, chain: Chain<Symbol>, contexts: [[Token<Symbol>]]) -> Bool {
@@ -57,6 +63,13 @@ proof fn one_more_token<Symbol: Key + Copy + Owned>(
   require history.size > 0
   claim chain.permits_steps(history + [next])
     == (chain.permits_steps(history) and chain.has_seen(chain.context_of(history) + [next]))
+  claim identical(
+    chain.probability_of_steps(history + [next]),
+    product_of(
+      chain.probability_of_steps(history),
+      chain.probability_of_step(chain.context_of(history), next),
+    ),
+  )
 }
 
 proof fn paths_follow_contexts<Symbol: Key + Copy + Owned>(
@@ -106,6 +119,46 @@ proof fn paths_follow_contexts<Symbol: Key + Copy + Owned>(
     }
   } else {
     prove graph.leads_to(beginning, start)
+  }
+}
+
+proof fn keeps_probabilities<Symbol: Key + Copy + Owned>(
+  graph: Graph<Symbol>,
+  chain: Chain<Symbol>,
+  contexts: [[Token<Symbol>]],
+  sequence: [Symbol],
+) {
+  require graph.stands_for(chain, contexts) and chain.permits(sequence)
+  claim identical(graph.probability_of(sequence), chain.probability_of(sequence))
+
+  prove framed(sequence) == opened(sequence) + [Token<Symbol>.boundary]
+
+  one_more_token(chain, opened(sequence), :boundary)
+  paths_keep_probabilities(graph, chain, contexts, sequence)
+}
+
+proof fn paths_keep_probabilities<Symbol: Key + Copy + Owned>(
+  graph: Graph<Symbol>,
+  chain: Chain<Symbol>,
+  contexts: [[Token<Symbol>]],
+  beginning: [Symbol],
+) {
+  require graph.stands_for(chain, contexts) and chain.permits_steps(opened(beginning))
+  claim contexts.get(graph.state_after(beginning)) == chain.context_of(opened(beginning))
+  claim identical(graph.probability_along(beginning), chain.probability_of_steps(opened(beginning)))
+
+  if beginning.last() is some(last) {
+    earlier = beginning[..beginning.size - 1]
+    next = Token<Symbol>.symbol(last)
+    prove opened(beginning) == opened(earlier) + [next]
+    one_more_token(chain, opened(earlier), next)
+    paths_keep_probabilities(graph, chain, contexts, earlier)
+    context_is_enough(chain, opened(earlier), next)
+    state = graph.state_after(earlier)
+    seen_step_has_edge(graph.states[state], contexts[state], chain, graph.symbols, contexts, last)
+    prove graph.edge_for(state, last) is some(edge)
+      and graph.symbols.get(edge.symbol) == last
+      and edge.follows(contexts[state], chain, graph.symbols, contexts)
   }
 }
 
