@@ -3,6 +3,7 @@
 import random { Rng }
 import ./src/demands { Demands }
 import ./src/model { Chain, counts_add_up, same_examples_same_chain }
+import ./src/probability { quotient_of }
 import ./src/sampler { Sampler }
 
 // An example that was just learned can always be forgotten, which leaves the chain as it was.
@@ -48,4 +49,19 @@ pub fn weigh_then_draw(chain: Chain<Int>, demands: Demands<Int>, edit rng: Rng) 
 
   sampler = Sampler.new(chain, demands) catch _ { return none }
   sampler.draw(edit rng).symbols
+}
+
+// A draw reports just what the chain says of its sequence, and divides that by the probability of
+// the demands.
+pub fn draw_then_score(chain: Chain<Int>, demands: Demands<Int>, edit rng: Rng) -> ProofOnly<Bool> {
+  claim if succeeds { result }
+
+  sampler = Sampler.new(chain, demands)
+  draw = sampler.draw(edit rng)
+  score = chain.probability(draw.symbols)
+  total = sampler.probability_of_demands()
+  proof_only(
+    identical(draw.model_probability, score)
+      and identical(draw.probability, quotient_of(score, total))
+  )
 }

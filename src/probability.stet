@@ -104,3 +104,11 @@ fn six_digits(number: F64) -> Text { printf.format_double(number, 'g', 6) }
 internal spec fn product_of(a: Probability, b: Probability) -> Probability {
   if a.times(b) returns _ { a.times(b) } else { Probability.zero() }
 }
+
+pub spec fn quotient_of(part: Probability, whole: Probability) -> Probability {
+  if not whole.is_zero() and part.given(whole) returns _ {
+    part.given(whole)
+  } else {
+    Probability.zero()
+  }
+}

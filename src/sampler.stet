@@ -6,7 +6,7 @@ import random { Rng }
 import ./demands { Demands, Position, hold_place_by_place }
 import ./graph { Edge, Graph, start }
 import ./model { Chain }
-import ./probability { Probability }
+import ./probability { Probability, product_of, quotient_of }
 import ./weights { Layer, Weights, has_open, is_body_layer, is_ending, is_open, weight_through }
 
 // Why no sequence can be drawn. If several reasons apply, the first of them is given.
@@ -59,6 +59,14 @@ pub fn Sampler.new(chain: Chain<Symbol>, demands: Demands<Symbol>) -> Sampler<Sy
       and every sequence: List<Symbol> { result.permits(sequence) == chain.permits(sequence) }
   }
 
+  claim if succeeds {
+    every sequence: List<Symbol> {
+      if chain.permits(sequence) {
+        identical(result.model_probability(sequence), chain.probability_of(sequence))
+      }
+    }
+  }
+
   claim terminates
 
   // As in `draw`, a probability's scale could only overflow after some 2^56 steps.
@@ -101,13 +109,21 @@ pub fn Sampler.new(chain: Chain<Symbol>, demands: Demands<Symbol>) -> Sampler<Sy
 }
 
 // Returns the probability that the model would meet the demands by chance, which is never zero.
-pub fn Sampler.probability_of_demands(self) -> Probability { @weights.total() }
+pub fn Sampler.probability_of_demands(self) -> Probability {
+  claim not result.is_zero() and identical(result, @total_weight())
+
+  @weights.total()
+}
 
 // Draws a sequence that meets the demands. It only takes steps that have some weight, so it never
 // meets a dead end or has to start again.
 pub fn Sampler.draw(self, edit rng: Rng) -> Draw<Symbol> {
   claim @demands.hold_for(result.symbols) and @permits(result.symbols)
   claim not result.probability.is_zero() and not result.model_probability.is_zero()
+
+  // Every sequence's probability is divided by the same number, so they keep their proportions.
+  claim identical(result.model_probability, @model_probability(result.symbols))
+  claim identical(result.probability, quotient_of(result.model_probability, @total_weight()))
   claim terminates
 
   // A probability's scale could overflow, but only after some 2^56 steps.
@@ -119,6 +135,7 @@ pub fn Sampler.draw(self, edit rng: Rng) -> Draw<Symbol> {
     invariant walk.symbols.size < @weights.body.size
       and @weights.body.layer(walk.symbols.size).has_weight(walk.state)
       and @graph.leads_to(walk.symbols, walk.state)
+    invariant walk.is_on(@graph)
     decreases @weights.body.size - walk.symbols.size
 
     walk.follow(@graph, edge)
@@ -129,7 +146,7 @@ pub fn Sampler.draw(self, edit rng: Rng) -> Draw<Symbol> {
   prove is_ending(@graph, @demands, length, ending)
   for after in reverse 0..@weights.endings.size {
     invariant walk.symbols.size == length - after and ending[after].has_weight(walk.state)
-    invariant walk.state < @graph.states.size
+    invariant walk.state < @graph.states.size and walk.is_on(@graph)
     invariant @graph.leads_to(walk.symbols, walk.state) and not walk.probability.is_zero()
     invariant every at, symbol in walk.symbols { @demands.allow_at(symbol, at, length - 1 - at) }
 
@@ -156,9 +173,12 @@ type Walk<Symbol: Key + Copy + Owned> {
 fn Walk.follow(edit self, graph: Graph<Symbol>, edge: Edge) {
   proved require @state < graph.states.size and graph.states[@state].has_edge(edge)
   proved require graph.leads_to(@symbols, @state) and not edge.probability.is_zero()
+  proved require @is_on(graph)
+  claim @is_on(graph)
   claim @symbols == old @symbols + [graph.symbols[edge.symbol]] and @state == edge.target
   claim graph.leads_to(@symbols, @state) and @probability.is_zero() == (old @probability).is_zero()
 
+  proof edge_is_the_only_one(graph, @state, edge)
   @symbols.push(graph.symbols[edge.symbol])
   @state = edge.target
   @probability = @probability.times(edge.probability)
@@ -208,3 +228,18 @@ fn Sampler.choose(self, state: Size, here: Layer, next: Layer, roll: F64) -> Edg
 
 // Whether the chain permitted a sequence when this sampler was made.
 pub spec fn Sampler.permits(self, sequence: [Symbol]) -> Bool { @graph.produces(sequence) }
+
+// The probability that the chain gave a sequence when this sampler was made.
+pub spec fn Sampler.model_probability(self, sequence: [Symbol]) -> Probability {
+  @graph.probability_of(sequence)
+}
+
+pub spec fn Sampler.total_weight(self) -> Probability {
+  @weights.body.layer(0).weights.get(start) else Probability.zero()
+}
+
+// Whether a walk has the state and the probability of its symbols' path.
+spec fn Walk.is_on(self, graph: Graph<Symbol>) -> Bool {
+  @state == graph.state_after(@symbols)
+    and identical(@probability, graph.probability_along(@symbols))
+}
