@@ -105,6 +105,10 @@ internal spec fn product_of(a: Probability, b: Probability) -> Probability {
   if a.times(b) returns _ { a.times(b) } else { Probability.zero() }
 }
 
+internal spec fn sum_of(a: Probability, b: Probability) -> Probability {
+  if a.plus(b) returns _ { a.plus(b) } else { Probability.zero() }
+}
+
 pub spec fn quotient_of(part: Probability, whole: Probability) -> Probability {
   if not whole.is_zero() and part.given(whole) returns _ {
     part.given(whole)

@@ -8,7 +8,7 @@
 
 import ./demands { Demands }
 import ./graph { Edge, Graph, start }
-import ./probability { Probability }
+import ./probability { Probability, product_of, sum_of }
 
 // One place in a sequence.
 pub data Layer {
@@ -139,6 +139,8 @@ pub fn Endings.for_length(self, length: Int) -> [Layer] {
 // Returns the probability of leaving the body at this place and state, and then meeting the
 // demands.
 pub fn Endings.weight_at(self, place: Int, state: Int) -> Probability {
+  claim identical(result, @weight_of_beginning(place, state))
+
   length = place + @size
   if length < @shortest { Probability.zero() } else { @for_length(length)[@size].weights[state] }
 }
@@ -147,6 +149,7 @@ pub fn Endings.weight_at(self, place: Int, state: Int) -> Probability {
 pub fn weight_through(edge: Edge, allowed: [Bool], next: Layer) -> Probability {
   require edge.symbol < allowed.size, edge.target < next.weights.size
   claim result.is_zero() == not is_open(edge, allowed, next)
+  claim identical(result, weight_of_edge(edge, allowed, next))
 
   if allowed[edge.symbol] {
     edge.probability.times(next.weights[edge.target])
@@ -161,9 +164,15 @@ fn weight_through_any(edges: [Edge], allowed: [Bool], next: Layer) -> Probabilit
   }
 
   claim result.is_zero() == not has_open(edges, allowed, next)
+  claim identical(result, weight_of_edges(edges, allowed, next))
 
   var sum = Probability.zero()
-  for edge in edges { sum = sum.plus(weight_through(edge, allowed, next)) }
+  for at, edge in edges {
+    invariant identical(sum, weight_of_edges(edges[..at], allowed, next))
+
+    sum = sum.plus(weight_through(edge, allowed, next))
+  }
+
   sum
 }
 
@@ -291,7 +300,7 @@ fn weigh_body_place<Symbol: Key + Copy + Owned>(
 }
 
 // The claims are written in terms of these definitions, which are never compiled. They say which
-// weights are zero, and leave the sizes of the others to the tests.
+// weights are zero, and that each is the sum over all the ways to go on from its place and state.
 
 pub spec fn Weights.are_for<Symbol: Key + Copy + Owned>(
   self,
@@ -362,6 +371,28 @@ pub spec fn has_open(edges: [Edge], allowed: [Bool], next: Layer) -> Bool {
   any edge in edges { is_open(edge, allowed, next) }
 }
 
+pub spec fn Endings.weight_of_beginning(self, place: Int, state: Int) -> Probability {
+  if place + @size < @shortest { return Probability.zero() }
+  first = @layers(place + @size).get(@size) else return Probability.zero()
+  first.weights.get(state) else Probability.zero()
+}
+
+pub spec fn weight_of_edge(edge: Edge, allowed: [Bool], next: Layer) -> Probability {
+  if allowed.get(edge.symbol) == true and next.weights.get(edge.target) is some(onward) {
+    product_of(edge.probability, onward)
+  } else {
+    Probability.zero()
+  }
+}
+
+pub spec fn weight_of_edges(edges: [Edge], allowed: [Bool], next: Layer) -> Probability {
+  last = edges.last() else return Probability.zero()
+  sum_of(
+    weight_of_edges(edges[..edges.size - 1], allowed, next),
+    weight_of_edge(last, allowed, next),
+  )
+}
+
 pub spec fn is_place<Symbol: Key + Copy + Owned>(
   graph: Graph<Symbol>,
   demands: Demands<Symbol>,
@@ -389,6 +420,26 @@ pub spec fn is_body_layer<Symbol: Key + Copy + Owned>(
       layer.has_weight(number)
         == (endings.can_begin(place, number) or has_open(state.edges, layer.allowed, next))
     }
+    and has_body_sums(graph, endings, place, layer, next)
+}
+
+pub spec fn has_body_sums<Symbol: Key + Copy + Owned>(
+  graph: Graph<Symbol>,
+  endings: Endings,
+  place: Int,
+  layer: Layer,
+  next: Layer,
+) -> Bool {
+  opaque
+  layer.weights.size == graph.states.size and every number, state in graph.states {
+    identical(
+      layer.weights[number],
+      sum_of(
+        endings.weight_of_beginning(place, number),
+        weight_of_edges(state.edges, layer.allowed, next),
+      ),
+    )
+  }
 }
 
 pub spec fn is_dead_end<Symbol: Key + Copy + Owned>(graph: Graph<Symbol>, layer: Layer) -> Bool {
@@ -421,11 +472,23 @@ pub spec fn is_ending_layer<Symbol: Key + Copy + Owned>(
     and every number, state in graph.states {
       layer.has_weight(number) == has_open(state.edges, layer.allowed, next)
     }
+    and has_ending_sums(graph, layer, next)
+}
+
+pub spec fn has_ending_sums<Symbol: Key + Copy + Owned>(
+  graph: Graph<Symbol>,
+  layer: Layer,
+  next: Layer,
+) -> Bool {
+  opaque
+  layer.weights.size == graph.states.size and every number, state in graph.states {
+    identical(layer.weights[number], weight_of_edges(state.edges, layer.allowed, next))
+  }
 }
 
 pub spec fn is_stop<Symbol: Key + Copy + Owned>(graph: Graph<Symbol>, layer: Layer) -> Bool {
   layer.weights.size == graph.states.size
-    and every number, state in graph.states { layer.has_weight(number) == not state.end.is_zero() }
+    and every number, state in graph.states { identical(layer.weights[number], state.end) }
 }
 
 // Once an ending lies beyond the positions that are counted from the start, moving it further out
@@ -457,4 +520,18 @@ proof fn layer_is_shared<Symbol: Key + Copy + Owned>(
   require is_body_layer(graph, demands, endings, place, layer, next)
   require identical(layer.weights, next.weights)
   claim is_body_layer(graph, demands, endings, earlier, layer, layer)
+
+  prove every state in graph.states {
+    identical(
+      weight_of_edges(state.edges, layer.allowed, layer),
+      weight_of_edges(state.edges, layer.allowed, next),
+    )
+  } by {
+    only_weights_matter(state.edges, layer.allowed, layer, next)
+  }
+}
+
+proof fn only_weights_matter(edges: [Edge], allowed: [Bool], a: Layer, b: Layer) {
+  require identical(a.weights, b.weights)
+  claim identical(weight_of_edges(edges, allowed, a), weight_of_edges(edges, allowed, b))
 }
