@@ -120,6 +120,16 @@ fn ten_draws(chain: Chain<Letter>) -> List<List<Letter>> {
   List.filled_by(10, _ => sampler.draw(edit rng).symbols)
 }
 
+test "a sampler isn't affected by later changes to its chain or its demands" {
+  var chain = chain_of(["ab"]), demands = Demands<Char>.new(0, 9), rng = random.new(1)
+  sampler = Sampler.new(chain, demands)
+  chain.forget(['a', 'b'])
+  chain.learn(['c'])
+  demands.end_with(['c'])
+  expect sampler.draw(edit rng).symbols == ['a', 'b'] and sampler.demands.are_met_by(['a', 'b'])
+  expect Sampler.new(chain, demands).draw(edit rng).symbols == ['c']
+}
+
 data Note { pitch: Int, tie: Bool? }
 
 test "a symbol can be a record, or an optional" {

@@ -1,7 +1,7 @@
 // A slow, plain version of the package, which the other tests compare it with. It shares none of
 // the package's logic: it keeps no counts, and searches the examples' text for every answer.
 
-import chains { Chain, Demands, Settings }
+import chains { Chain, Demands, Position, Settings }
 import random { Rng }
 
 // The model, for words of lowercase letters. Here "^" stands for a start, and "$" for an end.
@@ -118,15 +118,21 @@ pub data Wishes { min_length: Small, extra_length: Small, list: List<Wish> }
 
 pub data Wish { from_end: Bool, offset: Small, barred: Letter? }
 
+pub fn Wish.position(self) -> Position {
+  if @from_end { :from_end(@offset) } else { :from_start(@offset) }
+}
+
+// Returns true if no wish bars this letter at that one's position.
+pub fn Wishes.allow(self, at: Wish, letter: Letter) -> Bool {
+  not @list.any(wish => wish.position() == at.position() and wish.barred == letter)
+}
+
 // Returns the real demands for the same wishes.
 pub fn Wishes.demands(self) -> Demands<Letter> {
   var demands = Demands<Letter>.new(@min_length, @min_length + @extra_length)
   for wish in @list {
     letters = Letter.all.filter(letter => wish.barred != letter)
-    demands.restrict(
-      if wish.from_end { :from_end(wish.offset) } else { :from_start(wish.offset) },
-      letters,
-    )
+    demands.restrict(wish.position(), letters)
   }
 
   demands

@@ -32,6 +32,25 @@ test "a refusal says why" {
   expect Sampler.new(chain, demands) fails :no_length
 }
 
+test "a refusal gives the first reason that's true" (plain: Reference, wishes: Wishes) {
+  longest = wishes.min_length + wishes.extra_length
+  learned = plain.examples.flatten()
+  barren = wishes.list.filter(wish => not learned.any(letter => wishes.allow(wish, letter)))
+  _ = Sampler.new(plain.chain(), wishes.demands()) catch reason {
+    if plain.examples.is_empty() {
+      expect reason == :no_examples
+    } else if wishes.list.any(wish => wish.offset >= longest) {
+      expect reason == :no_length
+    } else if barren.is_empty() {
+      expect reason == :no_sequence
+    } else {
+      expect barren.any(wish => reason == :no_symbol(wish.position()))
+    }
+
+    return
+  }
+}
+
 fn wording(reason: Impossible) -> Text { "{reason}" }
 
 test wording {
