@@ -38,11 +38,11 @@ pub fn Pattern.demands(self) -> Demands<Char> {
 
 // Returns the probability that the model's word fits the pattern.
 pub fn Pattern.probability(self, corpus: Corpus) -> F64 {
-  var sum = 0.0, known = Map<Text, List<u8>>()
+  var sum = 0.0, known = Map<Text, List<u8>>(), ends = Map<Text, Text>()
   for length in @min_length..=@max_length {
     if @slots.any(slot => slot.offset >= length) { continue }
 
-    // Beginnings are added together if they agree as far back as a step may look.
+    // Beginnings are added together if they agree in all that can affect a later step.
     var beginnings = Map.of_pairs([(copy "^", 1.0)])
     for at in 0..=length {
       var longer = Map<Text, F64>()
@@ -50,9 +50,9 @@ pub fn Pattern.probability(self, corpus: Corpus) -> F64 {
         followers = known.get_or_insert_by(history, () => corpus.followers(corpus.context(history)))
         for next in followers {
           if not @allows(next, at, length) { continue }
-          recent = "{history}{Char(next)}"
-          longer.get_or_insert(recent.last_bytes(corpus.max_context), 0.0) += probability
-            / F64(followers.size)
+          whole = "{history}{Char(next)}"
+          recent = ends.get_or_insert_by(whole, () => telling_end(corpus, whole))
+          longer.get_or_insert(recent, 0.0) += probability / F64(followers.size)
         }
       }
 
@@ -65,6 +65,13 @@ pub fn Pattern.probability(self, corpus: Corpus) -> F64 {
   sum
 }
 
+// Drops what's further back than a step may look, and what no word has, since that's no evidence.
+fn telling_end(corpus: Corpus, history: Str) -> Text {
+  var end = history.last_bytes(corpus.max_context)
+  while not corpus.words.any(word => "^{word}".contains(end)) { end = end[1..] }
+  end
+}
+
 fn Pattern.allows(self, next: u8, at: Int, length: Int) -> Bool {
   if at == length or next == '$' { return at == length and next == '$' }
   @slots.all(slot => {
@@ -75,7 +82,7 @@ fn Pattern.allows(self, next: u8, at: Int, length: Int) -> Bool {
 
 // Returns made-up words of up to 48 letters, and demands that the first of them meets.
 pub fn long_case(edit rng: Rng) -> (Corpus, Pattern) {
-  corpus = Corpus.made_up(edit rng, longest_context: 4)
+  corpus = Corpus.made_up(edit rng, longest_context: 6)
   pattern = Pattern.around(corpus.words[0], edit rng)
   (corpus, pattern)
 }
