@@ -27,13 +27,7 @@ pub fn counts_make_the_total(
   claim result
 
   var sum = chain.evidence(beginning, none).count
-  for at, symbol in alphabet {
-    invariant sum
-      == chain.count_after(beginning, none)
-        + alphabet[..at].sum(done => chain.count_after(beginning, done))
-
-    sum += chain.evidence(beginning, symbol).count
-  }
+  for symbol in alphabet { sum += chain.evidence(beginning, symbol).count }
 
   proof counts_add_up(chain, beginning, alphabet)
   sum == chain.evidence(beginning, next).total

@@ -43,11 +43,11 @@ pub fn Graph.new(chain: Chain<Symbol>) -> Graph<Symbol> {
 
   while states.size < contexts.size {
     invariant states.size <= contexts.size and contexts.size > start
-    invariant contexts.keys()[start] == chain.context_of(opening)
     invariant every number, state in states {
       state.stands_for(contexts.keys()[number], chain, symbols.keys(), contexts.keys())
     }
 
+    // No context is numbered twice, and there are only so many that a step could lead to.
     invariant every known in contexts.keys() { possible_contexts(chain).has(known) }
     decreases possible_contexts(chain).size - states.size
 
@@ -61,7 +61,6 @@ pub fn Graph.new(chain: Chain<Symbol>) -> Graph<Symbol> {
 
   prove symbols.keys().all_distinct(symbol => symbol)
   graph = Graph { symbols: symbols.keys(), states }
-  prove graph.symbols.all_distinct(symbol => symbol)
   prove graph.stands_for(chain, contexts.keys())
   prove every sequence: List<Symbol> { graph.produces(sequence) == chain.permits(sequence) } by {
     produces_what_is_permitted(graph, chain, contexts.keys(), sequence)
@@ -136,7 +135,6 @@ fn state_for<Symbol: Key + Copy + Owned>(
     match run[run.size - 1] {
       :boundary => end = probability
       :symbol(next) => {
-        proof seen_run_has_possible_context(chain, run)
         symbol = number_of(edit symbols, next)
         target = number_of(edit contexts, chain.context_after(run))
         edges.push(Edge { symbol, target, probability })

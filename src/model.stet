@@ -141,12 +141,7 @@ internal fn Chain.context_after(self, history: [Token<Symbol>]) -> [Token<Symbol
   claim result == @context_of(history)
 
   var size = min(history.size, @settings.max_context)
-  while size > 0 and not @trusts(history.last_items(size)) {
-    invariant @trusted_size(history, size)
-      == @trusted_size(history, min(history.size, @settings.max_context))
-
-    size -= 1
-  }
+  while size > 0 and not @trusts(history.last_items(size)) { size -= 1 }
 
   history.last_items(size)
 }

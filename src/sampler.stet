@@ -87,14 +87,6 @@ pub fn Sampler.new(chain: Chain<Symbol>, demands: Demands<Symbol>) -> Sampler<Sy
   }
 
   weights = Weights.new(graph, demands)
-  prove is_body_layer(
-    graph,
-    demands,
-    weights.endings,
-    0,
-    weights.body.layer(0),
-    weights.body.layer(1),
-  )
   if weights.total().is_zero() {
     prove every sequence: List<Symbol> {
       not (demands.hold_for(sequence) and graph.produces(sequence))
@@ -178,7 +170,6 @@ fn Walk.follow(edit self, graph: Graph<Symbol>, edge: Edge) {
   claim @symbols == old @symbols + [graph.symbols[edge.symbol]] and @state == edge.target
   claim graph.leads_to(@symbols, @state) and @probability.is_zero() == (old @probability).is_zero()
 
-  proof edge_is_the_only_one(graph, @state, edge)
   @symbols.push(graph.symbols[edge.symbol])
   @state = edge.target
   @probability = @probability.times(edge.probability)

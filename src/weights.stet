@@ -79,7 +79,6 @@ fn Body.new<Symbol: Key + Copy + Owned>(
   late = weigh_late_places(graph, demands, endings, first_late, size)
   var early = List.filled(first_late, Layer { allowed: [], weights: [] })
   for place in reverse 0..first_late {
-    invariant early.size == first_late
     invariant every done in place..first_late {
       is_body_layer(
         graph,
@@ -228,9 +227,6 @@ fn weigh_late_places<Symbol: Key + Copy + Owned>(
   ]
   for place in reverse first..size {
     invariant layers.size == size - place + 1 and is_dead_end(graph, layers[0])
-    invariant every done in place..size {
-      is_body_layer(graph, demands, endings, done, layers[size - done], layers[size - done - 1])
-    }
 
     layers.push(weigh_body_place(graph, demands, endings, place, layers[layers.size - 1]))
     if has_same_weights(layers[layers.size - 1], layers[layers.size - 2]) {
@@ -520,18 +516,4 @@ proof fn layer_is_shared<Symbol: Key + Copy + Owned>(
   require is_body_layer(graph, demands, endings, place, layer, next)
   require identical(layer.weights, next.weights)
   claim is_body_layer(graph, demands, endings, earlier, layer, layer)
-
-  prove every state in graph.states {
-    identical(
-      weight_of_edges(state.edges, layer.allowed, layer),
-      weight_of_edges(state.edges, layer.allowed, next),
-    )
-  } by {
-    only_weights_matter(state.edges, layer.allowed, layer, next)
-  }
-}
-
-proof fn only_weights_matter(edges: [Edge], allowed: [Bool], a: Layer, b: Layer) {
-  require identical(a.weights, b.weights)
-  claim identical(weight_of_edges(edges, allowed, a), weight_of_edges(edges, allowed, b))
 }

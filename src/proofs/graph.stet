@@ -131,9 +131,6 @@ proof fn keeps_probabilities<Symbol: Key + Copy + Owned>(
   require graph.stands_for(chain, contexts) and chain.permits(sequence)
   claim identical(graph.probability_of(sequence), chain.probability_of(sequence))
 
-  prove framed(sequence) == opened(sequence) + [Token<Symbol>.boundary]
-
-  one_more_token(chain, opened(sequence), :boundary)
   paths_keep_probabilities(graph, chain, contexts, sequence)
 }
 
@@ -151,7 +148,6 @@ proof fn paths_keep_probabilities<Symbol: Key + Copy + Owned>(
     earlier = beginning[..beginning.size - 1]
     next = Token<Symbol>.symbol(last)
     prove opened(beginning) == opened(earlier) + [next]
-    one_more_token(chain, opened(earlier), next)
     paths_keep_probabilities(graph, chain, contexts, earlier)
     context_is_enough(chain, opened(earlier), next)
     state = graph.state_after(earlier)
@@ -178,16 +174,4 @@ proof fn seen_step_has_edge<Symbol: Key + Copy + Owned>(
 // A graph has no more states than this has items, however its steps loop.
 spec fn possible_contexts<Symbol: Key + Copy + Owned>(chain: Chain<Symbol>) -> [[Token<Symbol>]] {
   [chain.context_of([Token<Symbol>.boundary])] + chain.seen_runs().map(run => chain.context_of(run))
-}
-
-proof fn seen_run_has_possible_context<Symbol: Key + Copy + Owned>(
-  chain: Chain<Symbol>,
-  run: [Token<Symbol>],
-) {
-  require chain.has_seen(run)
-  claim possible_contexts(chain).has(chain.context_of(run))
-
-  if chain.seen_runs().find(run) is some(at) {
-    prove possible_contexts(chain)[at + 1] == chain.context_of(run)
-  }
 }

@@ -83,22 +83,12 @@ pub proof fn counts_add_up<Symbol: Key + Copy + Owned>(
   context = chain.context_of(opened(beginning))
   limit = chain.settings.max_context
   examples = chain.examples.entry_list()
-  prove context.size <= 1 or context[context.size - 1] is :symbol(_)
   prove every example in examples {
     example.value * sightings(framed(example.key), context + [Token<Symbol>.boundary], limit)
         + alphabet.sum(symbol => share_of_count(example, context, symbol, limit))
       == example.value * sightings(framed(example.key), context, limit)
   } by {
-    prove chain.times_learned(example.key) > 0
     counts_add_up_in_example(example, context, alphabet, limit)
-  }
-
-  prove every symbol in alphabet {
-    chain.count_after(beginning, symbol)
-      == examples.sum(example => share_of_count(example, context, symbol, limit))
-  } by {
-    prove chain.count_after(beginning, symbol)
-      == sightings_in_all(chain.examples, context + [Token<Symbol>.symbol(symbol)], limit)
   }
 
   sum_by_rows_or_columns(
@@ -135,6 +125,8 @@ proof fn counts_add_up_in_example<Symbol: Key + Copy + Owned>(
 
   tokens = framed(example.key)
   followers_add_up_in(tokens, context, alphabet, limit)
+
+  // An example has a boundary at each end, so that lemma's two exceptions cancel out.
   prove is_end_of(tokens, context) == is_end_of(tokens[..1], context)
   sum_scaled(
     alphabet,
@@ -165,15 +157,10 @@ proof fn followers_add_up_in<Symbol: Key + Copy + Owned>(
   if tokens.size > 1 {
     earlier = tokens[..tokens.size - 1]
     followers_add_up_in(earlier, context, alphabet, limit)
-    prove every next: Token<Symbol> {
-      is_end_of(tokens, context + [next])
-        == (is_end_of(earlier, context) and tokens[tokens.size - 1] == next)
-    }
 
     if is_end_of(earlier, context)
         and tokens[tokens.size - 1] is :symbol(last)
         and alphabet.find(last) is some(at) {
-      only_key(alphabet, symbol => symbol, at)
       sum_differs_at(
         alphabet,
         at,

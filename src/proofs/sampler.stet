@@ -89,14 +89,3 @@ proof fn body_passes_weight_back<Symbol: Key + Copy + Owned>(
     body_passes_weight_back(graph, demands, weights, sequence, place - 1)
   }
 }
-
-proof fn edge_is_the_only_one<Symbol: Key + Copy + Owned>(
-  graph: Graph<Symbol>,
-  state: Size,
-  edge: Edge,
-) {
-  require state < graph.states.size and graph.states[state].has_edge(edge)
-  claim edge.symbol < graph.symbols.size
-    and graph.edge_for(state, graph.symbols[edge.symbol]) is some(found)
-    and identical(found, edge)
-}
