@@ -9,6 +9,10 @@
   under the model alone.
 - **How exact is "exactly"?** Whether a sequence is possible is decided exactly. Probabilities are
   rounded as 64-bit floats are, but never to zero.
+- **Should demands that need too much memory be refused?** Here they aren't, since rule 4 forbids
+  refusing possible demands, and the spec gives no limit. A huge maximum length costs no more than
+  an ample one, but that can still be gigabytes for a large chain. A huge minimum length, or a
+  restricted position that far out, runs the caller's program out of memory.
 
 ## Rules that must always hold
 1. Every result has a length in my range, and an allowed symbol at each position that I chose.
@@ -22,6 +26,8 @@
 
 ## Other rules
 - A draw may repeat an example, or an earlier draw.
+- If several reasons for a refusal apply, it gives the first of `:no_examples`, `:no_length`,
+  `:no_symbol` and `:no_sequence`.
 - The empty sequence can be an example, and can be drawn if the range includes 0.
 - A sampler isn't affected by later changes to its chain or its demands.
 - The same calls and the same seed give the same draws. Chains that got the same examples in another

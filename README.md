@@ -72,9 +72,9 @@ each of those lengths also weighs its own ending.
 
 The maximum length can be `Size.largest()`, for "any". Weighing stops once more room would change no
 weight, which is typically after 35 times the examples' mean length. That's cheap for names, but for
-a thousand melodies of a thousand notes it took 3 GB, so give a large chain the length that you want.
-Every place up to the minimum length and the restricted positions is always weighed. If the weights
-don't fit in memory, the program stops, as it does when any list is too large.
+a thousand melodies of a thousand notes it took 3 GB, so give a large chain the length that you
+want. Every place up to the minimum length and the restricted positions is always weighed. If the
+weights don't fit in memory, the program stops, as it does when any list is too large.
 
 bench/main.stet times a million symbols. On one core, learning them took 0.15 to 0.4 s, making a
 sampler 0.01 to 1.1 s, and drawing a thousand sequences 0.4 to 100 ms, in at most 420 MB.
@@ -83,17 +83,34 @@ sampler 0.01 to 1.1 s, and drawing a thousand sequences 0.4 to 100 ms, in at mos
 - Every draw has a length in the range and an allowed symbol at each restricted position, and takes
   only steps that the model permits.
 - Demands are refused only if no permitted sequence meets them. Otherwise every draw finishes, and
-  its probabilities aren't zero. It can't panic, unless a probability's exponent overflows 64 bits.
+  its probabilities aren't zero.
+- Making a sampler finishes, for any chain and any demands. Neither that nor a draw can panic,
+  unless a probability's exponent overflows 64 bits.
 - A chain's counts are exactly those of the examples that it holds, so forgetting an example leaves
   the counts that it would have had without it. `forget` is refused just when the example isn't
   held, and then changes nothing.
+- `evidence` uses the longest context that the settings trust, and returns how often the examples
+  have that context and that step. The counts of all that can follow a context add up to its total.
+- A sequence's probability is the product of count / total over its steps. A draw's
+  `model_probability` is that, to the last bit, and its `probability` is that divided by
+  `probability_of_demands()`. So the reported probabilities keep the model's proportions.
+- Each weight that guides a draw is the sum, over every allowed way to go on, of that step's
+  probability times the weight that it leads to. No step is left out or counted twice, and that
+  also holds where weighing stopped early. `probability_of_demands()` is the weight of the start.
 
 The proofs are checked for Int, and mostly for Char, Text and a variant too. They assume that memory
-doesn't run out.
+doesn't run out and that no exponent overflows, and they don't say how long a call takes. Their
+sums, products and quotients are the package's own, with its rounding.
 
 ## What's only tested
-- That valid sequences keep their relative probabilities, and that the reported ones are right. The
-  tests compare them with a plain version that lists every sequence, to 12 digits, and tally draws.
-  Probabilities are rounded as floats are, and each choice is made with 53 random bits.
-- That making a sampler finishes, which reason a refusal gives, and the numbers that `evidence`
-  returns.
+- That a sequence is really drawn with the probability that it reports. Each choice turns 53 random
+  bits into a step, and the proofs only say that this step is a valid one. The tests measure each
+  choice's share of the rolls, on sequences of 1,500 symbols too, and tally the draws of short ones.
+- That the weights come to the total probability of the valid sequences, with little lost to
+  rounding. The tests compare it, and the draws' probabilities, with two plain versions to 12
+  digits. One lists every sequence of up to 6 symbols from 3 letters. The other works forward, on up
+  to 53 symbols from 26 letters.
+- That a `Probability` rounds just as a float would if its exponent had no limit, and what its
+  `to_float()`, `ln()` and text give.
+- That weighing stops early when the maximum length is huge.
+- Which reason a refusal gives, its text, and the default settings.
