@@ -47,8 +47,7 @@ pub type Sampler<Symbol: Key + Copy + Owned> {
   claim @weights.are_for(@graph, @demands) and @weights.body.layer(0).has_weight(start)
 
 // Weighs every way of meeting the demands, and fails if there's none. The maximum length can be
-// huge, but the program stops if the weights don't fit in memory. README.md says how many there
-// are.
+// huge, but the program stops if the weights don't fit in memory. README.md gives their size.
 pub fn Sampler.new(chain: Chain<Symbol>, demands: Demands<Symbol>) -> Sampler<Symbol>
     fails Impossible {
   // Demands are never refused if some sequence could meet them, however unlikely it is.
