@@ -1,0 +1,44 @@
+#!/bin/bash
+# Adds the package to a new program, as a user would, and releases that. The package's own tests
+# can't show that this works, since a release may prove the package's claims again for the user's
+# symbols.
+set -euo pipefail
+
+package=$PWD
+folder=$(mktemp -d)
+trap 'rm -rf "$folder"' EXIT
+cd "$folder"
+stet new user tool empty
+cd user
+stet add "$package" local/chains
+
+cat > src/main.stet <<'STET'
+import local/chains { Chain, Demands, Sampler }
+import random
+
+// Makes each of the package's calls, and prints whether the only example is drawn.
+fn try_out<Symbol: Key + Copy + Owned>(first: Symbol, last: Symbol) {
+  example: List<Symbol> = [first, last]
+  var chain = Chain<Symbol>.new(), demands = Demands<Symbol>.new(0, 9), rng = random.new(1)
+  chain.learn(example)
+  chain.learn([last])
+  chain.forget([last])
+  demands.start_with([first])
+  demands.end_with([last])
+
+  sampler = Sampler.new(chain, demands)
+  draw = sampler.draw(edit rng)
+  is_right = draw.symbols == example
+    and demands.are_met_by(example)
+    and chain.evidence(example, none).count == 1
+    and chain.probability(example) == sampler.probability_of_demands()
+  Console.print("{is_right}")
+}
+
+fn main() {
+  try_out<List<Int>>([60, 64, 67], [55, 59, 62])
+}
+STET
+
+stet release
+test "$(out/main | sort -u)" = true
