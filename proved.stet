@@ -45,6 +45,23 @@ pub fn weigh_then_draw(chain: Chain<Int>, demands: Demands<Int>, edit rng: Rng) 
   sampler.draw(edit rng).symbols
 }
 
+// The same holds where each symbol is a list. A user whose claims rely on ours proves them again
+// for their own symbols, and lists are the hardest, since a proof's lists have no limits.
+pub fn weigh_then_draw_lists(
+  chain: Chain<List<Int>>,
+  demands: Demands<List<Int>>,
+  edit rng: Rng,
+) -> List<List<Int>>? {
+  claim if result is some(drawn) {
+    demands.hold_for(drawn) and chain.permits(drawn)
+  } else {
+    every sequence: List<List<Int>> { not (demands.hold_for(sequence) and chain.permits(sequence)) }
+  }
+
+  sampler = Sampler.new(chain, demands) catch _ { return none }
+  sampler.draw(edit rng).symbols
+}
+
 // A draw reports just what the chain says of its sequence, and divides that by the probability of
 // the demands.
 pub fn draw_then_score(chain: Chain<Int>, demands: Demands<Int>, edit rng: Rng) -> ProofOnly<Bool> {

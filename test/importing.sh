@@ -16,6 +16,9 @@ cat > src/main.stet <<'STET'
 import local/chains { Chain, Demands, Sampler }
 import random
 
+data Note { pitch: Int }
+type Page = home | search(Text)
+
 // Makes each of the package's calls, and prints whether the only example is drawn.
 fn try_out<Symbol: Key + Copy + Owned>(first: Symbol, last: Symbol) {
   example: List<Symbol> = [first, last]
@@ -36,9 +39,18 @@ fn try_out<Symbol: Key + Copy + Owned>(first: Symbol, last: Symbol) {
 }
 
 fn main() {
+  try_out<Bool>(true, false)
+  try_out<Text>("do", "re")
+  try_out<Int?>(1, none)
+  try_out<(Int, Text)>((1, "do"), (2, "re"))
   try_out<List<Int>>([60, 64, 67], [55, 59, 62])
+  try_out<List<Text>>(["once", "upon"], [])
+  try_out<Note>(Note { pitch: 60 }, Note { pitch: 62 })
+  try_out<Page>(:home, :search("hats"))
 }
 STET
 
-stet release
+# A program that states no claims has none of ours to prove, so no proof can fail for its symbols.
+stet release | tee release.txt
+if grep -q '^Proved' release.txt; then exit 1; fi
 test "$(out/main | sort -u)" = true
