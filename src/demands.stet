@@ -146,7 +146,10 @@ pub spec fn Demands.hold_for(self, sequence: [Symbol]) -> Bool {
   }
 }
 
-pub spec fn symbol_at<Symbol: Exact>(sequence: [Symbol], position: Position) -> Symbol? {
+pub spec fn symbol_at<Symbol: Key + Copy + Owned>(
+  sequence: [Symbol],
+  position: Position,
+) -> Symbol? {
   match position {
     :from_start(n) => if n < sequence.size { sequence[n] } else { none }
     :from_end(n) => if n < sequence.size { sequence[sequence.size - 1 - n] } else { none }

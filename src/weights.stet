@@ -60,7 +60,8 @@ pub fn Weights.new<Symbol: Key + Copy + Owned>(
 }
 
 // Returns the probability that the model meets the demands by chance.
-pub fn Weights.total(self) -> Probability {
+// If this were `pub`, every importer would have to prove its requirement, and all that it rests on.
+internal fn Weights.total(self) -> Probability {
   proved require @body.size > 0 and @body.layer(0).weights.size > start
 
   @body.at(0).weights[start]
