@@ -95,6 +95,16 @@ test "the maximum length may be as large as a Size can be" {
   expect Sampler.new(chain, demands) fails :no_sequence
 }
 
+test "a length or a position far beyond what the chain can produce is refused" {
+  chain = chain_of(["ab"])
+  far = each(1 << 40, Size.largest() - 1)
+  expect Sampler.new(chain, Demands<Char>.new(far, far)) fails :no_sequence
+
+  var demands = Demands<Char>.new(0, Size.largest())
+  demands.restrict(:from_start(far), ['a'])
+  expect Sampler.new(chain, demands) fails :no_sequence
+}
+
 test "with no demands and no real maximum, the model's sequences add up to 1" (seed: u64) {
   var rng = random.new(seed)
   chain = Corpus.made_up(edit rng, longest_context: 4).chain()
