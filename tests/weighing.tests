@@ -1,4 +1,4 @@
-import chains { Demands, Impossible, Sampler, Settings }
+import chains { Demands, Impossible, Position, Sampler, Settings }
 import math
 import random
 import ./reference { Corpus, Reference, Wishes, chain_of, is_close }
@@ -103,6 +103,26 @@ test "a length or a position far beyond what the chain can produce is refused" {
   var demands = Demands<Char>.new(0, Size.largest())
   demands.restrict(:from_start(far), ['a'])
   expect Sampler.new(chain, demands) fails :no_sequence
+}
+
+test "if a chain can't produce some length or more, any demand for more is refused" (
+  seed: u64,
+  beyond: Size,
+) {
+  var rng = random.new(seed)
+  chain = Corpus.made_up(edit rng, longest_context: 20).chain()
+  near = rng.below(100)
+  far = min(near + beyond, Size.largest() - 1)
+  _ = Sampler.new(chain, Demands<Char>.new(near, Size.largest())) catch _ {
+    expect Sampler.new(chain, Demands<Char>.new(far, Size.largest())) fails :no_sequence
+    for position in [Position.from_start(far), Position.from_end(far)] {
+      var demands = Demands<Char>.new(0, Size.largest())
+      demands.restrict(position, "abcdefghijklmnopqrstuvwxyz".char_list())
+      expect Sampler.new(chain, demands) fails :no_sequence | :no_symbol(_)
+    }
+
+    return
+  }
 }
 
 test "with no demands and no real maximum, the model's sequences add up to 1" (seed: u64) {
