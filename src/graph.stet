@@ -77,6 +77,67 @@ pub fn Graph.new(chain: Chain<Symbol>) -> Graph<Symbol> {
   graph
 }
 
+// Returns the length of the longest sequence, or none if the steps loop, so that there's no
+// longest.
+pub fn Graph.longest(self) -> Size? {
+  claim if result is some(length) {
+    every sequence: List<Symbol> {
+      if @produces(sequence) { sequence.size <= length }
+    }
+  }
+
+  depths = depths_of(@states)
+  for number, state in @states {
+    if state.edges.any(edge => depths[edge.target] <= depths[number]) { return none }
+  }
+
+  prove every sequence: List<Symbol> {
+    every state in 0..@states.size {
+      if @leads_to(sequence, state) { sequence.size <= depths[state] }
+    }
+  } by {
+    paths_go_deeper(self, depths, sequence)
+  }
+
+  depths.max()
+}
+
+// Returns the most steps that it can take to come to each state. A state's depth is settled once
+// all of the edges into it have been followed, so one that's on a loop, or after one, stays at 0.
+fn depths_of(states: [State]) -> List<Size> {
+  proved require states.size > start
+  proved require every state in states {
+    every edge in state.edges { edge.target < states.size }
+  }
+
+  claim result.size == states.size
+
+  var unfollowed = List.filled(states.size, 0)
+  for target in states.flat_map(state => state.edges.map(edge => edge.target)) {
+    unfollowed[target] += 1
+  }
+
+  var depths: List<Size> = List.filled(states.size, 0)
+  var settled: List<Size> = if unfollowed[start] == 0 { [start] } else { [] }
+  for depth in 0..states.size {
+    var next = List<Size>()
+    for state in settled {
+      depths[state] = depth
+      for edge in states[state].edges {
+        if unfollowed[edge.target] > 1 {
+          unfollowed[edge.target] -= 1
+        } else {
+          next.push(edge.target)
+        }
+      }
+    }
+
+    settled = next
+  }
+
+  depths
+}
+
 // Returns a context's state, given the runs that carry it one token further. Any symbol or context
 // that it newly leads to is numbered.
 fn state_for<Symbol: Key + Copy + Owned>(

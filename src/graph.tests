@@ -34,3 +34,15 @@ test "a context gets no state if a longer one always takes its place" {
   graph = Graph.new(chain_of(["abc"], Settings { min_evidence: 1 }))
   expect graph.states.size == 4 and graph.symbols == ['a', 'b', 'c']
 }
+
+fn longest_for(words: [Str], max_context: Size) -> Size? {
+  Graph.new(chain_of(words, Settings { max_context, min_evidence: 1 })).longest()
+}
+
+test "the longest sequence may join several examples, and there's none if the steps loop" {
+  expect longest_for([""], 1) == 0
+  expect longest_for(["ad", "abc", "cde"], 1) == 5
+  expect longest_for(["abab"], 3) == 4
+  expect longest_for(["abab"], 2) is none
+  expect longest_for(["ab"], 0) is none
+}

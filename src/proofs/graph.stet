@@ -171,6 +171,26 @@ proof fn seen_step_has_edge<Symbol: Key + Copy + Owned>(
   claim any edge in state.edges { symbols.get(edge.symbol) == next }
 }
 
+// If every edge leads deeper, no path is longer than the depth that it comes to.
+proof fn paths_go_deeper<Symbol: Key + Copy + Owned>(
+  graph: Graph<Symbol>,
+  depths: [Size],
+  beginning: [Symbol],
+) {
+  require depths.size == graph.states.size
+  require every number, state in graph.states {
+    every edge in state.edges { depths[edge.target] > depths[number] }
+  }
+
+  claim every state in 0..graph.states.size {
+    if graph.leads_to(beginning, state) { beginning.size <= depths[state] }
+  }
+
+  if beginning.size > 0 {
+    paths_go_deeper(graph, depths, beginning[..beginning.size - 1])
+  }
+}
+
 // A graph has no more states than this has items, however its steps loop.
 spec fn possible_contexts<Symbol: Key + Copy + Owned>(chain: Chain<Symbol>) -> [[Token<Symbol>]] {
   [chain.context_of([Token<Symbol>.boundary])] + chain.seen_runs().map(run => chain.context_of(run))
