@@ -1,5 +1,5 @@
-import ../tests/reference { chain_of }
-import ./model { Settings }
+import ../tests/reference { Letter, Wishes, chain_of, sequences_up_to }
+import ./model { Chain, Settings }
 
 test "joining a long start to a long ending weighs one ending, even with no minimum length" {
   var demands = Demands<Char>.new(0, 1000)
@@ -7,4 +7,20 @@ test "joining a long start to a long ending weighs one ending, even with no mini
   demands.end_with("cd".repeat(100).char_list())
   graph = Graph.new(chain_of(["ababcdcd"], Settings { max_context: 1 }))
   expect Weights.new(graph, demands).endings.by_length.sum(ending => ending.size) == 201
+}
+
+test "an ending is weighed just for the lengths at which the positions agree" (wishes: Wishes) {
+  demands = wishes.demands()
+  if demands.shortest() > demands.max_length or demands.position_without(Letter.all) is not none {
+    return
+  }
+
+  var chain = Chain<Letter>.new()
+  chain.learn(Letter.all)
+  endings = Endings.new(Graph.new(chain), demands)
+  valid = sequences_up_to(demands.max_length).filter(sequence => wishes.are_met_by(sequence))
+  for length in demands.shortest()..=demands.max_length {
+    expect endings.for_length(length).is_empty()
+      == not valid.any(sequence => sequence.size == length)
+  }
 }
