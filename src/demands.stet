@@ -86,6 +86,22 @@ pub fn Demands.are_met_by(self, sequence: [Symbol]) -> Bool {
 // Returns the least length from `min_length` up that has all of the restricted positions.
 internal fn Demands.shortest(self) -> Int { max(@min_length, max(@start_reach, @end_reach)) }
 
+// Returns true if, at this length, a position from the start is also one from the end, and no
+// symbol is allowed by both.
+internal fn Demands.clash_at(self, length: Size) -> Bool {
+  claim if result { @rule_out(length) and length < @start_reach + @end_reach }
+
+  for position, symbols in @allowed {
+    :from_start(before) = position else continue
+    after = Size.of(length - 1 - before) else continue
+    if @allowed.get(:from_end(after)) is some(others) and not symbols.has_any(others) {
+      return true
+    }
+  }
+
+  false
+}
+
 // Says which of these symbols may stand at a place that has this many others before and after it.
 internal fn Demands.allowed_among(
   self,
@@ -154,6 +170,10 @@ pub spec fn symbol_at<Symbol: Key + Copy + Owned>(
     :from_start(n) => if n < sequence.size { sequence[n] } else { none }
     :from_end(n) => if n < sequence.size { sequence[sequence.size - 1 - n] } else { none }
   }
+}
+
+internal spec fn Demands.rule_out(self, length: Int) -> Bool {
+  every sequence: List<Symbol> { sequence.size != length or not @hold_for(sequence) }
 }
 
 // Whether a symbol may stand at a place that has this many others before and after it.

@@ -7,7 +7,10 @@ import ./demands { Demands, Position, hold_place_by_place }
 import ./graph { Edge, Graph, start }
 import ./model { Chain }
 import ./probability { Probability, product_of, quotient_of }
-import ./weights { Layer, Weights, has_open, is_body_layer, is_ending, is_open, weight_through }
+import ./weights {
+  Layer, Weights, has_open, is_body_layer, is_ending, is_ending_or_ruled_out, is_open,
+  weight_through,
+}
 
 // Why no sequence can be drawn. If several reasons apply, the first of them is given.
 pub type Impossible =
@@ -193,7 +196,7 @@ fn Sampler.next_in_body(self, place: Size, state: Size, roll: F64) -> Edge? {
 
   spec length = place + @weights.endings.size
   prove if length >= @demands.shortest() {
-    is_ending(@graph, @demands, length, @weights.endings.layers(length))
+    is_ending_or_ruled_out(@graph, @demands, length, @weights.endings.layers(length))
   }
 
   here = @weights.body.at(place)

@@ -20,7 +20,8 @@ pub data Layer {
   weights: List<Probability>,
 }
 
-// An ending's layers, by how many symbols are left. The first has the weights of stopping.
+// An ending's layers, by how many symbols are left. The first has the weights of stopping. It has
+// none if the positions from the two ends clash at its length.
 pub type Ending = List<Layer>
 
 pub type Endings {
@@ -118,7 +119,7 @@ fn Endings.new<Symbol: Key + Copy + Owned>(
   for length in shortest..last_distinct + 1 {
     invariant by_length.size == length - shortest
 
-    by_length.push(weigh_ending(graph, demands, length))
+    by_length.push(if demands.clash_at(length) { [] } else { weigh_ending(graph, demands, length) })
   }
 
   prove every length in last_distinct + 1..demands.max_length + 1 {
@@ -142,7 +143,8 @@ pub fn Endings.weight_at(self, place: Int, state: Int) -> Probability {
   claim identical(result, @weight_of_beginning(place, state))
 
   length = place + @size
-  if length < @shortest { Probability.zero() } else { @for_length(length)[@size].weights[state] }
+  if length < @shortest or @for_length(length).is_empty() { return Probability.zero() }
+  @for_length(length)[@size].weights[state]
 }
 
 // Returns the probability of taking an edge and then going on to meet the demands.
@@ -284,7 +286,12 @@ fn weigh_body_place<Symbol: Key + Copy + Owned>(
   claim never panics except [Probability.times, probability.normalized]
 
   prove if place + endings.size >= demands.shortest() {
-    is_ending(graph, demands, place + endings.size, endings.layers(place + endings.size))
+    is_ending_or_ruled_out(
+      graph,
+      demands,
+      place + endings.size,
+      endings.layers(place + endings.size),
+    )
   }
 
   allowed = demands.allowed_among(graph.symbols, place, demands.end_reach)
@@ -339,7 +346,7 @@ pub spec fn Endings.are_for<Symbol: Key + Copy + Owned>(
     and @shortest <= demands.max_length
     and @by_length.size - 1 <= max(0, demands.start_reach + demands.end_reach - @shortest)
     and every length in @shortest..demands.max_length + 1 {
-      is_ending(graph, demands, length, @layers(length))
+      is_ending_or_ruled_out(graph, demands, length, @layers(length))
     }
 }
 
@@ -455,6 +462,19 @@ pub spec fn is_ending<Symbol: Key + Copy + Owned>(
     and every after in 0..demands.end_reach {
       is_ending_layer(graph, demands, length, after, layers[after + 1], layers[after])
     }
+}
+
+pub spec fn is_ending_or_ruled_out<Symbol: Key + Copy + Owned>(
+  graph: Graph<Symbol>,
+  demands: Demands<Symbol>,
+  length: Int,
+  layers: [Layer],
+) -> Bool {
+  if layers.size == 0 {
+    demands.rule_out(length)
+  } else {
+    is_ending(graph, demands, length, layers)
+  }
 }
 
 pub spec fn is_ending_layer<Symbol: Key + Copy + Owned>(

@@ -56,6 +56,16 @@ test "draws follow the plain version, however the positions from each end overla
   expect check_draws(tangled(), wishes, 1000) > 1
 }
 
+test "draws follow the plain version if the positions clash at one of the lengths" {
+  from_start = each(0..3)
+  list: List<Wish> = [
+    Wish { from_end: false, offset: from_start, barred: :a },
+    Wish { from_end: false, offset: from_start, barred: :c },
+    Wish { from_end: true, offset: each(0..3), barred: :b },
+  ]
+  expect check_draws(tangled(), Wishes { min_length: 2, extra_length: 4, list }, 1000) > 1
+}
+
 test "a great many draws keep the sequences' relative probabilities" {
   list: List<Wish> = each(
     [],
