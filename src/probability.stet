@@ -9,6 +9,7 @@ const bits_per_scale = 256
 const scale_up = F64(2).powi(bits_per_scale)
 const scale_down = 1.0 / scale_up
 const scale_of_zero = -1
+const last_scale_of_floats = 1074 / bits_per_scale  // The smallest F64 is 2^-1074.
 
 // The value is fraction * scale_down^scale, where scale_down < fraction <= 1. Zero has a scale of
 // its own, so whether something is possible never depends on a float.
@@ -31,6 +32,7 @@ pub fn Probability.is_zero(self) -> Bool { @scale == scale_of_zero }
 
 // Returns the nearest F64, which is 0 below about 1e-323. To compare those, use `ln`.
 pub fn Probability.to_float(self) -> F64 {
+  if @scale > last_scale_of_floats { return 0.0 }
   if @scale <= 0 { @fraction } else { @fraction.ldexp(-bits_per_scale * @scale) }
 }
 
@@ -58,7 +60,7 @@ internal fn Probability.is_same_as(self, other: Probability) -> Bool {
 
 internal fn Probability.times(self, other: Probability) -> Probability {
   if @is_zero() or other.is_zero() { return Probability.zero() }
-  normalized(@fraction * other.fraction, @scale + other.scale)
+  normalized(@fraction * other.fraction, add_scales(@scale, other.scale))
 }
 
 // Adds the probabilities of two events that can't both happen.
@@ -90,11 +92,14 @@ fn normalized(fraction: F64, scale: Int) -> Probability {
   if fraction > 1.0 {
     Probability { fraction: fraction * scale_down, scale: scale - 1 }
   } else if fraction <= scale_down {
-    Probability { fraction: fraction * scale_up, scale: scale + 1 }
+    Probability { fraction: fraction * scale_up, scale: add_scales(scale, 1) }
   } else {
     Probability { fraction, scale }
   }
 }
+
+// An overflow here is the only panic that the claims allow. It would take some 2^56 steps.
+fn add_scales(a: Int, b: Int) -> Int { a + b }
 
 fn six_digits(number: F64) -> Text { printf.format_double(number, 'g', 6) }
 

@@ -26,6 +26,11 @@ test "sums and quotients are exact on both sides of each change of scale" {
   expect sum.given(halved(n)).to_float() == 0.5 + F64(0.5).ldexp(-gap)
 }
 
+test "even the smallest floats are converted exactly" {
+  n = each(1023, 1024, 1074, 1075, 1279, 1280)
+  expect halved(n).to_float() == F64(1).ldexp(-n)
+}
+
 test "a term that's far smaller leaves a sum as it was" {
   expect halved(3).plus(halved(each(100, 300, 600, 5000))) == halved(3)
 }

@@ -72,9 +72,7 @@ pub fn Sampler.new(chain: Chain<Symbol>, demands: Demands<Symbol>) -> Sampler<Sy
   }
 
   claim terminates
-
-  // As in `draw`, a probability's scale could only overflow after some 2^56 steps.
-  claim never panics except [Probability.times, probability.normalized]
+  claim never panics except [probability.add_scales]
 
   if chain.is_empty() { fail :no_examples }
   if demands.shortest() > demands.max_length { fail :no_length }
@@ -132,9 +130,7 @@ pub fn Sampler.draw(self, edit rng: Rng) -> Draw<Symbol> {
   claim identical(result.model_probability, @model_probability(result.symbols))
   claim identical(result.probability, quotient_of(result.model_probability, @total_weight()))
   claim terminates
-
-  // A probability's scale could overflow, but only after some 2^56 steps.
-  claim never panics except [Probability.times, Probability.to_float, probability.normalized]
+  claim never panics except [probability.add_scales]
 
   var walk = Walk<Symbol> { symbols: [], state: start, probability: Probability.one() }
   while @next_in_body(walk.symbols.size, walk.state, rng.float()) is some(edge) {

@@ -283,7 +283,7 @@ fn weigh_body_place<Symbol: Key + Copy + Owned>(
   proved require endings.are_for(graph, demands) and place + endings.size <= demands.max_length
   proved require next.weights.size == graph.states.size
   claim is_body_layer(graph, demands, endings, place, result, next)
-  claim never panics except [Probability.times, probability.normalized]
+  claim never panics except [probability.add_scales]
 
   prove if place + endings.size >= demands.shortest() {
     is_ending_or_ruled_out(
