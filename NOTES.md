@@ -8,11 +8,14 @@
 - **Which probability does a draw report?** Both: among the sequences that meet the demands, and
   under the model alone.
 - **How exact is "exactly"?** Whether a sequence is possible is decided exactly. Probabilities are
-  rounded as 64-bit floats are, but never to zero.
+  rounded as 64-bit floats are, but never to zero. Each choice in a draw is fair to about 1 in 2^53,
+  so a step that's rarer than that may never be taken.
 - **Should demands that need too much memory be refused?** Here they aren't, since rule 4 forbids
-  refusing possible demands, and the spec gives no limit. A huge maximum length costs no more than
-  an ample one, but that can still be gigabytes for a large chain. A huge minimum length, or a
-  restricted position that far out, runs the caller's program out of memory.
+  refusing possible demands, and the spec gives no limit. So the caller's program stops. The
+  alternative is a limit that the caller sets, and a `:too_large` refusal. It would matter to anyone
+  who passes on lengths from strangers. README.md's section on cost has the cases. One of them
+  breaks rule 4: if the chain's steps loop, and a huge minimum length or position is impossible for
+  some other reason, memory runs out before that's reported.
 
 ## Rules that must always hold
 1. Every result has a length in my range, and an allowed symbol at each position that I chose.

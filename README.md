@@ -41,6 +41,7 @@ demo/main.stet invents names, a tune and click paths. Build it with
 | `chain.learn(example)` | Counts an example. One that's learned twice counts twice. |
 | `chain.forget(example)` | Undoes one `learn`, or fails with `NotLearned`. |
 | `chain.times_learned(example)` | Says how many times an example is held. Use it to tell whether a draw is new. |
+| `chain.is_empty()` | Says whether it holds no examples. |
 | `chain.probability(sequence)` | Returns a sequence's probability under the model. |
 | `chain.evidence(beginning, next)` | Returns the counts behind one step. A `next` of none is the end. |
 | `Demands<T>.new(min, max)` | Demands a length in this range, including both ends. |
@@ -68,13 +69,20 @@ was seen often enough, and the start of a sequence takes up one place in it.
 ## Cost
 Make a sampler once, and draw from it many times. It keeps 16 bytes for each context at each place
 that it weighs. If the shortest lengths let the positions from the start and from the end overlap,
-each of those lengths also weighs its own ending.
+each of those lengths also weighs its own ending, unless the positions clash there. Fixed starts and
+endings nearly always do, but two lone positions don't. On the benchmark's melodies, one that was 200
+from each end took 3.9 GB, which a minimum length of 402 would avoid.
 
 The maximum length can be `Size.largest()`, for "any". Weighing stops once more room would change no
 weight, which is typically after 35 times the examples' mean length. That's cheap for names, but for
 a thousand melodies of a thousand notes it took 3 GB, so give a large chain the length that you
-want. Every place up to the minimum length and the restricted positions is always weighed. If the
-weights don't fit in memory, the program stops, as it does when any list is too large.
+want. Demands for more than the chain's longest sequence are refused at once, but a chain whose
+steps loop has no longest. Then every place up to the minimum length and the restricted positions is
+weighed, even if the demands turn out to be impossible. If the weights don't fit in memory, the
+program stops, as it does when any list is too large.
+
+Keep `max_context` short, since a chain's memory grows with its square. With no limit, one example
+of a thousand symbols took 1.6 GB.
 
 bench/main.stet times a million symbols. On one core, learning them took 0.15 to 0.4 s, making a
 sampler 0.01 to 1.1 s, and drawing a thousand sequences 0.4 to 100 ms, in at most 420 MB.
@@ -98,9 +106,10 @@ sampler 0.01 to 1.1 s, and drawing a thousand sequences 0.4 to 100 ms, in at mos
   probability times the weight that it leads to. No step is left out or counted twice, and that
   also holds where weighing stopped early. `probability_of_demands()` is the weight of the start.
 
-The proofs are checked for Int, and mostly for Char, Text and a variant too. They assume that memory
-doesn't run out and that no exponent overflows, and they don't say how long a call takes. Their
-sums, products and quotients are the package's own, with its rounding.
+The proofs are checked for Int, and mostly for Char, Text, a list and a variant too. They assume
+that memory doesn't run out and that no exponent overflows, and they don't say how long a call
+takes. Their sums, products and quotients are the package's own, with its rounding. Your release
+only has to prove them again if your own claims rely on them.
 
 ## What's only tested
 - That a sequence is really drawn with the probability that it reports. Each choice turns 53 random
@@ -112,5 +121,7 @@ sums, products and quotients are the package's own, with its rounding.
   to 53 symbols from 26 letters.
 - That a `Probability` rounds just as a float would if its exponent had no limit, and what its
   `to_float()`, `ln()` and text give.
-- That weighing stops early when the maximum length is huge.
+- That weighing stops early when the maximum length is huge, and is skipped for clashing positions
+  and for demands beyond the chain's longest sequence.
+- That a program can add the package and be released, with each of eight kinds of symbol.
 - Which reason a refusal gives, its text, and the default settings.
