@@ -89,15 +89,7 @@ pub fn Sampler.new(chain: Chain<Symbol>, demands: Demands<Symbol>) -> Sampler<Sy
   }
 
   // Weighing would find this too, but only after it had made a layer for every place.
-  if graph.longest() is some(longest) and longest < demands.shortest() {
-    prove every sequence: List<Symbol> {
-      not (demands.hold_for(sequence) and graph.produces(sequence))
-    } by {
-      hold_place_by_place(demands, sequence)
-    }
-
-    fail :no_sequence
-  }
+  if graph.longest() is some(longest) and longest < demands.shortest() { fail :no_sequence }
 
   weights = Weights.new(graph, demands)
   if weights.total().is_zero() {

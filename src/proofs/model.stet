@@ -168,6 +168,7 @@ proof fn followers_add_up_in<Symbol: Key + Copy + Owned>(
         symbol => sightings(earlier, context + [Token<Symbol>.symbol(symbol)], limit),
       )
     } else {
+      // No symbol followed the context here, so each keeps its count.
       sum_same(
         alphabet,
         symbol => sightings(tokens, context + [Token<Symbol>.symbol(symbol)], limit),
