@@ -70,7 +70,7 @@ was seen often enough, and the start of a sequence takes up one place in it.
 Make a sampler once, and draw from it many times. It keeps 16 bytes for each context at each place
 that it weighs. If the shortest lengths let the positions from the start and from the end overlap,
 each of those lengths also weighs its own ending, unless the positions clash there. Fixed starts and
-endings nearly always do, but two lone positions don't. On the benchmark's melodies, one that was 200
+endings nearly always do, but two lone positions don't. On the benchmark's melodies, a position 200
 from each end took 3.9 GB, which a minimum length of 402 would avoid.
 
 The maximum length can be `Size.largest()`, for "any". Weighing stops once more room would change no
@@ -109,7 +109,7 @@ sampler 0.01 to 1.1 s, and drawing a thousand sequences 0.4 to 100 ms, in at mos
 The proofs are checked for Int, and mostly for Char, Text, a list and a variant too. They assume
 that memory doesn't run out and that no exponent overflows, and they don't say how long a call
 takes. Their sums, products and quotients are the package's own, with its rounding. Your release
-only has to prove them again if your own claims rely on them.
+only has to prove them again if your own claims or `must` lines rely on them.
 
 ## What's only tested
 - That a sequence is really drawn with the probability that it reports. Each choice turns 53 random
