@@ -1,15 +1,6 @@
 # Notes
 
 ## Open questions
-- **Does a demand on a position require the sequence to reach it?** Here it does. If the fifth
-  symbol has to be an "a", then a sequence of four symbols doesn't qualify.
-- **Does a shorter context replace a thin one, or blend with it?** Here it replaces it. Blending
-  would permit nearly every transition, so "only transitions the model permits" would say little.
-- **Which probability does a draw report?** Both: among the sequences that meet the demands, and
-  under the model alone.
-- **How exact is "exactly"?** Whether a sequence is possible is decided exactly. Probabilities are
-  rounded as 64-bit floats are, but never to zero. Each choice in a draw is fair to about 1 in 2^53,
-  so a step that's rarer than that may never be taken.
 - **Should demands that need too much memory be refused?** Here they aren't, since rule 4 forbids
   refusing possible demands, and the spec gives no limit. So the caller's program stops. The
   alternative is a limit that the caller sets, and a `:too_large` refusal. It would matter to anyone
@@ -28,6 +19,14 @@
    never added is refused, and changes nothing.
 
 ## Other rules
+- A sequence has to reach a restricted position. If the fifth symbol has to be an "a", then a
+  sequence of four symbols doesn't qualify.
+- A shorter context replaces a thin one, and isn't blended with it.
+- A draw reports both probabilities: among the sequences that meet the demands, and under the model
+  alone.
+- Whether a sequence is possible is decided exactly. Probabilities are rounded as 64-bit floats are,
+  but never to zero. Each choice in a draw is fair to about 1 in 2^53, so a step that's rarer than
+  that may never be taken.
 - A draw may repeat an example, or an earlier draw.
 - If several reasons for a refusal apply, it gives the first of `:no_examples`, `:no_length`,
   `:no_symbol` and `:no_sequence`.
