@@ -51,8 +51,11 @@ pub type Sampler<Symbol: Key + Copy + Owned> {
 
 // Weighs every way of meeting the demands, and fails if there's none. The maximum length can be
 // huge, but the program stops if the weights don't fit in memory. README.md gives their size.
-pub fn Sampler.new(chain: Chain<Symbol>, demands: Demands<Symbol>) -> Sampler<Symbol>
-    fails Impossible {
+pub fn Sampler.new(
+  chain: Chain<Symbol>,
+  demands: Demands<Symbol>,
+  memory_limit: Size = 1_000_000_000,
+) -> Sampler<Symbol> fails Impossible {
   // Demands are never refused if some sequence could meet them, however unlikely it is.
   claim if fails {
     every sequence: List<Symbol> { not (demands.hold_for(sequence) and chain.permits(sequence)) }
@@ -71,6 +74,7 @@ pub fn Sampler.new(chain: Chain<Symbol>, demands: Demands<Symbol>) -> Sampler<Sy
     }
   }
 
+  claim if succeeds { result.weighing_bytes() <= memory_limit }
   claim terminates
   claim never panics except [probability.add_scales]
 
@@ -227,6 +231,9 @@ pub spec fn Sampler.permits(self, sequence: [Symbol]) -> Bool { @graph.produces(
 pub spec fn Sampler.model_probability(self, sequence: [Symbol]) -> Probability {
   @graph.probability_of(sequence)
 }
+
+// The count of the memory that its weights take.
+pub spec fn Sampler.weighing_bytes(self) -> Int { @weights.bytes() }
 
 pub spec fn Sampler.total_weight(self) -> Probability {
   @weights.body.layer(0).weights.get(start) else Probability.zero()

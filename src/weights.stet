@@ -10,6 +10,12 @@ import ./demands { Demands }
 import ./graph { Edge, Graph, start }
 import ./probability { Probability, product_of, sum_of }
 
+// What memory is counted as. These are fixed, so that every machine refuses the same demands. A
+// layer or an ending counts for twice its own size, since a list that grows has room to spare.
+const bytes_per_weight = 16
+const bytes_per_layer = 96
+const bytes_per_ending = 48
+
 // One place in a sequence.
 pub data Layer {
   // For each symbol, whether it may stand here.
@@ -506,6 +512,19 @@ pub spec fn has_ending_sums<Symbol: Key + Copy + Owned>(
 pub spec fn is_stop<Symbol: Key + Copy + Owned>(graph: Graph<Symbol>, layer: Layer) -> Bool {
   layer.weights.size == graph.states.size
     and every number, state in graph.states { identical(layer.weights[number], state.end) }
+}
+
+// The count of the memory that's kept, which goes by the lists themselves.
+pub spec fn Weights.bytes(self) -> Int { @endings.bytes() + @body.bytes() }
+
+spec fn Body.bytes(self) -> Int { bytes_in(@early) + bytes_in(@late) }
+
+spec fn Endings.bytes(self) -> Int {
+  @by_length.size * bytes_per_ending + @by_length.sum(ending => bytes_in(ending))
+}
+
+spec fn bytes_in(layers: [Layer]) -> Int {
+  layers.sum(layer => bytes_per_layer + bytes_per_weight * layer.weights.size + layer.allowed.size)
 }
 
 // Once an ending lies beyond the positions that are counted from the start, moving it further out
