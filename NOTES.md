@@ -1,22 +1,23 @@
 # Notes
 
 ## Open questions
-- **Should demands that need too much memory be refused?** Here they aren't, since rule 4 forbids
-  refusing possible demands, and the spec gives no limit. So the caller's program stops. The
-  alternative is a limit that the caller sets, and a `:too_large` refusal. It would matter to anyone
-  who passes on lengths from strangers. README.md's section on cost has the cases. One of them
-  breaks rule 4: if the chain's steps loop, and a huge minimum length or position is impossible for
-  some other reason, memory runs out before that's reported.
+None.
 
 ## Rules that must always hold
 1. Every result has a length in my range, and an allowed symbol at each position that I chose.
 2. A result only takes steps that the model permits, and that includes how it starts and ends.
 3. Sequences that meet my demands keep their relative probabilities, and the probability that I'm
    told is the one that the result was drawn with.
-4. If my demands are impossible, I'm told before I draw. If they're possible, however unlikely,
-   I'm never refused and every draw succeeds.
+4. Impossible demands are refused before I draw, and I'm only told that they're impossible if they
+   are. Possible demands, however unlikely, are refused only as too large, and only if weighing's
+   count of its memory would pass my limit. Every draw from a sampler succeeds.
 5. Removing an example leaves exactly the counts that I'd have had without it. Removing one that I
    never added is refused, and changes nothing.
+6. Whatever lengths and positions I demand, weighing's fair count of its memory keeps to my limit,
+   and I get a sampler or a refusal. Fair means that weighing never really holds more than twice the
+   limit, and that demands which really need under half of it aren't refused for size.
+7. A limit never changes a result. A sampler that's made gives the same draws and probabilities
+   under any limit, and raising the limit never turns a sampler into a refusal.
 
 ## Other rules
 - A sequence has to reach a restricted position. If the fifth symbol has to be an "a", then a
@@ -29,7 +30,8 @@
   that may never be taken.
 - A draw may repeat an example, or an earlier draw.
 - If several reasons for a refusal apply, it gives the first of `:no_examples`, `:no_length`,
-  `:no_symbol` and `:no_sequence`.
+  `:no_symbol`, `:no_sequence` for demands beyond the chain's longest sequence, `:too_large`, and
+  any other `:no_sequence`. So the first four are given under any limit, even 0.
 - The empty sequence can be an example, and can be drawn if the range includes 0.
 - A sampler isn't affected by later changes to its chain or its demands.
 - The same calls and the same seed give the same draws. Chains that got the same examples in another

@@ -33,15 +33,22 @@ pub fn counts_make_the_total(
   sum == chain.evidence(beginning, next).total
 }
 
-// Either the demands are refused and nothing could meet them, or a draw meets them.
+// Unless the demands are too large, either they're refused and nothing could meet them, or a draw
+// meets them.
 pub fn weigh_then_draw(chain: Chain<Int>, demands: Demands<Int>, edit rng: Rng) -> List<Int>? {
-  claim if result is some(drawn) {
+  claim if fails {
+    fails :too_large
+  } else if result is some(drawn) {
     demands.hold_for(drawn) and chain.permits(drawn)
   } else {
     every sequence: List<Int> { not (demands.hold_for(sequence) and chain.permits(sequence)) }
   }
 
-  sampler = Sampler.new(chain, demands) catch _ { return none }
+  sampler = Sampler.new(chain, demands) catch reason {
+    if reason is :too_large { fail reason }
+    return none
+  }
+
   sampler.draw(edit rng).symbols
 }
 
@@ -52,13 +59,19 @@ pub fn weigh_then_draw_lists(
   demands: Demands<List<Int>>,
   edit rng: Rng,
 ) -> List<List<Int>>? {
-  claim if result is some(drawn) {
+  claim if fails {
+    fails :too_large
+  } else if result is some(drawn) {
     demands.hold_for(drawn) and chain.permits(drawn)
   } else {
     every sequence: List<List<Int>> { not (demands.hold_for(sequence) and chain.permits(sequence)) }
   }
 
-  sampler = Sampler.new(chain, demands) catch _ { return none }
+  sampler = Sampler.new(chain, demands) catch reason {
+    if reason is :too_large { fail reason }
+    return none
+  }
+
   sampler.draw(edit rng).symbols
 }
 

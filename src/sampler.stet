@@ -8,16 +8,18 @@ import ./graph { Edge, Graph, start }
 import ./model { Chain }
 import ./probability { Probability, product_of, quotient_of }
 import ./weights {
-  Layer, Weights, has_open, is_body_layer, is_ending, is_ending_or_ruled_out, is_open,
+  Layer, Weights, has_open, is_body_layer, is_ending, is_ending_or_ruled_out, is_open, most_bytes,
   weight_through,
 }
 
-// Why no sequence can be drawn. If several reasons apply, the first of them is given.
+// Why no sequence can be drawn. If several reasons apply, the first of them is given, except that
+// `:too_large` comes before a `:no_sequence` that only weighing would find.
 pub type Impossible =
   | no_examples
   | no_length            // The range is empty, or too short for a position that's restricted.
   | no_symbol(Position)  // The chain can produce none of the symbols that are allowed there.
   | no_sequence          // The model's steps can't be put together in a way that meets the demands.
+  | too_large            // Weighing would pass the memory limit. The demands may still be possible.
 
 pub Impossible is Shown {
   fn text(self) -> Text {
@@ -27,6 +29,7 @@ pub Impossible is Shown {
       :no_symbol(:from_start(n)) => "no learned symbol is allowed at position {n} from the start"
       :no_symbol(:from_end(n)) => "no learned symbol is allowed at position {n} from the end"
       :no_sequence => "no sequence that the chain can produce meets the demands"
+      :too_large => "weighing the demands needs more memory than the limit allows"
     }
   }
 }
@@ -49,15 +52,15 @@ pub type Sampler<Symbol: Key + Copy + Owned> {
 }
   claim @weights.are_for(@graph, @demands) and @weights.body.layer(0).has_weight(start)
 
-// Weighs every way of meeting the demands, and fails if there's none. The maximum length can be
-// huge, but the program stops if the weights don't fit in memory. README.md gives their size.
+// Weighs every way of meeting the demands. It fails if there's none, or if the weights would take
+// more than `memory_limit` bytes. README.md says how those are counted.
 pub fn Sampler.new(
   chain: Chain<Symbol>,
   demands: Demands<Symbol>,
   memory_limit: Size = 1_000_000_000,
 ) -> Sampler<Symbol> fails Impossible {
-  // Demands are never refused if some sequence could meet them, however unlikely it is.
-  claim if fails {
+  // Demands are never called impossible if some sequence could meet them, however unlikely it is.
+  claim if fails and not fails :too_large {
     every sequence: List<Symbol> { not (demands.hold_for(sequence) and chain.permits(sequence)) }
   }
 
@@ -75,6 +78,7 @@ pub fn Sampler.new(
   }
 
   claim if succeeds { result.weighing_bytes() <= memory_limit }
+  claim if fails :too_large { memory_limit < most_bytes(Graph.new(chain), demands) }
   claim terminates
   claim never panics except [probability.add_scales]
 
@@ -95,7 +99,7 @@ pub fn Sampler.new(
   // Weighing would find this too, but only after it had made a layer for every place.
   if graph.longest() is some(longest) and longest < demands.shortest() { fail :no_sequence }
 
-  weights = Weights.new(graph, demands)
+  weights = Weights.new(graph, demands, memory_limit) catch _ { fail :too_large }
   if weights.total().is_zero() {
     prove every sequence: List<Symbol> {
       not (demands.hold_for(sequence) and graph.produces(sequence))

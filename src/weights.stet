@@ -6,6 +6,7 @@
 // so all lengths share one layer of weights for each place. The length is settled when the ending
 // begins.
 
+import ./budget { Budget, OverBudget }
 import ./demands { Demands }
 import ./graph { Edge, Graph, start }
 import ./probability { Probability, product_of, sum_of }
@@ -55,15 +56,22 @@ pub type Body {
 
 pub type Weights { pub readonly body: Body, pub readonly endings: Endings }
 
+// Each part is paid for before it's made, so no more than the limit is counted even if this fails.
 pub fn Weights.new<Symbol: Key + Copy + Owned>(
   graph: Graph<Symbol>,
   demands: Demands<Symbol>,
-) -> Weights {
+  memory_limit: Size,
+) -> Weights fails OverBudget {
   require demands.shortest() <= demands.max_length
-  claim result.are_for(graph, demands)
+  claim if succeeds {
+    result.are_for(graph, demands) and result.bytes() <= memory_limit
+  }
 
-  endings = Endings.new(graph, demands)
-  Weights { body: Body.new(graph, demands, endings), endings }
+  claim if fails { memory_limit < most_bytes(graph, demands) }
+
+  var budget = Budget.new(memory_limit)
+  endings = Endings.new(graph, demands, edit budget)
+  Weights { body: Body.new(graph, demands, endings, edit budget), endings }
 }
 
 // Returns the probability that the model meets the demands by chance.
@@ -78,15 +86,21 @@ fn Body.new<Symbol: Key + Copy + Owned>(
   graph: Graph<Symbol>,
   demands: Demands<Symbol>,
   endings: Endings,
+  edit budget: Budget,
 ) -> Body {
   proved require endings.are_for(graph, demands)
-  claim result.is_for(graph, demands, endings)
+  claim if succeeds { result.is_for(graph, demands, endings) }
+  claim if succeeds { budget.left() == (old budget).left() - result.bytes() }
+  claim if fails { (old budget).left() < most_body_bytes(graph, demands) }
 
   size = demands.max_length - endings.size + 1
   first_late = min(max(demands.start_reach, demands.shortest() - endings.size), size)
-  late = weigh_late_places(graph, demands, endings, first_late, size)
+  budget.spend(first_late, layer_bytes(graph.states.size, graph.symbols.size))
+  late = weigh_late_places(graph, demands, endings, first_late, size, edit budget)
   var early = List.filled(first_late, Layer { allowed: [], weights: [] })
   for place in reverse 0..first_late {
+    invariant bytes_in(early[place..])
+      == (first_late - place) * layer_bytes(graph.states.size, graph.symbols.size)
     invariant every done in place..first_late {
       is_body_layer(
         graph,
@@ -115,17 +129,28 @@ pub fn Body.at(self, place: Int) -> read Layer {
 fn Endings.new<Symbol: Key + Copy + Owned>(
   graph: Graph<Symbol>,
   demands: Demands<Symbol>,
+  edit budget: Budget,
 ) -> Endings {
   require demands.shortest() <= demands.max_length
-  claim result.are_for(graph, demands)
+  claim if succeeds { result.are_for(graph, demands) }
+  claim if succeeds { budget.left() == (old budget).left() - result.bytes() }
+  claim if succeeds { result.bytes() <= most_endings_bytes(graph, demands) }
+  claim if fails { (old budget).left() < most_endings_bytes(graph, demands) }
 
   shortest = demands.shortest()
   last_distinct = (demands.start_reach + demands.end_reach).clamp(shortest, demands.max_length)
+  budget.spend(last_distinct + 1 - shortest, bytes_per_ending)
   var by_length = List<Ending>()
   for length in shortest..last_distinct + 1 {
     invariant by_length.size == length - shortest
+    invariant budget.left() + by_length.sum(ending => bytes_in(ending))
+      == (old budget).left() - (last_distinct + 1 - shortest) * bytes_per_ending
+    invariant by_length.sum(ending => bytes_in(ending))
+      <= by_length.size * ending_bytes(graph, demands)
 
-    by_length.push(if demands.clash_at(length) { [] } else { weigh_ending(graph, demands, length) })
+    by_length.push(
+      if demands.clash_at(length) { [] } else { weigh_ending(graph, demands, length, edit budget) }
+    )
   }
 
   prove every length in last_distinct + 1..demands.max_length + 1 {
@@ -188,13 +213,20 @@ fn weigh_ending<Symbol: Key + Copy + Owned>(
   graph: Graph<Symbol>,
   demands: Demands<Symbol>,
   length: Int,
+  edit budget: Budget,
 ) -> Ending {
   proved require demands.end_reach <= length <= demands.max_length
-  claim is_ending(graph, demands, length, result)
+  claim if succeeds { is_ending(graph, demands, length, result) }
+  claim if succeeds { bytes_in(result) == ending_bytes(graph, demands) }
+  claim if succeeds { budget.left() == (old budget).left() - bytes_in(result) }
+  claim if fails { (old budget).left() < ending_bytes(graph, demands) }
 
+  budget.spend(1, layer_bytes(graph.states.size, 0))
+  budget.spend(demands.end_reach, layer_bytes(graph.states.size, graph.symbols.size))
   var layers: List<Layer> = [Layer { allowed: [], weights: graph.states.map(state => state.end) }]
   for after in 0..demands.end_reach {
     invariant layers.size == after + 1 and is_stop(graph, layers[0])
+    invariant bytes_in(layers) == bytes_for_steps(graph, after)
     invariant every done in 0..after {
       is_ending_layer(graph, demands, length, done, layers[done + 1], layers[done])
     }
@@ -215,28 +247,41 @@ fn weigh_late_places<Symbol: Key + Copy + Owned>(
   endings: Endings,
   first: Size,
   size: Int,
+  edit budget: Budget,
 ) -> List<Layer> {
   proved require endings.are_for(graph, demands) and size == demands.max_length - endings.size + 1
   proved require first == size
     or max(demands.start_reach, demands.shortest() - endings.size) <= first < size
-  claim 0 < result.size <= size - first + 1 and is_dead_end(graph, result[0])
-  claim every place in first..size {
-    is_body_layer(
-      graph,
-      demands,
-      endings,
-      place,
-      result[min(size - place, result.size - 1)],
-      result[min(size - place - 1, result.size - 1)],
-    )
+  claim if succeeds {
+    0 < result.size <= size - first + 1 and is_dead_end(graph, result[0])
   }
 
+  claim if succeeds {
+    every place in first..size {
+      is_body_layer(
+        graph,
+        demands,
+        endings,
+        place,
+        result[min(size - place, result.size - 1)],
+        result[min(size - place - 1, result.size - 1)],
+      )
+    }
+  }
+
+  claim if succeeds { budget.left() == (old budget).left() - bytes_in(result) }
+  claim if fails { (old budget).left() < bytes_for_steps(graph, size - first) }
+
+  budget.spend(1, layer_bytes(graph.states.size, 0))
   var layers: List<Layer> = [
     Layer { allowed: [], weights: graph.states.map(_ => Probability.zero()) },
   ]
   for place in reverse first..size {
     invariant layers.size == size - place + 1 and is_dead_end(graph, layers[0])
+    invariant bytes_in(layers) == bytes_for_steps(graph, size - place)
+    invariant budget.left() == (old budget).left() - bytes_in(layers)
 
+    budget.spend(1, layer_bytes(graph.states.size, graph.symbols.size))
     layers.push(weigh_body_place(graph, demands, endings, place, layers[layers.size - 1]))
     if has_same_weights(layers[layers.size - 1], layers[layers.size - 2]) {
       prove every earlier in first..place {
@@ -265,6 +310,11 @@ fn weigh_late_places<Symbol: Key + Copy + Owned>(
   }
 
   layers
+}
+
+// Returns what a layer counts for. One that ends a body or an ending has no symbols.
+fn layer_bytes(state_count: Size, symbol_count: Size) -> Int {
+  bytes_per_layer + bytes_per_weight * state_count + symbol_count
 }
 
 fn has_same_weights(a: Layer, b: Layer) -> Bool {
@@ -525,6 +575,42 @@ spec fn Endings.bytes(self) -> Int {
 
 spec fn bytes_in(layers: [Layer]) -> Int {
   layers.sum(layer => bytes_per_layer + bytes_per_weight * layer.weights.size + layer.allowed.size)
+}
+
+// What the count comes to if no positions clash, and weighing doesn't stop early.
+pub spec fn most_bytes<Symbol: Key + Copy + Owned>(
+  graph: Graph<Symbol>,
+  demands: Demands<Symbol>,
+) -> Int {
+  most_endings_bytes(graph, demands) + most_body_bytes(graph, demands)
+}
+
+spec fn most_body_bytes<Symbol: Key + Copy + Owned>(
+  graph: Graph<Symbol>,
+  demands: Demands<Symbol>,
+) -> Int {
+  bytes_for_steps(graph, demands.max_length - demands.end_reach + 1)
+}
+
+spec fn most_endings_bytes<Symbol: Key + Copy + Owned>(
+  graph: Graph<Symbol>,
+  demands: Demands<Symbol>,
+) -> Int {
+  overlapping =
+    min(demands.start_reach + demands.end_reach, demands.max_length) - demands.shortest()
+  (max(overlapping, 0) + 1) * (bytes_per_ending + ending_bytes(graph, demands))
+}
+
+spec fn ending_bytes<Symbol: Key + Copy + Owned>(
+  graph: Graph<Symbol>,
+  demands: Demands<Symbol>,
+) -> Int {
+  bytes_for_steps(graph, demands.end_reach)
+}
+
+// The count of a layer for each step, and one to end on.
+spec fn bytes_for_steps<Symbol: Key + Copy + Owned>(graph: Graph<Symbol>, steps: Int) -> Int {
+  steps * layer_bytes(graph.states.size, graph.symbols.size) + layer_bytes(graph.states.size, 0)
 }
 
 // Once an ending lies beyond the positions that are counted from the start, moving it further out

@@ -6,7 +6,8 @@ test "joining a long start to a long ending weighs one ending, even with no mini
   demands.start_with("ab".repeat(100).char_list())
   demands.end_with("cd".repeat(100).char_list())
   graph = Graph.new(chain_of(["ababcdcd"], Settings { max_context: 1 }))
-  expect Weights.new(graph, demands).endings.by_length.sum(ending => ending.size) == 201
+  expect Weights.new(graph, demands, Size.largest()).endings.by_length.sum(ending => ending.size)
+    == 201
 }
 
 test "an ending is weighed just for the lengths at which the positions agree" (wishes: Wishes) {
@@ -17,7 +18,7 @@ test "an ending is weighed just for the lengths at which the positions agree" (w
 
   var chain = Chain<Letter>.new()
   chain.learn(Letter.all)
-  endings = Endings.new(Graph.new(chain), demands)
+  endings = Weights.new(Graph.new(chain), demands, Size.largest()).endings
   valid = sequences_up_to(demands.max_length).filter(sequence => wishes.are_met_by(sequence))
   for length in demands.shortest()..=demands.max_length {
     expect endings.for_length(length).is_empty()

@@ -9,8 +9,8 @@ fn aab() -> Chain<Char> { chain_of(["aab"], Settings { max_context: 1 }) }
 test "a huge length is refused, whether or not it's possible" {
   var demands = Demands<Char>.new(1 << 40, 1 << 40)
   demands.start_with(['b'])
-  expect Sampler.new(aab(), demands) fails _
-  expect Sampler.new(aab(), Demands<Char>.new(1 << 40, 1 << 40)) fails _
+  expect Sampler.new(aab(), demands) fails :too_large
+  expect Sampler.new(aab(), Demands<Char>.new(1 << 40, 1 << 40)) fails :too_large
 }
 
 // Half of these are below 2^12, and the rest are of any magnitude.

@@ -59,6 +59,7 @@ test wording {
   :no_symbol(:from_start(2)) => "no learned symbol is allowed at position 2 from the start"
   :no_symbol(:from_end(3))   => "no learned symbol is allowed at position 3 from the end"
   :no_sequence               => "no sequence that the chain can produce meets the demands"
+  :too_large                 => "weighing the demands needs more memory than the limit allows"
 }
 
 test "a position that allows nothing is reported" {
