@@ -1,3 +1,4 @@
+import chains { Draw }
 import system { FakeLog, FakeStdout }
 
 test "the demo prints results that meet its demands, and reports the one that's impossible" {
@@ -19,4 +20,45 @@ test "the demo prints results that meet its demands, and reports the one that's 
   expect notes.size == 16 and notes[7] == "G" and lines[8].ends_with("D C")
   expect lines[10].ends_with("cart > checkout")
   expect lines[11] == "  within 3 pages: no sequence that the chain can produce meets the demands"
+}
+
+fn chain_of_names() -> Chain<Char> {
+  var chain = Chain<Char>.new()
+  for name in names.words() { chain.learn(name.char_list()) }
+  chain
+}
+
+fn hundred_draws(sampler: Sampler<Char>) -> List<Draw<Char>> {
+  var rng = random.new(1)
+  List.filled_by(100, _ => sampler.draw(edit rng))
+}
+
+test "names of any length take only the memory that they really need" {
+  demands = Demands<Char>.new(0, Size.largest())
+  expect Sampler.new(chain_of_names(), demands, memory_limit: 10_000_000) succeeds
+  expect Sampler.new(chain_of_names(), demands, memory_limit: 100_000) fails :too_large
+}
+
+test "a small limit doesn't change which names are drawn" {
+  demands = Demands<Char>.new(5, 9)
+  sampler = Sampler.new(chain_of_names(), demands, memory_limit: 100_000)
+  draws = hundred_draws(sampler)
+  expect "{sampler.probability_of_demands()}" == "0.65362"
+  expect draws == hundred_draws(Sampler.new(chain_of_names(), demands))
+
+  // These were recorded from the version that had no limit.
+  expect draws[..3].map(draw => draw.symbols)
+    == ["marina", "gdelinda", "amalia"].map(name => name.char_list())
+  expect draws[..3].map(draw => "{draw.probability}") == ["0.0152233", "9.51456e-05", "0.000487926"]
+}
+
+test "the default limit allows a name of 100,000 letters, but not of a million" {
+  set_time_limit(120s)
+  chain = chain_of_names()
+  long = Demands<Char>.new(100_000, 100_000)
+  expect "{Sampler.new(chain, long).probability_of_demands()}" == "1.55931e-15663"
+  expect Sampler.new(chain, long, memory_limit: 100_000_000) fails :too_large
+  for length in [1_000_000, 1_000_000_000_000] {
+    expect Sampler.new(chain, Demands<Char>.new(length, length)) fails :too_large
+  }
 }

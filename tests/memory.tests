@@ -1,4 +1,4 @@
-import chains { Chain, Demands, Sampler, Settings }
+import chains { Chain, Demands, Position, Sampler, Settings }
 import random { Rng }
 import sim
 import ./reference { Corpus, chain_of }
@@ -11,6 +11,49 @@ test "a huge length is refused, whether or not it's possible" {
   demands.start_with(['b'])
   expect Sampler.new(aab(), demands) fails :too_large
   expect Sampler.new(aab(), Demands<Char>.new(1 << 40, 1 << 40)) fails :too_large
+}
+
+test "a far position is refused, from either end or from both" {
+  start = Position.from_start(1 << 40)
+  end = Position.from_end(1 << 40)
+  positions: List<Position> = each([start], [end], [start, end])
+  var demands = Demands<Char>.new(0, Size.largest())
+  for position in positions { demands.restrict(position, ['a']) }
+  expect Sampler.new(aab(), demands, memory_limit: 10_000_000) fails :too_large
+}
+
+test "the largest demands are refused under the largest limit" {
+  var demands = Demands<Char>.new(each(0, Size.largest()), Size.largest())
+  far = Size.largest() - 1
+  demands.restrict(each(Position.from_start(far), Position.from_end(far)), ['a'])
+  expect Sampler.new(aab(), demands, memory_limit: Size.largest()) fails :too_large
+}
+
+test "long demands are weighed if the limit allows it" {
+  var demands = Demands<Char>.new(1000, 1000), rng = random.new(each(0..3))
+  expect Sampler.new(aab(), demands, memory_limit: 10_000) fails :too_large
+
+  draw = Sampler.new(aab(), demands, memory_limit: 1_000_000).draw(edit rng)
+  expect draw.symbols == List.filled(999, 'a') + ['b'] and draw.probability.to_float() == 1.0
+  expect draw.model_probability.to_float() == F64(0.5).powi(999)
+  expect "{draw.model_probability}" == "1.86653e-301"
+
+  demands.start_with(['b'])
+  expect Sampler.new(aab(), demands, memory_limit: 1_000_000) fails :no_sequence
+}
+
+test "the refusals that need no weighing come first, under any limit" {
+  limit = each(0, 1_000_000_000)
+  var huge = Demands<Char>.new(1 << 40, 1 << 40)
+  expect Sampler.new(chain_of([]), huge, limit) fails :no_examples
+  expect Sampler.new(aab(), Demands<Char>.new(5, 4), limit) fails :no_length
+  expect Sampler.new(chain_of(["ab"]), huge, limit) fails :no_sequence
+  huge.start_with(['z'])
+  expect Sampler.new(aab(), huge, limit) fails :no_symbol(:from_start(0))
+}
+
+test "a limit of 0 leaves no room for any weighing" {
+  expect Sampler.new(aab(), Demands<Char>.new(2, 3), memory_limit: 0) fails :too_large
 }
 
 // Half of these are below 2^12, and the rest are of any magnitude.
