@@ -1,3 +1,4 @@
+import sim
 import ../tests/reference { Letter, Wishes, chain_of, sequences_up_to }
 import ./model { Chain, Settings }
 
@@ -24,4 +25,12 @@ test "an ending is weighed just for the lengths at which the positions agree" (w
     expect endings.for_length(length).is_empty()
       == not valid.any(sequence => sequence.size == length)
   }
+}
+
+test "a position that allows many symbols doesn't take weighing past its limit" {
+  var chain = Chain<Int>.new(), demands = Demands<Int>.new(1, 1)
+  chain.learn([0])
+  demands.restrict(each(:from_start(0), :from_end(0)), List.filled_by(10_000, symbol => symbol))
+  graph = Graph.new(chain)
+  expect sim.bytes_allocated(() => { _ = Weights.new(graph, demands, 1000) }) <= 2000
 }
