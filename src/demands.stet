@@ -112,8 +112,9 @@ internal fn Demands.allowed_among(
   claim result.size == symbols.size
   claim every i, symbol in symbols { result[i] == @allow_at(symbol, before, after) }
 
-  from_start = @allowed.get(:from_start(before))
-  from_end = @allowed.get(:from_end(after))
+  // Without `read`, the sets would be copied, and the memory limit wouldn't count the copies.
+  from_start: read Set<Symbol>? = @allowed.get(:from_start(before))
+  from_end: read Set<Symbol>? = @allowed.get(:from_end(after))
   symbols.map(symbol => (from_start?.has(symbol) else true) and (from_end?.has(symbol) else true))
 }
 
