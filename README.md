@@ -48,7 +48,7 @@ demo/main.stet invents names, a tune and click paths. Build it with
 | `demands.restrict(position, symbols)` | Allows only these symbols at `:from_start(n)` or `:from_end(n)`, counting from 0. The sequence has to reach that position. Restricting it again narrows it. |
 | `demands.start_with(symbols)`, `end_with` | Fixes the first or last symbols. |
 | `demands.are_met_by(sequence)` | Tests any sequence. |
-| `Sampler.new(chain, demands)` | Does the weighing, or fails with an `Impossible`: `:no_examples`, `:no_length`, `:no_symbol(position)` or `:no_sequence`. |
+| `Sampler.new(chain, demands)` | Does the weighing, or fails with an `Impossible`: `:no_examples`, `:no_length`, `:no_symbol(position)`, `:no_sequence` or `:too_large`. It can also take a `memory_limit`. |
 | `sampler.draw(edit rng)` | Returns `symbols`, their `probability` among the valid sequences, and their `model_probability` with no demands. |
 | `sampler.probability_of_demands()` | Says how likely the model is to meet the demands by chance. |
 
@@ -66,23 +66,45 @@ was seen often enough, and the start of a sequence takes up one place in it.
 | `min_evidence` | 2 | A context that was seen fewer times gives way to the next shorter one. |
 | `min_context` | 1 | A context this short never gives way. At 0, anything may follow a rare symbol. |
 
+## The memory limit
+Weighing keeps to a limit in bytes, which is 1,000,000,000 unless you give another:
+
+```stet
+sampler = Sampler.new(chain, demands, memory_limit: 10_000_000) catch reason {
+  Console.print(if reason is :too_large { "Try a shorter name." } else { "No name fits." })
+  return
+}
+```
+
+Demands that need more fail with `:too_large`. **That doesn't mean that they're impossible,** or that
+they're possible: a higher limit may give a sampler, or `:no_sequence`. The refusals that need no
+weighing come first, under any limit. They're `:no_examples`, `:no_length`, `:no_symbol`, and
+`:no_sequence` for demands beyond the chain's longest sequence. A limit never changes a sampler's
+draws or probabilities, and raising it never turns a sampler into a refusal.
+
+The limit covers all that weighing keeps, whichever lengths or positions make it large. It doesn't
+cover the chain, the demands, or the sampler's own form of them, and each sampler has its own.
+
+It goes by a count that's the same on every machine. Each place that's really weighed counts 16
+bytes for each context, 1 for each symbol and 96 more, and each ending counts another 48. Weighing
+never holds more than twice the limit, even on its way to a refusal, and demands that need under
+half of it aren't refused for size. Large runs have held 0.7 to 1.3 times their count.
+
 ## Cost
-Make a sampler once, and draw from it many times. It keeps 16 bytes for each context at each place
-that it weighs. If the shortest lengths let the positions from the start and from the end overlap,
-each of those lengths also weighs its own ending, unless the positions clash there. Fixed starts and
-endings nearly always do, but two lone positions don't. On the benchmark's melodies, a position 200
-from each end took 3.9 GB, which a minimum length of 402 would avoid.
+Make a sampler once, and draw from it many times. It weighs every place up to the minimum length and
+the restricted positions, even if the demands turn out to be impossible. If the shortest lengths let
+the positions from the start and from the end overlap, each of those lengths also weighs its own
+ending, unless the positions clash there. Fixed starts and endings nearly always do, but two lone
+positions don't. On the benchmark's melodies, a position 200 from each end needs 3.9 GB, which a
+minimum length of 402 would avoid.
 
 The maximum length can be `Size.largest()`, for "any". Weighing stops once more room would change no
-weight, which is typically after 35 times the examples' mean length. That's cheap for names, but for
-a thousand melodies of a thousand notes it took 3 GB, so give a large chain the length that you
-want. Demands for more than the chain's longest sequence are refused at once, but a chain whose
-steps loop has no longest. Then every place up to the minimum length and the restricted positions is
-weighed, even if the demands turn out to be impossible. If the weights don't fit in memory, the
-program stops, as it does when any list is too large.
+weight, which is typically after 35 times the examples' mean length. That's cheap for names, but a
+thousand melodies of a thousand notes need 3 GB, which the default limit refuses. So give a large
+chain the length that you want.
 
-Keep `max_context` short, since a chain's memory grows with its square. With no limit, one example
-of a thousand symbols took 1.6 GB.
+Keep `max_context` short, since a chain's memory grows with its square, and the memory limit doesn't
+cover that. With a huge one, one example of a thousand symbols took 1.6 GB.
 
 bench/main.stet times a million symbols. On one core, learning them took 0.15 to 0.4 s, making a
 sampler 0.01 to 1.1 s, and drawing a thousand sequences 0.4 to 100 ms, in at most 420 MB.
@@ -90,8 +112,11 @@ sampler 0.01 to 1.1 s, and drawing a thousand sequences 0.4 to 100 ms, in at mos
 ## What's proved
 - Every draw has a length in the range and an allowed symbol at each restricted position, and takes
   only steps that the model permits.
-- Demands are refused only if no permitted sequence meets them. Otherwise every draw finishes, and
-  its probabilities aren't zero.
+- Every reason but `:too_large` is given only if no permitted sequence meets the demands. Once a
+  sampler is made, every draw finishes, and its probabilities aren't zero.
+- The count of all that a sampler's weighing keeps is within the limit. `:too_large` is given only
+  if the count would pass the limit in the worst case, where no positions clash and weighing doesn't
+  stop early. That says little if the maximum length is huge, and the exact point is only tested.
 - Making a sampler finishes, for any chain and any demands. Neither that nor a draw can panic,
   unless a probability's exponent overflows 64 bits.
 - A chain's counts are exactly those of the examples that it holds, so forgetting an example leaves
@@ -123,5 +148,9 @@ only has to prove them again if your own claims or `must` lines rely on them.
   `to_float()`, `ln()` and text give.
 - That weighing stops early when the maximum length is huge, and is skipped for clashing positions
   and for demands beyond the chain's longest sequence.
+- That `:too_large` is given just when the count passes the limit, and that every limit which allows
+  the demands gives the same weights.
+- That the count is fair, and that weighing keeps to the limit on its way to a refusal. The tests
+  measure what's allocated, and test/memory.sh measures a built program's peak.
 - That a program can add the package and be released, with each of eight kinds of symbol.
-- Which reason a refusal gives, its text, and the default settings.
+- Which reason a refusal gives, its text, the default settings and the default limit.
