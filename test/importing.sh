@@ -54,3 +54,26 @@ STET
 stet release | tee release.txt
 if grep -q '^Proved' release.txt; then exit 1; fi
 test "$(out/main | sort -u)" = true
+
+# A program whose own claims rely on ours has to prove those again, for its symbols.
+cat > src/main.stet <<'STET'
+import local/chains { Chain, Demands, Sampler }
+import random { Rng }
+
+fn invent(chain: Chain<Char>, demands: Demands<Char>, edit rng: Rng) -> List<Char> {
+  claim if succeeds { demands.hold_for(result) and chain.permits(result) }
+  claim if fails :no_sequence {
+    every name: List<Char> { not (demands.hold_for(name) and chain.permits(name)) }
+  }
+
+  Sampler.new(chain, demands).draw(edit rng).symbols
+}
+
+fn main() {
+  var chain = Chain<Char>.new(), rng = random.new(1)
+  chain.learn(['a'])
+  _ = invent(chain, Demands<Char>.new(0, 9), edit rng)
+}
+STET
+
+stet prove --thorough
