@@ -23,7 +23,7 @@ proof fn valid_sequence_has_weight<Symbol: Key + Copy + Owned>(
   weights: Weights,
   sequence: [Symbol],
 ) {
-  require weights.are_for(graph, demands)
+  require weights.are_for(graph, demands), sequence.size <= Size.max_items()
   claim if demands.hold_for(sequence) and graph.produces(sequence) {
     weights.body.layer(0).has_weight(start)
   }
