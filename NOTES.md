@@ -4,7 +4,8 @@
 None.
 
 ## Rules that must always hold
-1. Every result has a length in my range, and an allowed symbol at each position that I chose.
+1. Every result has a length in my range, and an allowed symbol at each position that I chose. None
+   has a barred run, lacks a required one, is ruled out, or copies more than I allow.
 2. A result only takes steps that the model permits, and that includes how it starts and ends.
 3. Sequences that meet my demands keep their relative probabilities, and the probability that I'm
    told is the one that the result was drawn with.
@@ -13,11 +14,14 @@ None.
    count of its memory would pass my limit. Every draw from a sampler succeeds.
 5. Removing an example leaves exactly the counts that I'd have had without it. Removing one that I
    never added is refused, and changes nothing.
-6. Whatever lengths and positions I demand, weighing's fair count of its memory keeps to my limit,
-   and I get a sampler or a refusal. Fair means that weighing never really holds more than twice the
-   limit, and that demands which really need under half of it aren't refused for size.
+6. Whatever I demand, weighing's fair count of its memory keeps to my limit, and I get a sampler or
+   a refusal. Weighing includes all that's built for runs, ruled-out sequences and copying. Fair
+   means that weighing never really holds more than twice the limit, and that demands which really
+   need under half of it aren't refused for size.
 7. A limit never changes a result. A sampler that's made gives the same draws and probabilities
    under any limit, and raising the limit never turns a sampler into a refusal.
+8. All of my demands hold together, and repeating or reordering them doesn't change the odds.
+9. Demands take memory only in proportion to the runs, sequences and examples that I give them.
 
 ## Other rules
 - A sequence has to reach a restricted position. If the fifth symbol has to be an "a", then a
@@ -28,10 +32,12 @@ None.
 - Whether a sequence is possible is decided exactly. Probabilities are rounded as 64-bit floats are,
   but never to zero. Each choice in a draw is fair to about 1 in 2^53, so a step that's rarer than
   that may never be taken.
-- A draw may repeat an example, or an earlier draw.
+- A draw may repeat an example, or an earlier draw, unless I rule it out.
 - If several reasons for a refusal apply, it gives the first of `:no_examples`, `:no_length`,
   `:no_symbol`, `:no_sequence` for demands beyond the chain's longest sequence, `:too_large`, and
-  any other `:no_sequence`. So the first four are given under any limit, even 0.
+  any other `:no_sequence`. So the first four are given under any limit, even 0. They don't look
+  at runs, ruled-out sequences or copying. Where those leave nothing, it takes weighing to find out,
+  so the reason is `:no_sequence`, or `:too_large` if the limit comes first.
 - The empty sequence can be an example, and can be drawn if the range includes 0.
 - A sampler isn't affected by later changes to its chain or its demands.
 - The same calls and the same seed give the same draws. Chains that got the same examples in another
@@ -40,3 +46,13 @@ None.
   none.
 - If `min_context` is more than `max_context`, contexts have at most `max_context` places and never
   give way.
+- Required runs may come in any order, and may overlap each other or restricted positions.
+- Every sequence has the empty run, so barring it leaves nothing, and requiring it changes nothing.
+- A run with a symbol that the chain has never seen is harmless to bar, and impossible to require.
+- Ruling out a sequence leaves the longer ones that contain it. The empty one can be ruled out.
+- Ruling out a chain's examples, or limiting copying from it, goes by the examples that it holds at
+  that call. It needn't be the chain that I draw from.
+- A copied run lies within one example, and the start and the end aren't part of it. So a limit of
+  n allows a whole example of n symbols or fewer, and a limit of 0 bars each of the chain's symbols.
+- The order of required runs can change the memory count a little, and so whether a tight limit
+  refuses them.
