@@ -1,4 +1,5 @@
-// What a sequence has to be like: a range of lengths, and the symbols allowed at chosen positions.
+// What a sequence has to be like: a range of lengths, the symbols allowed at chosen positions, and
+// what it may have anywhere.
 
 // Both count from 0, so `:from_end(0)` is the last symbol, whatever the length.
 pub type Position = from_start(Size) | from_end(Size)
@@ -11,6 +12,9 @@ pub type Demands<Symbol: Key + Copy + Owned> {
   // How many symbols at each end of a sequence it takes to cover the restricted positions.
   internal readonly start_reach: Int = 0,
   internal readonly end_reach: Int = 0,
+
+  // What the lengths already see to is left out of these, so that it costs a sampler nothing.
+  internal readonly ruled_out: Set<List<Symbol>> = Set(),
 }
   claim @start_reach >= 0 and @end_reach >= 0
   claim every position, _ in @allowed { fits_within(position, @start_reach, @end_reach) }
@@ -76,11 +80,21 @@ pub fn Demands.end_with(edit self, symbols: [Symbol]) {
   }
 }
 
+// Demands that a sequence not be exactly this one. A longer one may still contain it.
+pub fn Demands.rule_out(edit self, unwanted: [Symbol]) {
+  claim every sequence: List<Symbol> {
+    @hold_for(sequence) == ((old self).hold_for(sequence) and sequence != unwanted)
+  }
+
+  if @min_length <= unwanted.size <= @max_length { @ruled_out.add(unwanted) }
+}
+
 pub fn Demands.are_met_by(self, sequence: [Symbol]) -> Bool {
   claim result == @hold_for(sequence)
 
   @min_length <= sequence.size <= @max_length
     and @allowed.all((position, symbols) => has_one_of(sequence, position, symbols))
+    and not @ruled_out.has(sequence)
 }
 
 // Returns the least length from `min_length` up that has all of the restricted positions.
@@ -89,7 +103,9 @@ internal fn Demands.shortest(self) -> Int { max(@min_length, max(@start_reach, @
 // Returns true if, at this length, a position from the start is also one from the end, and no
 // symbol is allowed by both.
 internal fn Demands.clash_at(self, length: Size) -> Bool {
-  claim if result { @rule_out(length) and length < @start_reach + @end_reach }
+  claim if result {
+    @exclude_length(length) and length < @start_reach + @end_reach
+  }
 
   for position, symbols in @allowed {
     :from_start(before) = position else continue
@@ -158,9 +174,16 @@ fn has_one_of<Symbol: Key>(sequence: [Symbol], position: Position, symbols: Set<
 // The claims are written in terms of these definitions, which are never compiled.
 
 pub spec fn Demands.hold_for(self, sequence: [Symbol]) -> Bool {
-  @min_length <= sequence.size <= @max_length and every position, symbols in @allowed {
-    symbol_at(sequence, position) is some(symbol) and symbols.has(symbol)
-  }
+  @min_length <= sequence.size <= @max_length
+    and @runs_hold_for(sequence)
+    and every position, symbols in @allowed {
+      symbol_at(sequence, position) is some(symbol) and symbols.has(symbol)
+    }
+}
+
+// Whether a sequence meets the demands that aren't on its length or its positions.
+internal spec fn Demands.runs_hold_for(self, sequence: [Symbol]) -> Bool {
+  every unwanted in @ruled_out { sequence != unwanted }
 }
 
 pub spec fn symbol_at<Symbol: Key + Copy + Owned>(
@@ -173,7 +196,7 @@ pub spec fn symbol_at<Symbol: Key + Copy + Owned>(
   }
 }
 
-internal spec fn Demands.rule_out(self, length: Int) -> Bool {
+internal spec fn Demands.exclude_length(self, length: Int) -> Bool {
   every sequence: List<Symbol> { sequence.size != length or not @hold_for(sequence) }
 }
 
@@ -194,12 +217,13 @@ spec fn fits_within(position: Position, start_reach: Int, end_reach: Int) -> Boo
   }
 }
 
-// Demands can be checked one place at a time, which is how a sequence is weighed and drawn.
+// Positions can be checked one place at a time, which is how a sequence is weighed and drawn.
 internal proof fn hold_place_by_place<Symbol: Key + Copy + Owned>(
   demands: Demands<Symbol>,
   sequence: [Symbol],
 ) {
   claim demands.hold_for(sequence)
     == (demands.shortest() <= sequence.size <= demands.max_length
+      and demands.runs_hold_for(sequence)
       and every at, symbol in sequence { demands.allow_at(symbol, at, sequence.size - 1 - at) })
 }

@@ -77,6 +77,16 @@ pub fn Graph.new(chain: Chain<Symbol>) -> Graph<Symbol> {
   graph
 }
 
+// Gives it other states over the same symbols, which saves copying those.
+internal fn Graph.replace_states(edit self, take states: List<State>) {
+  proved require states.size > start
+  proved require every state in states {
+    state.stays_within(@symbols.size, states.size) and state.edges.all_distinct(edge => edge.symbol)
+  }
+
+  @states = states
+}
+
 // Returns the length of the longest sequence, or none if the steps loop, so that there's no
 // longest.
 pub fn Graph.longest(self) -> Size? {

@@ -6,6 +6,7 @@ import random { Rng }
 import ./demands { Demands, Position, hold_place_by_place }
 import ./graph { Edge, Graph, start }
 import ./model { Chain }
+import ./narrowing { narrow }
 import ./probability { Probability, product_of, quotient_of }
 import ./weights {
   Layer, Weights, has_open, is_body_layer, is_ending, is_ending_or_ruled_out, is_open, most_bytes,
@@ -47,12 +48,16 @@ pub data Draw<Symbol: Owned> {
 // It keeps what it needs of the chain and the demands, so later changes to them don't affect it.
 pub type Sampler<Symbol: Key + Copy + Owned> {
   pub readonly demands: Demands<Symbol>,
+
+  // The chain's whole graph, and what the demands on runs leave of it.
+  model: ProofOnly<Graph<Symbol>>,
   graph: Graph<Symbol>,
+
   weights: Weights,
 }
   claim @weights.are_for(@graph, @demands) and @weights.body.layer(0).has_weight(start)
 
-// Weighs every way of meeting the demands. It fails if there's none, or if the weights would take
+// Weighs every way of meeting the demands. It fails if there's none, or if weighing would take
 // more than `memory_limit` bytes. README.md says how those are counted.
 pub fn Sampler.new(
   chain: Chain<Symbol>,
@@ -85,7 +90,7 @@ pub fn Sampler.new(
   if chain.is_empty() { fail :no_examples }
   if demands.shortest() > demands.max_length { fail :no_length }
 
-  graph = Graph.new(chain)
+  var graph = Graph.new(chain)
   if demands.position_without(graph.symbols) is some(position) {
     prove every sequence: List<Symbol> {
       not (demands.hold_for(sequence) and graph.produces(sequence))
@@ -99,7 +104,9 @@ pub fn Sampler.new(
   // Weighing would find this too, but only after it had made a layer for every place.
   if graph.longest() is some(longest) and longest < demands.shortest() { fail :no_sequence }
 
-  weights = Weights.new(graph, demands, memory_limit) catch _ { fail :too_large }
+  spec model = graph
+  budget = narrow(edit graph, demands, memory_limit) catch _ { fail :too_large }
+  weights = Weights.new(graph, demands, budget) catch _ { fail :too_large }
   if weights.total().is_zero() {
     prove every sequence: List<Symbol> {
       not (demands.hold_for(sequence) and graph.produces(sequence))
@@ -110,7 +117,7 @@ pub fn Sampler.new(
     fail :no_sequence
   }
 
-  Sampler { demands, graph, weights }
+  Sampler { demands, model: proof_only(model), graph, weights }
 }
 
 // Returns the probability that the model would meet the demands by chance, which is never zero.
@@ -229,11 +236,11 @@ fn Sampler.choose(self, state: Size, here: Layer, next: Layer, roll: F64) -> Edg
 }
 
 // Whether the chain permitted a sequence when this sampler was made.
-pub spec fn Sampler.permits(self, sequence: [Symbol]) -> Bool { @graph.produces(sequence) }
+pub spec fn Sampler.permits(self, sequence: [Symbol]) -> Bool { @model.produces(sequence) }
 
 // The probability that the chain gave a sequence when this sampler was made.
 pub spec fn Sampler.model_probability(self, sequence: [Symbol]) -> Probability {
-  @graph.probability_of(sequence)
+  @model.probability_of(sequence)
 }
 
 // The count of the memory that its weights take.

@@ -56,20 +56,19 @@ pub type Body {
 
 pub type Weights { pub readonly body: Body, pub readonly endings: Endings }
 
-// Each part is paid for before it's made, so no more than the limit is counted even if this fails.
+// Each part is paid for before it's made, so no more than the budget is counted even if this fails.
 pub fn Weights.new<Symbol: Key + Copy + Owned>(
   graph: Graph<Symbol>,
   demands: Demands<Symbol>,
-  memory_limit: Size,
+  take budget: Budget,
 ) -> Weights fails OverBudget {
   require demands.shortest() <= demands.max_length
   claim if succeeds {
-    result.are_for(graph, demands) and result.bytes() <= memory_limit
+    result.are_for(graph, demands) and result.bytes() <= (old budget).left()
   }
 
-  claim if fails { memory_limit < most_bytes(graph, demands) }
+  claim if fails { (old budget).left() < most_bytes(graph, demands) }
 
-  var budget = Budget.new(memory_limit)
   endings = Endings.new(graph, demands, edit budget)
   Weights { body: Body.new(graph, demands, endings, edit budget), endings }
 }
@@ -527,7 +526,7 @@ pub spec fn is_ending_or_ruled_out<Symbol: Key + Copy + Owned>(
   layers: [Layer],
 ) -> Bool {
   if layers.size == 0 {
-    demands.rule_out(length)
+    demands.exclude_length(length)
   } else {
     is_ending(graph, demands, length, layers)
   }

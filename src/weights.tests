@@ -9,7 +9,8 @@ test "joining a long start to a long ending weighs one ending, even with no mini
   demands.start_with("ab".repeat(100).char_list())
   demands.end_with("cd".repeat(100).char_list())
   graph = Graph.new(chain_of(["ababcdcd"], Settings { max_context: 1 }))
-  expect Weights.new(graph, demands, Size.largest()).endings.by_length.sum(ending => ending.size)
+  expect Weights.new(graph, demands, Budget.new(Size.largest())).endings.by_length
+      .sum(ending => ending.size)
     == 201
 }
 
@@ -21,7 +22,7 @@ test "an ending is weighed just for the lengths at which the positions agree" (w
 
   var chain = Chain<Letter>.new()
   chain.learn(Letter.all)
-  endings = Weights.new(Graph.new(chain), demands, Size.largest()).endings
+  endings = Weights.new(Graph.new(chain), demands, Budget.new(Size.largest())).endings
   valid = sequences_up_to(demands.max_length).filter(sequence => wishes.are_met_by(sequence))
   for length in demands.shortest()..=demands.max_length {
     expect endings.for_length(length).is_empty()
@@ -34,7 +35,7 @@ test "a position that allows many symbols doesn't take weighing past its limit" 
   chain.learn([0])
   demands.restrict(each(:from_start(0), :from_end(0)), List.filled_by(10_000, symbol => symbol))
   graph = Graph.new(chain)
-  expect sim.bytes_allocated(() => { _ = Weights.new(graph, demands, 1000) }) <= 2000
+  expect sim.bytes_allocated(() => { _ = Weights.new(graph, demands, Budget.new(1000)) }) <= 2000
 }
 
 // Returns the count as README.md gives it.
@@ -48,17 +49,20 @@ fn counted_bytes(weights: Weights) -> Int {
 // other limit gives the same weights, and that the count is within a factor of 2 of the truth.
 fn check_count<Symbol: Key + Copy + Owned>(chain: Chain<Symbol>, demands: Demands<Symbol>) {
   graph = Graph.new(chain)
-  weights = Weights.new(graph, demands, Size.largest())
+  weights = Weights.new(graph, demands, Budget.new(Size.largest()))
   count = counted_bytes(weights)
-  for limit in [0, count / 2, count - 1] { expect Weights.new(graph, demands, limit) fails _ }
+  for limit in [0, count / 2, count - 1] {
+    expect Weights.new(graph, demands, Budget.new(limit)) fails _
+  }
+
   for limit in [count, count + 1, 2 * count] {
-    expect Weights.new(graph, demands, limit) == weights
+    expect Weights.new(graph, demands, Budget.new(limit)) == weights
   }
 
   // A copy has no room to spare, so it's the least that's needed. What weighing asks for includes
   // what it frees again, so that's the most that it can hold.
   least = sim.bytes_allocated(() => { _ = copy weights })
-  most = sim.bytes_allocated(() => { _ = Weights.new(graph, demands, count) })
+  most = sim.bytes_allocated(() => { _ = Weights.new(graph, demands, Budget.new(count)) })
   expect count <= 2 * least and most <= 2 * count
 }
 

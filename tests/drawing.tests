@@ -4,12 +4,20 @@ import random
 import ./long_reference { long_case }
 import ./reference { Letter, Reference, Wish, Wishes, chain_of, is_close }
 
+fn check_draws(plain: Reference, wishes: Wishes, draws: Int) -> Int {
+  check_draws_among(plain.valid_sequences(wishes), plain.chain(), wishes.demands(), draws)
+}
+
 // Expects that only valid sequences are drawn, each with the probability that the plain version
 // gives it, and about that often. Returns how many sequences are valid.
-fn check_draws(plain: Reference, wishes: Wishes, draws: Int) -> Int {
-  valid = plain.valid_sequences(wishes)
+pub fn check_draws_among(
+  valid: Map<List<Letter>, F64>,
+  chain: Chain<Letter>,
+  demands: Demands<Letter>,
+  draws: Int,
+) -> Int {
   total = math.sum(valid.values())
-  sampler = Sampler.new(plain.chain(), wishes.demands()) catch _ {
+  sampler = Sampler.new(chain, demands) catch _ {
     expect valid.is_empty()
     return 0
   }
@@ -33,7 +41,7 @@ fn check_draws(plain: Reference, wishes: Wishes, draws: Int) -> Int {
 }
 
 // This one has loops, and both thin and well-seen contexts.
-fn tangled() -> Reference {
+pub fn tangled() -> Reference {
   examples: List<List<Letter>> = [
     [],
     [:a, :b, :a, :c],

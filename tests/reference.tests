@@ -103,7 +103,7 @@ pub fn Reference.probability(self, sequence: [Letter]) -> F64 {
   corpus.probability(spelled(sequence))
 }
 
-fn spelled(sequence: [Letter]) -> Text { sequence.map(letter => letter.name).join("") }
+pub fn spelled(sequence: [Letter]) -> Text { sequence.map(letter => letter.name).join("") }
 
 // Returns the probability of each sequence that the model can produce and that meets the wishes.
 pub fn Reference.valid_sequences(self, wishes: Wishes) -> Map<List<Letter>, F64> {

@@ -1,0 +1,42 @@
+import chains { Chain, Demands, Sampler, Settings }
+import random
+import ./reference { chain_of, is_close }
+
+// At every step, "a", "b" and the end are equally likely.
+fn even() -> Chain<Char> { chain_of(["ab"], Settings { max_context: 0 }) }
+
+pub fn chance_of<Symbol: Key + Copy + Owned>(
+  chain: Chain<Symbol>,
+  demands: Demands<Symbol>,
+) -> F64 {
+  Sampler.new(chain, demands).probability_of_demands().to_float()
+}
+
+// Returns each word that comes up in many draws, with its probability, in alphabetical order.
+pub fn results_of(chain: Chain<Char>, demands: Demands<Char>) -> List<Text> {
+  sampler = Sampler.new(chain, demands)
+  var rng = random.new(1), results = Set<Text>()
+  for _ in 0..2000 {
+    draw = sampler.draw(edit rng)
+    expect draw.model_probability == chain.probability(draw.symbols)
+    results.add("{draw.symbols.map(letter => "{letter}").join("")} {draw.probability}")
+  }
+
+  results.keys().sorted()
+}
+
+test "a sequence that's ruled out isn't drawn, but longer ones that contain it are" {
+  var demands = Demands<Char>.new(0, 2)
+  for word in ["", "a", "ab"] { demands.rule_out(word.char_list()) }
+  expect is_close(chance_of(even(), demands), 2.0 / 9.0)
+  expect results_of(even(), demands) == ["aa 0.166667", "b 0.5", "ba 0.166667", "bb 0.166667"]
+}
+
+test "no digits are lost when nearly everything is ruled out" {
+  chain = chain_of(List.filled(999, "a"[..]) + ["aa"], Settings { max_context: 1 })
+  var demands = Demands<Char>.new(0, 11)
+  for length in 1..=10 { demands.rule_out(List.filled(length, 'a')) }
+  expect "{Sampler.new(chain, demands).probability_of_demands()}" == "9.89066e-31"
+  expect is_close(chance_of(chain, demands), 1000.0 / F64(1001).powi(11))
+  expect results_of(chain, demands) == ["aaaaaaaaaaa 1"]
+}

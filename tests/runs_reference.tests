@@ -1,0 +1,101 @@
+// Compares the demands on runs with a plain version, which lists every sequence and searches its
+// text.
+
+import chains { Demands, Sampler }
+import math
+import random { Rng }
+import ./drawing { check_draws_among, tangled }
+import ./reference { Letter, Reference, Wishes, is_close, sequences_up_to, spelled }
+
+type Rule = rule_out(List<Letter>)
+
+fn made_up_run(edit rng: Rng, longest: Size) -> List<Letter> {
+  List.filled_by(rng.below(longest + 1), _ => Letter.all[rng.below(3)])
+}
+
+fn made_up_rules(edit rng: Rng) -> List<Rule> {
+  List.filled_by(rng.below(6), _ => Rule.rule_out(made_up_run(edit rng, 4)))
+}
+
+fn Rule.is_met_by(self, word: Str) -> Bool {
+  match self {
+    :rule_out(sequence) => word != spelled(sequence)
+  }
+}
+
+fn demands_for(wishes: Wishes, rules: [Rule]) -> Demands<Letter> {
+  var demands = wishes.demands()
+  for rule in rules {
+    match rule {
+      :rule_out(sequence) => demands.rule_out(sequence)
+    }
+  }
+
+  demands
+}
+
+fn meets_all(sequence: [Letter], rules: [Rule]) -> Bool {
+  rules.all(rule => rule.is_met_by(spelled(sequence)))
+}
+
+// Tries several lists of rules on one chain, since listing its sequences is the slow part.
+fn check_rules(plain: Reference, wishes: Wishes, seed: u64) {
+  var rng = random.new(seed)
+  candidates = plain.valid_sequences(wishes)
+  for _ in 0..5 {
+    rules = made_up_rules(edit rng)
+    demands = demands_for(wishes, rules)
+    valid = candidates.filter((sequence, _) => meets_all(sequence, rules))
+    if check_draws_among(valid, plain.chain(), demands, 50) > 0 {
+      chance = Sampler.new(plain.chain(), demands).probability_of_demands()
+      expect is_close(chance.to_float(), math.sum(valid.values()))
+    } else if candidates.is_empty() {
+      _ = Sampler.new(plain.chain(), wishes.demands()) catch reason {
+        expect Sampler.new(plain.chain(), demands) fails same and same == reason
+        continue
+      }
+    } else {
+      expect Sampler.new(plain.chain(), demands) fails :no_sequence
+    }
+  }
+}
+
+const any_of_six = Wishes { min_length: 2, extra_length: 4, list: [] }
+
+test "draws and refusals follow the plain version, whatever the examples and the positions" (
+  plain: Reference,
+  wishes: Wishes,
+  seed: u64,
+) {
+  check_rules(plain, wishes, seed)
+}
+
+test "draws and refusals follow the plain version where many sequences are permitted" (seed: u64) {
+  check_rules(tangled(), any_of_six, seed)
+}
+
+test "the demands accept the same sequences as the plain version" (wishes: Wishes, seed: u64) {
+  var rng = random.new(seed)
+  rules = made_up_rules(edit rng)
+  demands = demands_for(wishes, rules)
+  for sequence in sequences_up_to(5) {
+    expect demands.are_met_by(sequence)
+      == (wishes.are_met_by(sequence) and meets_all(sequence, rules))
+  }
+}
+
+test "repeating or reordering the demands changes no draw" (seed: u64) {
+  var rng = random.new(seed)
+  rules = made_up_rules(edit rng)
+  var others = rules + rules
+  rng.shuffle(edit others)
+
+  sampler = Sampler.new(tangled().chain(), demands_for(any_of_six, rules)) catch _ {
+    expect Sampler.new(tangled().chain(), demands_for(any_of_six, others)) fails :no_sequence
+    return
+  }
+
+  other = Sampler.new(tangled().chain(), demands_for(any_of_six, others))
+  var other_rng = copy rng
+  for _ in 0..10 { expect sampler.draw(edit rng) == other.draw(edit other_rng) }
+}
