@@ -1,5 +1,6 @@
 import chains { Draw }
 import system { FakeLog, FakeStdout }
+import ../tests/runs { results_of }
 
 test "the demo prints results that meet its demands, and reports the one that's impossible" {
   var stdout = FakeStdout.new()
@@ -61,4 +62,33 @@ test "the default limit allows a name of 100,000 letters, but not of a million" 
   for length in [1_000_000, 1_000_000_000_000] {
     expect Sampler.new(chain, Demands<Char>.new(length, length)) fails :too_large
   }
+}
+
+test "about one name in six is an example, unless those are ruled out" {
+  var demands = Demands<Char>.new(5, 9)
+  demands.rule_out_examples(chain_of_names())
+  expect "{Sampler.new(chain_of_names(), demands).probability_of_demands()}" == "0.551961"
+}
+
+test "ruling out each name that's drawn gives every new name once, and then a refusal" {
+  chain = chain_of_names()
+  var demands = Demands<Char>.new(5, 7), rng = random.new(each(0..3)), drawn = List<List<Char>>()
+  demands.start_with(['m'])
+  demands.end_with("ina".char_list())
+  demands.rule_out_examples(chain)
+  expect "{Sampler.new(chain, demands).probability_of_demands()}" == "0.00275375"
+  expect results_of(chain, demands) == [
+    "madrina 0.135501", "magdina 0.0074044", "marcina 0.150556", "matrina 0.0967861",
+    "melina 0.609753",
+  ]
+
+  for _ in 0..5 {
+    name = Sampler.new(chain, demands).draw(edit rng).symbols
+    demands.rule_out(name)
+    drawn.push(name)
+  }
+
+  expect drawn.sorted()
+    == ["madrina", "magdina", "marcina", "matrina", "melina"].map(name => name.char_list())
+  expect Sampler.new(chain, demands) fails :no_sequence
 }

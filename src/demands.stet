@@ -1,6 +1,8 @@
 // What a sequence has to be like: a range of lengths, the symbols allowed at chosen positions, and
 // what it may have anywhere.
 
+import ./model { Chain }
+
 // Both count from 0, so `:from_end(0)` is the last symbol, whatever the length.
 pub type Position = from_start(Size) | from_end(Size)
 
@@ -87,6 +89,15 @@ pub fn Demands.rule_out(edit self, unwanted: [Symbol]) {
   }
 
   if @min_length <= unwanted.size <= @max_length { @ruled_out.add(unwanted) }
+}
+
+// Rules out each example that the chain holds now. It needn't be the chain that's drawn from.
+pub fn Demands.rule_out_examples(edit self, chain: Chain<Symbol>) {
+  claim every sequence: List<Symbol> {
+    @hold_for(sequence) == ((old self).hold_for(sequence) and chain.times_learned(sequence) == 0)
+  }
+
+  for example, _ in chain.examples { @rule_out(example) }
 }
 
 pub fn Demands.are_met_by(self, sequence: [Symbol]) -> Bool {

@@ -25,7 +25,7 @@ pub type Chain<Symbol: Key + Copy + Owned> {
 
   // How many times each example was learned. The counts alone can't show whether one was, since
   // all of its steps may have come from other examples.
-  examples: Map<List<Symbol>, Int>,
+  internal readonly examples: Map<List<Symbol>, Int>,
 
   // How many times each run of tokens was seen. A run is a context and the token that followed it.
   // The empty run is counted at every step, and no count is 0.

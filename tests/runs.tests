@@ -40,3 +40,13 @@ test "no digits are lost when nearly everything is ruled out" {
   expect is_close(chance_of(chain, demands), 1000.0 / F64(1001).powi(11))
   expect results_of(chain, demands) == ["aaaaaaaaaaa 1"]
 }
+
+test "the examples that are ruled out are those that the chain held at the time" {
+  var other = chain_of(["a", "b", "b", "ab"]), demands = Demands<Char>.new(1, 2)
+  other.forget(['b'])
+  other.forget(['a', 'b'])
+  demands.rule_out_examples(other)
+  other.forget(['a'])
+  other.learn(['b', 'b'])
+  expect results_of(even(), demands) == ["aa 0.25", "ab 0.25", "ba 0.25", "bb 0.25"]
+}

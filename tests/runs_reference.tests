@@ -1,25 +1,43 @@
 // Compares the demands on runs with a plain version, which lists every sequence and searches its
 // text.
 
-import chains { Demands, Sampler }
+import chains { Chain, Demands, Sampler }
 import math
 import random { Rng }
 import ./drawing { check_draws_among, tangled }
 import ./reference { Letter, Reference, Wishes, is_close, sequences_up_to, spelled }
 
-type Rule = rule_out(List<Letter>)
+type Rule = rule_out(List<Letter>) | rule_out_examples(List<List<Letter>>)
 
 fn made_up_run(edit rng: Rng, longest: Size) -> List<Letter> {
   List.filled_by(rng.below(longest + 1), _ => Letter.all[rng.below(3)])
 }
 
+fn made_up_examples(edit rng: Rng) -> List<List<Letter>> {
+  List.filled_by(rng.below(5), _ => made_up_run(edit rng, 7))
+}
+
+fn made_up_rule(edit rng: Rng) -> Rule {
+  match rng.below(2) {
+    0 => :rule_out(made_up_run(edit rng, 4))
+    else => :rule_out_examples(made_up_examples(edit rng))
+  }
+}
+
 fn made_up_rules(edit rng: Rng) -> List<Rule> {
-  List.filled_by(rng.below(6), _ => Rule.rule_out(made_up_run(edit rng, 4)))
+  List.filled_by(rng.below(6), _ => made_up_rule(edit rng))
+}
+
+fn chain_with(examples: [List<Letter>]) -> Chain<Letter> {
+  var chain = Chain<Letter>.new()
+  for example in examples { chain.learn(example) }
+  chain
 }
 
 fn Rule.is_met_by(self, word: Str) -> Bool {
   match self {
     :rule_out(sequence) => word != spelled(sequence)
+    :rule_out_examples(examples) => examples.all(example => word != spelled(example))
   }
 }
 
@@ -28,6 +46,7 @@ fn demands_for(wishes: Wishes, rules: [Rule]) -> Demands<Letter> {
   for rule in rules {
     match rule {
       :rule_out(sequence) => demands.rule_out(sequence)
+      :rule_out_examples(examples) => demands.rule_out_examples(chain_with(examples))
     }
   }
 
