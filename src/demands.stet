@@ -2,6 +2,7 @@
 // what it may have anywhere.
 
 import ./model { Chain }
+import ./runs { has_run, occurs_in }
 
 // Both count from 0, so `:from_end(0)` is the last symbol, whatever the length.
 pub type Position = from_start(Size) | from_end(Size)
@@ -16,6 +17,7 @@ pub type Demands<Symbol: Key + Copy + Owned> {
   internal readonly end_reach: Int = 0,
 
   // What the lengths already see to is left out of these, so that it costs a sampler nothing.
+  internal readonly barred: Set<List<Symbol>> = Set(),
   internal readonly ruled_out: Set<List<Symbol>> = Set(),
 }
   claim @start_reach >= 0 and @end_reach >= 0
@@ -82,6 +84,15 @@ pub fn Demands.end_with(edit self, symbols: [Symbol]) {
   }
 }
 
+// Demands that a sequence not have these symbols next to each other, in this order, anywhere.
+pub fn Demands.bar_run(edit self, run: [Symbol]) {
+  claim every sequence: List<Symbol> {
+    @hold_for(sequence) == ((old self).hold_for(sequence) and not occurs_in(run, sequence))
+  }
+
+  if run.size <= @max_length { @barred.add(run) }
+}
+
 // Demands that a sequence not be exactly this one. A longer one may still contain it.
 pub fn Demands.rule_out(edit self, unwanted: [Symbol]) {
   claim every sequence: List<Symbol> {
@@ -105,6 +116,7 @@ pub fn Demands.are_met_by(self, sequence: [Symbol]) -> Bool {
 
   @min_length <= sequence.size <= @max_length
     and @allowed.all((position, symbols) => has_one_of(sequence, position, symbols))
+    and not @barred.any(run => has_run(sequence, run))
     and not @ruled_out.has(sequence)
 }
 
@@ -194,7 +206,8 @@ pub spec fn Demands.hold_for(self, sequence: [Symbol]) -> Bool {
 
 // Whether a sequence meets the demands that aren't on its length or its positions.
 internal spec fn Demands.runs_hold_for(self, sequence: [Symbol]) -> Bool {
-  every unwanted in @ruled_out { sequence != unwanted }
+  (every run in @barred { not occurs_in(run, sequence) })
+    and every unwanted in @ruled_out { sequence != unwanted }
 }
 
 pub spec fn symbol_at<Symbol: Key + Copy + Owned>(

@@ -28,6 +28,13 @@ pub fn narrow<Symbol: Key + Copy + Owned>(
   memory_limit: Size,
 ) -> Budget fails OverBudget {
   var budget = Budget.new(memory_limit)
+  if not demands.barred.is_empty() {
+    var trie = Trie<Symbol>.new(edit budget)
+    for run in demands.barred { trie.add(run, edit budget) }
+    keep(edit graph, Matcher.anywhere(trie, edit budget), false, demands.max_length, edit budget)
+    budget = budget_beside(graph, memory_limit)
+  }
+
   if not demands.ruled_out.is_empty() {
     var trie = Trie<Symbol>.new(edit budget)
     for sequence in demands.ruled_out { trie.add(sequence, edit budget) }

@@ -50,3 +50,45 @@ test "the examples that are ruled out are those that the chain held at the time"
   other.learn(['b', 'b'])
   expect results_of(even(), demands) == ["aa 0.25", "ab 0.25", "ba 0.25", "bb 0.25"]
 }
+
+test "no result has a barred run" {
+  var demands = Demands<Char>.new(0, 3)
+  demands.bar_run(['a', 'b'])
+  expect is_close(chance_of(even(), demands), 58.0 / 81.0)
+  expect results_of(even(), demands).map(result => copy result.cut(' ').0)
+    == ["", "a", "aa", "aaa", "b", "ba", "baa", "bb", "bba", "bbb"]
+}
+
+test "a run can be barred from sequences of any length" {
+  var demands = Demands<Char>.new(0, Size.largest())
+  demands.bar_run(['a', 'b'])
+  expect "{Sampler.new(even(), demands, memory_limit: 100_000).probability_of_demands()}" == "0.75"
+}
+
+test "a barred run is found where it starts inside a false start" {
+  var demands = Demands<Char>.new(4, 4)
+  demands.start_with("aaa".char_list())
+  demands.bar_run("aab".char_list())
+  expect results_of(even(), demands) == ["aaaa 1"]
+  expect not demands.are_met_by("aaab".char_list())
+}
+
+test "barring the empty run leaves nothing" {
+  var demands = Demands<Char>.new(0, each(0, 6, Size.largest()))
+  demands.bar_run([])
+  expect Sampler.new(even(), demands) fails :no_sequence
+}
+
+test "barring the only symbol that a position allows isn't blamed on that position" {
+  var demands = Demands<Char>.new(0, 6)
+  demands.start_with(['a'])
+  demands.bar_run(['a'])
+  expect Sampler.new(even(), demands) fails :no_sequence
+}
+
+test "a run with a symbol that was never seen is harmless to bar" {
+  var demands = Demands<Char>.new(0, 3)
+  results = results_of(even(), demands)
+  demands.bar_run(each("z", "az", "zb").char_list())
+  expect results_of(even(), demands) == results
+}

@@ -1,0 +1,17 @@
+// What it means for a sequence to have a run, which is some symbols next to each other, in order.
+
+pub fn has_run<Symbol: Key + Copy + Owned>(sequence: [Symbol], run: [Symbol]) -> Bool {
+  claim result == occurs_in(run, sequence)
+
+  for at in 0..sequence.size - run.size + 1 {
+    if sequence[at..at + run.size] == run { return true }
+  }
+
+  false
+}
+
+// The claims are written in terms of these definitions, which are never compiled.
+
+pub spec fn occurs_in<Symbol: Key + Copy + Owned>(run: [Symbol], sequence: [Symbol]) -> Bool {
+  any at in 0..sequence.size - run.size + 1 { sequence[at..at + run.size] == run }
+}
