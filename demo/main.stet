@@ -54,12 +54,16 @@ fn compose_tune(edit rng: Rng) {
   Console.print("  {draw.symbols.join(" ")}")
 }
 
-fn find_paths(edit rng: Rng) {
+fn chain_of_visits() -> Chain<Page> {
   var chain = Chain<Page>.new(Settings { max_context: 1 })
   chain.learn([:home, :search, :product, :search, :product, :cart, :checkout])
   chain.learn([:home, :help])
   chain.learn([:home, :product, :cart, :help, :home])
+  chain
+}
 
+fn find_paths(edit rng: Rng) {
+  chain = chain_of_visits()
   Console.print("Visits that end at the checkout:")
   for max_length in [7, 3] {
     var demands = Demands<Page>.new(1, max_length)

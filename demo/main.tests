@@ -1,5 +1,6 @@
 import chains { Draw }
 import system { FakeLog, FakeStdout }
+import ../tests/reference { is_close }
 import ../tests/runs { results_of }
 
 test "the demo prints results that meet its demands, and reports the one that's impossible" {
@@ -91,4 +92,42 @@ test "ruling out each name that's drawn gives every new name once, and then a re
   expect drawn.sorted()
     == ["madrina", "magdina", "marcina", "matrina", "melina"].map(name => name.char_list())
   expect Sampler.new(chain, demands) fails :no_sequence
+}
+
+test "barred and required runs hold together with the examples that are ruled out" {
+  var demands = Demands<Char>.new(5, 9)
+  demands.rule_out_examples(chain_of_names())
+  demands.bar_run("ss".char_list())
+  demands.bar_run("mar".char_list())
+  demands.require_run("el".char_list())
+  expect "{Sampler.new(chain_of_names(), demands).probability_of_demands()}" == "0.158786"
+}
+
+fn visits_to_checkout() -> Demands<Page> {
+  var demands = Demands<Page>.new(1, 7)
+  demands.end_with([:checkout])
+  demands
+}
+
+test "a visit can be made to pass through the search page, and not go back to it" {
+  var demands = visits_to_checkout(), rng = random.new(1), visits = Map<List<Page>, F64>()
+  demands.require_run([:search])
+  demands.bar_run([:product, :search])
+  sampler = Sampler.new(chain_of_visits(), demands)
+  expect is_close(sampler.probability_of_demands().to_float(), 3.0 / 32.0)
+
+  for _ in 0..200 {
+    draw = sampler.draw(edit rng)
+    visits[draw.symbols] = draw.probability.to_float()
+  }
+
+  direct: List<Page> = [:home, :search, :product, :cart, :checkout]
+  expect visits.size == 2 and is_close(visits[direct], 8.0 / 9.0)
+  expect is_close(visits[[Page.home, Page.help] + direct], 1.0 / 9.0)
+}
+
+test "no visit comes to the checkout without the cart" {
+  var demands = visits_to_checkout()
+  demands.bar_run([:cart])
+  expect Sampler.new(chain_of_visits(), demands) fails :no_sequence
 }

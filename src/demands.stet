@@ -16,8 +16,9 @@ pub type Demands<Symbol: Key + Copy + Owned> {
   internal readonly start_reach: Int = 0,
   internal readonly end_reach: Int = 0,
 
-  // What the lengths already see to is left out of these, so that it costs a sampler nothing.
+  // A demand that every length in the range meets is left out of these, so that it costs nothing.
   internal readonly barred: Set<List<Symbol>> = Set(),
+  internal readonly required: Set<List<Symbol>> = Set(),
   internal readonly ruled_out: Set<List<Symbol>> = Set(),
 }
   claim @start_reach >= 0 and @end_reach >= 0
@@ -93,6 +94,16 @@ pub fn Demands.bar_run(edit self, run: [Symbol]) {
   if run.size <= @max_length { @barred.add(run) }
 }
 
+// Demands that a sequence have this run at least once. Required runs may come in any order, and may
+// overlap. Each one can double what a sampler costs.
+pub fn Demands.require_run(edit self, run: [Symbol]) {
+  claim every sequence: List<Symbol> {
+    @hold_for(sequence) == ((old self).hold_for(sequence) and occurs_in(run, sequence))
+  }
+
+  if not run.is_empty() { @required.add(run) }
+}
+
 // Demands that a sequence not be exactly this one. A longer one may still contain it.
 pub fn Demands.rule_out(edit self, unwanted: [Symbol]) {
   claim every sequence: List<Symbol> {
@@ -117,6 +128,7 @@ pub fn Demands.are_met_by(self, sequence: [Symbol]) -> Bool {
   @min_length <= sequence.size <= @max_length
     and @allowed.all((position, symbols) => has_one_of(sequence, position, symbols))
     and not @barred.any(run => has_run(sequence, run))
+    and @required.all(run => has_run(sequence, run))
     and not @ruled_out.has(sequence)
 }
 
@@ -207,6 +219,7 @@ pub spec fn Demands.hold_for(self, sequence: [Symbol]) -> Bool {
 // Whether a sequence meets the demands that aren't on its length or its positions.
 internal spec fn Demands.runs_hold_for(self, sequence: [Symbol]) -> Bool {
   (every run in @barred { not occurs_in(run, sequence) })
+    and (every run in @required { occurs_in(run, sequence) })
     and every unwanted in @ruled_out { sequence != unwanted }
 }
 

@@ -35,6 +35,14 @@ pub fn narrow<Symbol: Key + Copy + Owned>(
     budget = budget_beside(graph, memory_limit)
   }
 
+  for run in demands.required {
+    var trie = Trie<Symbol>.new(edit budget)
+    trie.add(run, edit budget)
+    keep(edit graph, Matcher.anywhere(trie, edit budget), true, demands.max_length, edit budget)
+    budget = budget_beside(graph, memory_limit)
+  }
+
+  // This comes last, so that the states that it adds aren't made again for each required run.
   if not demands.ruled_out.is_empty() {
     var trie = Trie<Symbol>.new(edit budget)
     for sequence in demands.ruled_out { trie.add(sequence, edit budget) }

@@ -92,3 +92,48 @@ test "a run with a symbol that was never seen is harmless to bar" {
   demands.bar_run(each("z", "az", "zb").char_list())
   expect results_of(even(), demands) == results
 }
+
+test "required runs may come in any order, and may overlap" {
+  var demands = Demands<Char>.new(0, 3)
+  demands.require_run(['a', 'b'])
+  demands.require_run(['b', 'a'])
+  expect is_close(chance_of(even(), demands), 2.0 / 81.0)
+  expect results_of(even(), demands) == ["aba 0.5", "bab 0.5"]
+
+  var rng = random.new(each(0..5))
+  draw = Sampler.new(even(), demands).draw(edit rng)
+  expect is_close(draw.model_probability.to_float(), 1.0 / 81.0)
+
+  demands.end_with(['a', 'b'])
+  expect results_of(even(), demands) == ["bab 1"]
+}
+
+test "a run can be required of sequences of any length" {
+  var demands = Demands<Char>.new(0, Size.largest())
+  demands.require_run(['a', 'b'])
+  expect "{Sampler.new(even(), demands, memory_limit: 100_000).probability_of_demands()}" == "0.25"
+}
+
+test "a required run is impossible if it holds a barred one, has an unseen symbol or is too long" {
+  var demands = Demands<Char>.new(0, 6)
+  run = each("abab", "z", "aaaaaaa")
+  demands.require_run(run.char_list())
+  if run == "abab" { demands.bar_run(['b', 'a']) }
+  expect Sampler.new(even(), demands) fails :no_sequence
+}
+
+test "requiring the empty run changes nothing" {
+  var demands = Demands<Char>.new(0, 3)
+  results = results_of(even(), demands)
+  demands.require_run([])
+  expect results_of(even(), demands) == results and demands.are_met_by([])
+}
+
+test "a required run that's too unlikely for a float isn't taken for impossible" {
+  var demands = Demands<Char>.new(0, 1000), rng = random.new(1)
+  run = "ab".repeat(500).char_list()
+  demands.require_run(run)
+  sampler = Sampler.new(even(), demands)
+  expect sampler.probability_of_demands().ln().is_near(-1001.0 * F64(3).ln(), 1e-9)
+  expect sampler.draw(edit rng).symbols == run
+}

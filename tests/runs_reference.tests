@@ -7,7 +7,11 @@ import random { Rng }
 import ./drawing { check_draws_among, tangled }
 import ./reference { Letter, Reference, Wishes, is_close, sequences_up_to, spelled }
 
-type Rule = bar(List<Letter>) | rule_out(List<Letter>) | rule_out_examples(List<List<Letter>>)
+type Rule =
+  | bar(List<Letter>)
+  | demand(List<Letter>)
+  | rule_out(List<Letter>)
+  | rule_out_examples(List<List<Letter>>)
 
 fn made_up_run(edit rng: Rng, longest: Size) -> List<Letter> {
   List.filled_by(rng.below(longest + 1), _ => Letter.all[rng.below(3)])
@@ -18,9 +22,10 @@ fn made_up_examples(edit rng: Rng) -> List<List<Letter>> {
 }
 
 fn made_up_rule(edit rng: Rng) -> Rule {
-  match rng.below(3) {
+  match rng.below(4) {
     0 => :bar(made_up_run(edit rng, 3) + made_up_run(edit rng, 3))
-    1 => :rule_out(made_up_run(edit rng, 4))
+    1 => :demand(made_up_run(edit rng, 3))
+    2 => :rule_out(made_up_run(edit rng, 4))
     else => :rule_out_examples(made_up_examples(edit rng))
   }
 }
@@ -38,6 +43,7 @@ fn chain_with(examples: [List<Letter>]) -> Chain<Letter> {
 fn Rule.is_met_by(self, word: Str) -> Bool {
   match self {
     :bar(run) => not word.contains(spelled(run))
+    :demand(run) => word.contains(spelled(run))
     :rule_out(sequence) => word != spelled(sequence)
     :rule_out_examples(examples) => examples.all(example => word != spelled(example))
   }
@@ -48,6 +54,7 @@ fn demands_for(wishes: Wishes, rules: [Rule]) -> Demands<Letter> {
   for rule in rules {
     match rule {
       :bar(run) => demands.bar_run(run)
+      :demand(run) => demands.require_run(run)
       :rule_out(sequence) => demands.rule_out(sequence)
       :rule_out_examples(examples) => demands.rule_out_examples(chain_with(examples))
     }
