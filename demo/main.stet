@@ -42,10 +42,14 @@ fn invent_names(edit rng: Rng) {
   }
 }
 
-fn compose_tune(edit rng: Rng) {
+fn chain_of_tunes() -> Chain<Text> {
   var chain = Chain<Text>.new()
   for tune in tunes { chain.learn(tune.words().map(note => copy note)) }
+  chain
+}
 
+fn compose_tune(edit rng: Rng) {
+  chain = chain_of_tunes()
   var demands = Demands<Text>.new(16, 16)
   demands.restrict(:from_start(7), ["G"])
   demands.end_with(["D", "C"])

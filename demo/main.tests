@@ -131,3 +131,18 @@ test "no visit comes to the checkout without the cart" {
   demands.bar_run([:cart])
   expect Sampler.new(chain_of_visits(), demands) fails :no_sequence
 }
+
+fn chance_of_tune(longest_copy: Size?) -> Text {
+  var demands = Demands<Text>.new(16, 16)
+  demands.restrict(:from_start(7), ["G"])
+  demands.end_with(["D", "C"])
+  if longest_copy is some(longest) { demands.limit_copying(chain_of_tunes(), longest) }
+  "{Sampler.new(chain_of_tunes(), demands).probability_of_demands()}"
+}
+
+test "the less that a tune may copy, the less likely it is, until none is left" {
+  expect chance_of_tune(none) == "0.00100698" and chance_of_tune(Size.largest()) == "0.00100698"
+  expect chance_of_tune(6) == "0.000355149"
+  expect chance_of_tune(4) == "4.68363e-06"
+  expect chance_of_tune(3) fails :no_sequence
+}

@@ -2,7 +2,7 @@
 // what it may have anywhere.
 
 import ./model { Chain }
-import ./runs { has_run, occurs_in }
+import ./runs { copies_more_than, has_run, occurs_in, shares_more_than }
 
 // Both count from 0, so `:from_end(0)` is the last symbol, whatever the length.
 pub type Position = from_start(Size) | from_end(Size)
@@ -20,6 +20,9 @@ pub type Demands<Symbol: Key + Copy + Owned> {
   internal readonly barred: Set<List<Symbol>> = Set(),
   internal readonly required: Set<List<Symbol>> = Set(),
   internal readonly ruled_out: Set<List<Symbol>> = Set(),
+
+  // For each example, the longest run that may be copied from it.
+  internal readonly copy_limits: Map<List<Symbol>, Size> = Map(),
 }
   claim @start_reach >= 0 and @end_reach >= 0
   claim every position, _ in @allowed { fits_within(position, @start_reach, @end_reach) }
@@ -122,6 +125,29 @@ pub fn Demands.rule_out_examples(edit self, chain: Chain<Symbol>) {
   for example, _ in chain.examples { @rule_out(example) }
 }
 
+// Demands that a sequence share no run of more than `longest` symbols with any one of the examples
+// that the chain holds now. It needn't be the chain that's drawn from.
+pub fn Demands.limit_copying(edit self, chain: Chain<Symbol>, longest: Size) {
+  claim every sequence: List<Symbol> {
+    @hold_for(sequence)
+      == ((old self).hold_for(sequence)
+        and every example, _ in chain.examples { not shares_more_than(sequence, example, longest) })
+  }
+
+  for example, _ in chain.examples { @limit_copying_of(example, longest) }
+}
+
+fn Demands.limit_copying_of(edit self, example: [Symbol], longest: Size) {
+  claim every sequence: List<Symbol> {
+    @hold_for(sequence)
+      == ((old self).hold_for(sequence) and not shares_more_than(sequence, example, longest))
+  }
+
+  if longest < min(@max_length, @copy_limits.get(example) else example.size) {
+    @copy_limits[example] = longest
+  }
+}
+
 pub fn Demands.are_met_by(self, sequence: [Symbol]) -> Bool {
   claim result == @hold_for(sequence)
 
@@ -130,6 +156,7 @@ pub fn Demands.are_met_by(self, sequence: [Symbol]) -> Bool {
     and not @barred.any(run => has_run(sequence, run))
     and @required.all(run => has_run(sequence, run))
     and not @ruled_out.has(sequence)
+    and not @copy_limits.any((example, longest) => copies_more_than(sequence, example, longest))
 }
 
 // Returns the least length from `min_length` up that has all of the restricted positions.
@@ -220,7 +247,8 @@ pub spec fn Demands.hold_for(self, sequence: [Symbol]) -> Bool {
 internal spec fn Demands.runs_hold_for(self, sequence: [Symbol]) -> Bool {
   (every run in @barred { not occurs_in(run, sequence) })
     and (every run in @required { occurs_in(run, sequence) })
-    and every unwanted in @ruled_out { sequence != unwanted }
+    and (every unwanted in @ruled_out { sequence != unwanted })
+    and every example, longest in @copy_limits { not shares_more_than(sequence, example, longest) }
 }
 
 pub spec fn symbol_at<Symbol: Key + Copy + Owned>(

@@ -28,9 +28,8 @@ pub fn narrow<Symbol: Key + Copy + Owned>(
   memory_limit: Size,
 ) -> Budget fails OverBudget {
   var budget = Budget.new(memory_limit)
-  if not demands.barred.is_empty() {
-    var trie = Trie<Symbol>.new(edit budget)
-    for run in demands.barred { trie.add(run, edit budget) }
+  if not demands.barred.is_empty() or not demands.copy_limits.is_empty() {
+    trie = barred_runs(demands, edit budget)
     keep(edit graph, Matcher.anywhere(trie, edit budget), false, demands.max_length, edit budget)
     budget = budget_beside(graph, memory_limit)
   }
@@ -51,6 +50,20 @@ pub fn narrow<Symbol: Key + Copy + Owned>(
   }
 
   budget
+}
+
+// Returns the barred runs, and each run of an example that's one symbol too long to copy.
+fn barred_runs<Symbol: Key + Copy + Owned>(
+  demands: Demands<Symbol>,
+  edit budget: Budget,
+) -> Trie<Symbol> {
+  var trie = Trie<Symbol>.new(edit budget)
+  for run in demands.barred { trie.add(run, edit budget) }
+  for example, longest in demands.copy_limits {
+    for at in 0..example.size - longest { trie.add(example[at..at + longest + 1], edit budget) }
+  }
+
+  trie
 }
 
 // Returns what the limit leaves once all but this graph has been freed.

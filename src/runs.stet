@@ -10,8 +10,31 @@ pub fn has_run<Symbol: Key + Copy + Owned>(sequence: [Symbol], run: [Symbol]) ->
   false
 }
 
+pub fn copies_more_than<Symbol: Key + Copy + Owned>(
+  sequence: [Symbol],
+  example: [Symbol],
+  longest: Size,
+) -> Bool {
+  claim result == shares_more_than(sequence, example, longest)
+
+  for at in 0..example.size - longest {
+    if has_run(sequence, example[at..at + longest + 1]) { return true }
+  }
+
+  false
+}
+
 // The claims are written in terms of these definitions, which are never compiled.
 
 pub spec fn occurs_in<Symbol: Key + Copy + Owned>(run: [Symbol], sequence: [Symbol]) -> Bool {
   any at in 0..sequence.size - run.size + 1 { sequence[at..at + run.size] == run }
+}
+
+// Whether a sequence has a run of the example that's just too long. Any longer run begins with one.
+pub spec fn shares_more_than<Symbol: Key + Copy + Owned>(
+  sequence: [Symbol],
+  example: [Symbol],
+  longest: Size,
+) -> Bool {
+  any at in 0..example.size - longest { occurs_in(example[at..at + longest + 1], sequence) }
 }

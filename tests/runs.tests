@@ -137,3 +137,27 @@ test "a required run that's too unlikely for a float isn't taken for impossible"
   expect sampler.probability_of_demands().ln().is_near(-1001.0 * F64(3).ln(), 1e-9)
   expect sampler.draw(edit rng).symbols == run
 }
+
+test "copying is limited by the examples that the chain held at the time, each by itself" {
+  // Joined, these would have "bb", and their starts and ends aren't symbols.
+  var other = chain_of(["ab", "ba"]), demands = Demands<Char>.new(1, 2)
+  demands.limit_copying(other, 1)
+  other.forget(['a', 'b'])
+  other.learn(['a', 'a'])
+  expect results_of(even(), demands) == ["a 0.375", "aa 0.125", "b 0.375", "bb 0.125"]
+}
+
+test "a copying limit of 0 bars each symbol of the examples" {
+  var demands = Demands<Char>.new(0, 1)
+  demands.limit_copying(chain_of(["a", ""]), 0)
+  expect results_of(even(), demands) == [" 0.75", "b 0.25"]
+  demands.limit_copying(even(), 0)
+  expect results_of(even(), demands) == [" 1"]
+}
+
+test "the strictest of several copying limits holds" {
+  var demands = Demands<Char>.new(0, 9)
+  limits = each([1, 3], [3, 1], [1, Size.largest()])
+  for longest in limits { demands.limit_copying(chain_of(["abab"]), longest) }
+  expect demands.are_met_by(['a', 'a']) and not demands.are_met_by(['b', 'a'])
+}

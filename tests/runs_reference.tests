@@ -12,6 +12,7 @@ type Rule =
   | demand(List<Letter>)
   | rule_out(List<Letter>)
   | rule_out_examples(List<List<Letter>>)
+  | limit_copying(List<List<Letter>>, Size)
 
 fn made_up_run(edit rng: Rng, longest: Size) -> List<Letter> {
   List.filled_by(rng.below(longest + 1), _ => Letter.all[rng.below(3)])
@@ -22,11 +23,12 @@ fn made_up_examples(edit rng: Rng) -> List<List<Letter>> {
 }
 
 fn made_up_rule(edit rng: Rng) -> Rule {
-  match rng.below(4) {
+  match rng.below(5) {
     0 => :bar(made_up_run(edit rng, 3) + made_up_run(edit rng, 3))
     1 => :demand(made_up_run(edit rng, 3))
     2 => :rule_out(made_up_run(edit rng, 4))
-    else => :rule_out_examples(made_up_examples(edit rng))
+    3 => :rule_out_examples(made_up_examples(edit rng))
+    else => :limit_copying(made_up_examples(edit rng), rng.below(7))
   }
 }
 
@@ -46,7 +48,21 @@ fn Rule.is_met_by(self, word: Str) -> Bool {
     :demand(run) => word.contains(spelled(run))
     :rule_out(sequence) => word != spelled(sequence)
     :rule_out_examples(examples) => examples.all(example => word != spelled(example))
+    :limit_copying(examples, longest) => {
+      examples.all(example => longest_shared(word, spelled(example)) <= longest)
+    }
   }
+}
+
+fn longest_shared(word: Str, example: Str) -> Int {
+  var longest = 0
+  for from in 0..word.size {
+    for to in from..=word.size {
+      if example.contains(word[from..to]) { longest = max(longest, to - from) }
+    }
+  }
+
+  longest
 }
 
 fn demands_for(wishes: Wishes, rules: [Rule]) -> Demands<Letter> {
@@ -57,6 +73,7 @@ fn demands_for(wishes: Wishes, rules: [Rule]) -> Demands<Letter> {
       :demand(run) => demands.require_run(run)
       :rule_out(sequence) => demands.rule_out(sequence)
       :rule_out_examples(examples) => demands.rule_out_examples(chain_with(examples))
+      :limit_copying(examples, longest) => demands.limit_copying(chain_with(examples), longest)
     }
   }
 
