@@ -5,8 +5,9 @@ import ./budget { Budget }
 
 pub const root = 0
 
-// What a node is counted as, with its entry among the children and some room to spare.
-const bytes_per_node = 128
+// What memory is counted as, with some room to spare. Each node but the root is also a child.
+const bytes_per_node = 64
+const bytes_per_child = 64
 
 // `is_held` says that this beginning is itself one of the runs.
 pub data Node<Symbol> { beginning: [Symbol], parent: Size, is_held: Bool }
@@ -38,7 +39,7 @@ pub fn Trie.child(self, node: Size, symbol: Symbol) -> Size? { @children.get((no
 fn Trie.add_child(edit self, parent: Size, beginning: [Symbol], edit budget: Budget) -> Size {
   from beginning
 
-  budget.spend(1, bytes_per_node)
+  budget.spend(1, bytes_per_node + bytes_per_child)
   child = @nodes.size
   @nodes.push(Node { beginning, parent, is_held: false })
   @children.put((parent, beginning[beginning.size - 1]), child)

@@ -31,12 +31,10 @@ test "a trie's count is fair, however large its symbols are" {
   // A list or a map has the most room to spare just after it has doubled.
   size = each(0, 1, 2, 8, 9, 16, 17, 64, 65)
   runs: List<List<Text>> = [List.filled(size, "la".repeat(1000))]
-  count = 128 * (size + 1)
+  count = 64 + 128 * size
   expect trie_of(runs, count - 1) fails _
 
   trie = trie_of(runs, count)
   expect sim.bytes_allocated(() => { _ = trie_of(runs, count) }) <= 2 * count
-  if size > 8 {
-    expect count <= 2 * sim.bytes_allocated(() => { _ = copy trie })
-  }
+  expect count <= 2 * sim.bytes_allocated(() => { _ = copy trie })
 }

@@ -60,17 +60,18 @@ pub type Weights { pub readonly body: Body, pub readonly endings: Endings }
 pub fn Weights.new<Symbol: Key + Copy + Owned>(
   graph: Graph<Symbol>,
   demands: Demands<Symbol>,
-  take budget: Budget,
+  budget: Budget,
 ) -> Weights fails OverBudget {
   require demands.shortest() <= demands.max_length
   claim if succeeds {
-    result.are_for(graph, demands) and result.bytes() <= (old budget).left()
+    result.are_for(graph, demands) and result.bytes() <= budget.left()
   }
 
-  claim if fails { (old budget).left() < most_bytes(graph, demands) }
+  claim if fails { budget.left() < most_bytes(graph, demands) }
 
-  endings = Endings.new(graph, demands, edit budget)
-  Weights { body: Body.new(graph, demands, endings, edit budget), endings }
+  var left = budget
+  endings = Endings.new(graph, demands, edit left)
+  Weights { body: Body.new(graph, demands, endings, edit left), endings }
 }
 
 // Returns the probability that the model meets the demands by chance.

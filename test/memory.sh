@@ -10,22 +10,34 @@ fi
 folder=$(mktemp -d)
 trap 'rm -rf "$folder"' EXIT
 stet build bench/memory.stet -o "$folder/memory"
+stet build bench/runs.stet -o "$folder/runs"
 
-# Expects this outcome for a chain and a range of lengths, in at most twice the limit.
+# Expects this outcome of a program and its arguments, in at most twice the limit.
 check() {
-  outcome=$(command time -f %M -o "$folder/peak" "$folder/memory" "$2" "$3" "$4")
+  outcome=$(command time -f %M -o "$folder/peak" "$folder/$2" "${@:3}")
   peak=$(($(cat "$folder/peak") * 1024))
-  echo "$2, lengths $3 to $4: $outcome, in $peak bytes"
+  echo "${*:2}: $outcome, in $peak bytes"
   test "$outcome" = "$1"
   test "$peak" -le 200000000
 }
 
 too_large="weighing the demands needs more memory than the limit allows"
 largest=$((1 << 56))
+limit=100000000
 
-check "$too_large" tunes 0 600
-check "a sampler" tunes 512 600
-check "$too_large" tunes 512 $largest
-check "$too_large" tunes $largest $largest
-check "$too_large" drone 0 $largest
-check "a sampler" drone 800000 800000
+check "$too_large" memory tunes 0 600
+check "a sampler" memory tunes 512 600
+check "$too_large" memory tunes 512 $largest
+check "$too_large" memory tunes $largest $largest
+check "$too_large" memory drone 0 $largest
+check "a sampler" memory drone 800000 800000
+
+check "a sampler" runs new_names 12 $limit
+check "$too_large" runs new_names $largest $limit
+check "a sampler" runs limited_tune 6 $limit
+check "$too_large" runs limited_tune 30 $limit
+check "a sampler" runs every_symbol 12 $limit
+check "$too_large" runs every_symbol 40 $limit
+check "$too_large" runs every_symbol 5000 $limit
+check "$too_large" runs long_example 100000 $limit
+check "a sampler" runs long_run 10000 $limit

@@ -1,7 +1,9 @@
 import chains { Chain, Demands, Position, Sampler, Settings }
 import random { Rng }
 import sim
+import ./drawing { tangled }
 import ./reference { Corpus, chain_of }
+import ./runs_reference { any_of_six, demands_for, made_up_rules }
 
 // After each "a" comes another or a "b", so this has one sequence of every length from 2 up.
 fn aab() -> Chain<Char> { chain_of(["aab"], Settings { max_context: 1 }) }
@@ -97,4 +99,82 @@ test "whatever the lengths and positions, weighing holds at most twice the limit
       + sim.bytes_allocated(() => { _ = copy demands })
     expect bytes_asked_for(chain, demands, limit) - uncovered <= 2 * limit
   }
+}
+
+test "the refusals that need no weighing don't look at runs, and still come first" {
+  limit = each(0, 1_000_000_000)
+  var huge = Demands<Char>.new(1 << 40, 1 << 40), backward = Demands<Char>.new(5, 4)
+  huge.require_run(['z'])
+  huge.bar_run([])
+  backward.require_run(['z'])
+  expect Sampler.new(chain_of([]), huge, limit) fails :no_examples
+  expect Sampler.new(aab(), backward, limit) fails :no_length
+  expect Sampler.new(chain_of(["ab"]), huge, limit) fails :no_sequence
+  huge.start_with(['z'])
+  expect Sampler.new(aab(), huge, limit) fails :no_symbol(:from_start(0))
+}
+
+test "with demands on runs, a limit either refuses them or changes nothing" (seed: u64) {
+  var rng = random.new(seed), was_enough = false
+  chain = tangled().chain()
+  demands = demands_for(any_of_six, made_up_rules(edit rng))
+  ample = Sampler.new(chain, demands) catch _ { return }
+  for bits in 0..24 {
+    sampler = Sampler.new(chain, demands, (1 << bits) + rng.below(1 << bits)) catch reason {
+      expect reason == :too_large and not was_enough
+      continue
+    }
+
+    was_enough = true
+    var same_rng = copy rng
+    expect sampler.draw(edit rng) == ample.draw(edit same_rng)
+  }
+
+  expect was_enough
+}
+
+test "demands take no more memory for a long copying limit than for a short one" {
+  chain = chain_of(["abcdefghij".repeat(200)])
+  var demands = Demands<Char>.new(0, Size.largest())
+  longest = each(0, 5, 1000)
+  expect sim.bytes_allocated(() => demands.limit_copying(chain, longest)) <= 2 * 4 * 2000
+  expect sim.bytes_allocated(() => demands.limit_copying(chain, longest)) == 0
+}
+
+test "a demand that the lengths already meet takes none of the limit" {
+  long = "a".repeat(500) + "b"
+  chain = chain_of([long], Settings { max_context: 1 })
+  var demands = Demands<Char>.new(2, 9)
+  demands.bar_run(long.char_list())
+  demands.require_run([])
+  demands.rule_out(['a'])
+  demands.rule_out_examples(chain)
+  demands.limit_copying(chain, each(9, 400, Size.largest()))
+
+  // This is the count for the lengths alone: an ending, 10 places and the one past them.
+  count = 48 + 2 * (96 + 16 * 3) + 10 * (96 + 16 * 3 + 2)
+  expect Sampler.new(chain, Demands<Char>.new(2, 9), count - 1) fails :too_large
+  expect Sampler.new(chain, demands, count) succeeds
+}
+
+test "required runs only cost what a sequence can come to within the maximum length" {
+  alphabet = List.filled_by(40, symbol => symbol)
+  var chain = Chain<Int>.new(Settings { max_context: 0 })
+  var short = Demands<Int>.new(0, 2), long = Demands<Int>.new(0, 1000)
+  chain.learn(alphabet)
+  for symbol in alphabet {
+    short.require_run([symbol])
+    long.require_run([symbol])
+  }
+
+  expect Sampler.new(chain, short, memory_limit: 1_000_000) fails :no_sequence
+  expect Sampler.new(chain, long, memory_limit: 1_000_000) fails :too_large
+}
+
+test "what one required run has freed doesn't count against the next" {
+  example = List.filled_by(100, symbol => symbol)
+  var chain = Chain<Int>.new(), demands = Demands<Int>.new(0, 100), rng = random.new(1)
+  chain.learn(example)
+  for at in 0..99 { demands.require_run(example[at..at + 2]) }
+  expect Sampler.new(chain, demands, memory_limit: 250_000).draw(edit rng).symbols == example
 }

@@ -7,7 +7,7 @@ import random { Rng }
 import ./drawing { check_draws_among, tangled }
 import ./reference { Letter, Reference, Wishes, is_close, sequences_up_to, spelled }
 
-type Rule =
+pub type Rule =
   | bar(List<Letter>)
   | demand(List<Letter>)
   | rule_out(List<Letter>)
@@ -32,7 +32,7 @@ fn made_up_rule(edit rng: Rng) -> Rule {
   }
 }
 
-fn made_up_rules(edit rng: Rng) -> List<Rule> {
+pub fn made_up_rules(edit rng: Rng) -> List<Rule> {
   List.filled_by(rng.below(6), _ => made_up_rule(edit rng))
 }
 
@@ -65,7 +65,7 @@ fn longest_shared(word: Str, example: Str) -> Int {
   longest
 }
 
-fn demands_for(wishes: Wishes, rules: [Rule]) -> Demands<Letter> {
+pub fn demands_for(wishes: Wishes, rules: [Rule]) -> Demands<Letter> {
   var demands = wishes.demands()
   for rule in rules {
     match rule {
@@ -106,7 +106,7 @@ fn check_rules(plain: Reference, wishes: Wishes, seed: u64) {
   }
 }
 
-const any_of_six = Wishes { min_length: 2, extra_length: 4, list: [] }
+pub const any_of_six = Wishes { min_length: 2, extra_length: 4, list: [] }
 
 test "draws and refusals follow the plain version, whatever the examples and the positions" (
   plain: Reference,
