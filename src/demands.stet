@@ -2,7 +2,7 @@
 // what it may have anywhere.
 
 import ./model { Chain }
-import ./runs { copies_more_than, has_run, occurs_in, shares_more_than }
+import ./runs { copies_more_than, has_run, occurs_in, shares_less_too, shares_more_than }
 
 // Both count from 0, so `:from_end(0)` is the last symbol, whatever the length.
 pub type Position = from_start(Size) | from_end(Size)
@@ -143,6 +143,16 @@ fn Demands.limit_copying_of(edit self, example: [Symbol], longest: Size) {
       == ((old self).hold_for(sequence) and not shares_more_than(sequence, example, longest))
   }
 
+  if @copy_limits.get(example) is some(earlier) {
+    prove every sequence: List<Symbol> {
+      if shares_more_than(sequence, example, max(earlier, longest)) {
+        shares_more_than(sequence, example, min(earlier, longest))
+      }
+    } by {
+      shares_less_too(sequence, example, min(earlier, longest), max(earlier, longest))
+    }
+  }
+
   if longest < min(@max_length, @copy_limits.get(example) else example.size) {
     @copy_limits[example] = longest
   }
@@ -245,10 +255,20 @@ pub spec fn Demands.hold_for(self, sequence: [Symbol]) -> Bool {
 
 // Whether a sequence meets the demands that aren't on its length or its positions.
 internal spec fn Demands.runs_hold_for(self, sequence: [Symbol]) -> Bool {
-  (every run in @barred { not occurs_in(run, sequence) })
+  not @bar(sequence)
     and (every run in @required { occurs_in(run, sequence) })
-    and (every unwanted in @ruled_out { sequence != unwanted })
-    and every example, longest in @copy_limits { not shares_more_than(sequence, example, longest) }
+    and every unwanted in @ruled_out { sequence != unwanted }
+}
+
+// Whether a sequence has a run that's barred, or that's too long a copy.
+internal spec fn Demands.bar(self, sequence: [Symbol]) -> Bool {
+  (any run in @barred { occurs_in(run, sequence) })
+    or any example, longest in @copy_limits { shares_more_than(sequence, example, longest) }
+}
+
+// Whether there are any demands but those on the length and the positions.
+pub spec fn Demands.has_runs(self) -> Bool {
+  @barred.size + @required.size + @ruled_out.size + @copy_limits.size > 0
 }
 
 pub spec fn symbol_at<Symbol: Key + Copy + Owned>(

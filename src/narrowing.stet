@@ -5,17 +5,27 @@
 // sequence that's unwanted just can't end. So nothing is subtracted, and no digits are lost however
 // little is left.
 
+part proofs/narrowing
+
 import ./budget { Budget, OverBudget }
 import ./demands { Demands }
 import ./graph { Edge, Graph, State, start }
-import ./matcher { Matcher, Progress }
-import ./probability { Probability }
+import ./matcher { Matcher, Progress, progress_decides, settled_is_final, step_keeps_track }
+import ./probability { Probability, product_of }
+import ./runs { occurs_in, shares_more_than }
 import ./trie { Trie }
 
 // What memory is counted as. A state and a pair are in lists that grow, and have room to spare.
 const bytes_per_state = 80
 const bytes_per_edge = 32
 const bytes_per_pair = 96
+
+// Passes the sequences that match, or those that don't.
+data Filter<Symbol: Key + Copy + Owned> {
+  matcher: Matcher<Symbol>,
+  should_match: Bool,
+  max_length: Size,
+}
 
 // What a new state stands for: one of the old graph, and a matcher's progress.
 data Pair { state: Size, progress: Progress }
@@ -27,47 +37,110 @@ pub fn narrow<Symbol: Key + Copy + Owned>(
   demands: Demands<Symbol>,
   memory_limit: Size,
 ) -> Budget fails OverBudget {
+  claim if succeeds { is_narrowed(graph, old graph, demands) }
+  claim if succeeds {
+    result.left() == memory_limit - narrowing_bytes(graph, demands)
+  }
+
+  claim if not demands.has_runs() { succeeds and identical(graph, old graph) }
+
+  max_length = demands.max_length
   var budget = Budget.new(memory_limit)
   if not demands.barred.is_empty() or not demands.copy_limits.is_empty() {
-    trie = barred_runs(demands, edit budget)
-    keep(edit graph, Matcher.anywhere(trie, edit budget), false, demands.max_length, edit budget)
+    matcher = Matcher.anywhere(barred_runs(demands, edit budget), edit budget)
+    keep(edit graph, Filter { matcher, should_match: false, max_length }, edit budget)
     budget = budget_beside(graph, memory_limit)
   }
 
   for run in demands.required {
+    invariant keeps_probabilities(graph, old graph)
+    invariant every sequence: List<Symbol> {
+      if sequence.size <= demands.max_length {
+        graph.produces(sequence)
+          == ((old graph).produces(sequence)
+            and not demands.bar(sequence)
+            and every done in demands.required { _rest.has(done) or occurs_in(done, sequence) })
+      }
+    }
+
     var trie = Trie<Symbol>.new(edit budget)
     trie.add(run, edit budget)
-    keep(edit graph, Matcher.anywhere(trie, edit budget), true, demands.max_length, edit budget)
+    matcher = Matcher.anywhere(trie, edit budget)
+    keep(edit graph, Filter { matcher, should_match: true, max_length }, edit budget)
     budget = budget_beside(graph, memory_limit)
   }
 
   // This comes last, so that the states that it adds aren't made again for each required run.
   if not demands.ruled_out.is_empty() {
-    var trie = Trie<Symbol>.new(edit budget)
-    for sequence in demands.ruled_out { trie.add(sequence, edit budget) }
-    keep(edit graph, Matcher.whole(trie), false, demands.max_length, edit budget)
+    matcher = Matcher.whole(ruled_out_sequences(demands, edit budget))
+    keep(edit graph, Filter { matcher, should_match: false, max_length }, edit budget)
     budget = budget_beside(graph, memory_limit)
   }
 
   budget
 }
 
-// Returns the barred runs, and each run of an example that's one symbol too long to copy.
+// A limit on copying comes down to barring runs too.
 fn barred_runs<Symbol: Key + Copy + Owned>(
   demands: Demands<Symbol>,
   edit budget: Budget,
 ) -> Trie<Symbol> {
+  claim if succeeds {
+    every sequence: List<Symbol> { result.has_run_of(sequence) == demands.bar(sequence) }
+  }
+
   var trie = Trie<Symbol>.new(edit budget)
   for run in demands.barred { trie.add(run, edit budget) }
   for example, longest in demands.copy_limits {
-    for at in 0..example.size - longest { trie.add(example[at..at + longest + 1], edit budget) }
+    add_copies(edit trie, example, longest, edit budget)
   }
 
   trie
 }
 
+// Adds each run of an example that's one symbol too long to copy.
+fn add_copies<Symbol: Key + Copy + Owned>(
+  edit trie: Trie<Symbol>,
+  example: [Symbol],
+  longest: Size,
+  edit budget: Budget,
+) {
+  from example
+  claim if succeeds {
+    every sequence: List<Symbol> {
+      trie.has_run_of(sequence)
+        == ((old trie).has_run_of(sequence) or shares_more_than(sequence, example, longest))
+    }
+  }
+
+  for at in 0..example.size - longest {
+    invariant every sequence: List<Symbol> {
+      trie.has_run_of(sequence)
+        == ((old trie).has_run_of(sequence)
+          or any done in 0..at { occurs_in(example[done..done + longest + 1], sequence) })
+    }
+
+    trie.add(example[at..at + longest + 1], edit budget)
+  }
+}
+
+fn ruled_out_sequences<Symbol: Key + Copy + Owned>(
+  demands: Demands<Symbol>,
+  edit budget: Budget,
+) -> Trie<Symbol> {
+  claim if succeeds {
+    every sequence: List<Symbol> { result.holds(sequence) == demands.ruled_out.has(sequence) }
+  }
+
+  var trie = Trie<Symbol>.new(edit budget)
+  for sequence in demands.ruled_out { trie.add(sequence, edit budget) }
+  trie
+}
+
 // Returns what the limit leaves once all but this graph has been freed.
 fn budget_beside<Symbol: Key + Copy + Owned>(graph: Graph<Symbol>, memory_limit: Size) -> Budget {
+  claim if succeeds { result.left() == memory_limit - bytes_in(graph.states) }
+
   var budget = Budget.new(memory_limit)
   for state in graph.states { pay_for_state(state.edges.size, edit budget) }
   budget
@@ -78,47 +151,186 @@ fn pay_for_state(edge_count: Size, edit budget: Budget) {
   budget.spend(edge_count, bytes_per_edge)
 }
 
-// Keeps the sequences that match, or those that don't. Only the pairs that a sequence can come to
-// within the maximum length get a state.
+// Keeps the sequences that pass a filter. Only the pairs that a sequence can come to within the
+// maximum length get a state.
 fn keep<Symbol: Key + Copy + Owned>(
   edit graph: Graph<Symbol>,
-  matcher: Matcher<Symbol>,
-  should_match: Bool,
-  max_length: Size,
+  filter: Filter<Symbol>,
   edit budget: Budget,
 ) {
-  // The search is breadth first, so a pair's depth is the fewest steps that lead to it.
-  var depths = Map<Pair, Int>(), states = List<State>()
-  _ = number_of(edit depths, Pair { state: start, progress: matcher.first() }, 0, edit budget)
-
-  while states.size < depths.size {
-    pair = copy depths.key_at(states.size)
-    depth = copy depths.value_at(states.size)
-    old_state = graph.states[pair.state]
-    is_dead_end = depth >= max_length or pair.progress == :settled(not should_match)
-    old_edges = if is_dead_end { old_state.edges[..0] } else { old_state.edges[..] }
-
-    pay_for_state(old_edges.size, edit budget)
-    var edges = List<Edge>()
-    edges.reserve(old_edges.size)
-    for edge in old_edges {
-      progress = matcher.next(pair.progress, graph.symbols[edge.symbol])
-      target = number_of(edit depths, Pair { state: edge.target, progress }, depth + 1, edit budget)
-      edges.push(Edge { ..edge, target })
+  claim if succeeds { keeps_probabilities(graph, old graph) }
+  claim if succeeds {
+    every sequence: List<Symbol> {
+      if sequence.size <= filter.max_length {
+        graph.produces(sequence) == ((old graph).produces(sequence) and filter.passes(sequence))
+      }
     }
-
-    may_end = matcher.matches_at(pair.progress) == should_match
-    states.push(State { edges, end: if may_end { old_state.end } else { Probability.zero() } })
   }
 
+  claim terminates
+
+  // The search is breadth first, so a pair's depth is the fewest steps that lead to it.
+  var depths = Map<Pair, Int>(), states = List<State>()
+  _ = number_of(
+    edit depths,
+    Pair { state: start, progress: filter.matcher.first() },
+    0,
+    edit budget,
+  )
+
+  while states.size < depths.size {
+    invariant states.size <= depths.size and are_pairs(depths.entry_list(), graph, filter)
+    invariant every number, state in states {
+      stands_for(state, number, depths.entry_list(), graph, filter)
+    }
+
+    invariant is_breadth_first(depths.entry_list(), states.size)
+    decreases budget.left()
+
+    states.push(state_for(graph, filter, states.size, edit depths, edit budget))
+  }
+
+  spec before = graph
   graph.replace_states(states)
+  prove is_product(graph, depths.entry_list(), before, filter)
+  prove every sequence: List<Symbol> {
+    if graph.produces(sequence) {
+      before.produces(sequence)
+        and filter.passes(sequence)
+        and identical(graph.probability_of(sequence), before.probability_of(sequence))
+    }
+  } by {
+    only_passing_are_kept(graph, depths.entry_list(), before, filter, sequence)
+  }
+
+  prove every sequence: List<Symbol> {
+    if sequence.size <= filter.max_length
+        and before.produces(sequence)
+        and filter.passes(sequence) {
+      graph.produces(sequence)
+    }
+  } by {
+    all_passing_are_kept(graph, depths.entry_list(), before, filter, sequence)
+  }
+}
+
+// Returns the state for the pair with this number. Any pair that it newly leads to is numbered.
+fn state_for<Symbol: Key + Copy + Owned>(
+  graph: Graph<Symbol>,
+  filter: Filter<Symbol>,
+  number: Size,
+  edit depths: Map<Pair, Int>,
+  edit budget: Budget,
+) -> State {
+  proved require number < depths.size and are_pairs(depths.entry_list(), graph, filter)
+  proved require is_breadth_first(depths.entry_list(), number)
+  claim if succeeds {
+    (old depths).entry_list().is_prefix_of(depths.entry_list())
+      and are_pairs(depths.entry_list(), graph, filter)
+      and is_breadth_first(depths.entry_list(), number)
+  }
+
+  claim if succeeds {
+    stands_for(result, number, depths.entry_list(), graph, filter)
+  }
+
+  claim if succeeds { budget.left() < (old budget).left() }
+
+  pair = copy depths.key_at(number)
+  depth = copy depths.value_at(number)
+  old_state = graph.states[pair.state]
+  old_edges = if filter.gives_up(pair.progress, depth) {
+    old_state.edges[..0]
+  } else {
+    old_state.edges[..]
+  }
+
+  pay_for_state(old_edges.size, edit budget)
+  var edges = List<Edge>()
+  edges.reserve(old_edges.size)
+  for at, edge in old_edges {
+    invariant (old depths).entry_list().is_prefix_of(depths.entry_list())
+    invariant are_pairs(depths.entry_list(), graph, filter)
+    invariant is_breadth_first(depths.entry_list(), number)
+    invariant edges.size == at and budget.left() < (old budget).left()
+    invariant every done in 0..at {
+      follows(edges[done], old_edges[done], number, depths.entry_list(), graph, filter)
+    }
+
+    progress = filter.matcher.next(pair.progress, graph.symbols[edge.symbol])
+    target = number_of(edit depths, Pair { state: edge.target, progress }, depth + 1, edit budget)
+    edges.push(Edge { ..edge, target })
+  }
+
+  may_end = filter.matcher.matches_at(pair.progress) == filter.should_match
+  State { edges, end: if may_end { old_state.end } else { Probability.zero() } }
+}
+
+// Says whether it's no use going on, after this many steps.
+fn Filter.gives_up(self, progress: Progress, depth: Int) -> Bool {
+  depth >= @max_length or progress == :settled(not @should_match)
 }
 
 // Returns a pair's position in the map, first adding it at this depth if it's new.
 fn number_of(edit depths: Map<Pair, Int>, pair: Pair, depth: Int, edit budget: Budget) -> Size {
+  claim if succeeds {
+    result < depths.size
+      and depths.entry_list()[result].key == pair
+      and budget.left() <= (old budget).left()
+  }
+
+  claim if succeeds {
+    identical(depths, old depths)
+      or depths.entry_list() == (old depths).entry_list() + [MapEntry { key: pair, value: depth }]
+  }
+
   if depths.position(pair) is some(number) { return number }
 
   budget.spend(1, bytes_per_pair)
   depths[pair] = depth
   depths.size - 1
+}
+
+// The claims are written in terms of these definitions, which are never compiled.
+
+// Whether a graph has the whole one's sequences that meet the demands on runs, and no others, as
+// far as the maximum length.
+pub spec fn is_narrowed<Symbol: Key + Copy + Owned>(
+  graph: Graph<Symbol>,
+  whole: Graph<Symbol>,
+  demands: Demands<Symbol>,
+) -> Bool {
+  keeps_probabilities(graph, whole) and every sequence: List<Symbol> {
+    if sequence.size <= demands.max_length {
+      graph.produces(sequence) == (whole.produces(sequence) and demands.runs_hold_for(sequence))
+    }
+  }
+}
+
+pub spec fn keeps_probabilities<Symbol: Key + Copy + Owned>(
+  graph: Graph<Symbol>,
+  whole: Graph<Symbol>,
+) -> Bool {
+  every sequence: List<Symbol> {
+    if graph.produces(sequence) {
+      whole.produces(sequence)
+        and identical(graph.probability_of(sequence), whole.probability_of(sequence))
+    }
+  }
+}
+
+// The count of a narrowed graph, which goes by the lists themselves. The chain's own isn't counted.
+pub spec fn narrowing_bytes<Symbol: Key + Copy + Owned>(
+  graph: Graph<Symbol>,
+  demands: Demands<Symbol>,
+) -> Int {
+  if demands.has_runs() { bytes_in(graph.states) } else { 0 }
+}
+
+spec fn bytes_in(states: [State]) -> Int {
+  states.sum(state => bytes_per_state + bytes_per_edge * state.edges.size)
+}
+
+spec fn Filter.passes(self, sequence: [Symbol]) -> Bool {
+  @matcher.matches(sequence) == @should_match
 }

@@ -6,7 +6,7 @@ import random { Rng }
 import ./demands { Demands, Position, hold_place_by_place }
 import ./graph { Edge, Graph, start }
 import ./model { Chain }
-import ./narrowing { narrow }
+import ./narrowing { is_narrowed, narrow, narrowing_bytes }
 import ./probability { Probability, product_of, quotient_of }
 import ./weights {
   Layer, Weights, has_open, is_body_layer, is_ending, is_ending_or_ruled_out, is_open, most_bytes,
@@ -56,6 +56,7 @@ pub type Sampler<Symbol: Key + Copy + Owned> {
   weights: Weights,
 }
   claim @weights.are_for(@graph, @demands) and @weights.body.layer(0).has_weight(start)
+  claim is_narrowed(@graph, @model, @demands)
 
 // Weighs every way of meeting the demands. It fails if there's none, or if weighing would take
 // more than `memory_limit` bytes. README.md says how those are counted.
@@ -83,7 +84,10 @@ pub fn Sampler.new(
   }
 
   claim if succeeds { result.weighing_bytes() <= memory_limit }
-  claim if fails :too_large { memory_limit < most_bytes(Graph.new(chain), demands) }
+  claim if fails :too_large and not demands.has_runs() {
+    memory_limit < most_bytes(Graph.new(chain), demands)
+  }
+
   claim terminates
   claim never panics except [probability.add_scales]
 
@@ -243,8 +247,10 @@ pub spec fn Sampler.model_probability(self, sequence: [Symbol]) -> Probability {
   @model.probability_of(sequence)
 }
 
-// The count of the memory that its weights take.
-pub spec fn Sampler.weighing_bytes(self) -> Int { @weights.bytes() }
+// The count of the memory that its weights take, with any graph that was made for the demands.
+pub spec fn Sampler.weighing_bytes(self) -> Int {
+  @weights.bytes() + narrowing_bytes(@graph, @demands)
+}
 
 pub spec fn Sampler.total_weight(self) -> Probability {
   @weights.body.layer(0).weights.get(start) else Probability.zero()
