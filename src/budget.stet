@@ -24,3 +24,8 @@ pub fn Budget.spend(edit self, count: Int, bytes_each: Int) fails OverBudget {
 }
 
 pub spec fn Budget.left(self) -> Int { @bytes }
+
+// Whether some work cost no more than these bytes, or else was refused for lack of them.
+pub spec fn Budget.paid_at_most(self, before: Budget, bytes: Int, has_succeeded: Bool) -> Bool {
+  if has_succeeded { before.left() - bytes <= @left() } else { before.left() < bytes }
+}

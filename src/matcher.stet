@@ -24,6 +24,7 @@ pub type Matcher<Symbol: Key + Copy + Owned> { trie: Trie<Symbol>, links: List<L
 // Matches a sequence that's exactly one of the runs.
 pub fn Matcher.whole(take trie: Trie<Symbol>) -> Matcher<Symbol> {
   claim every sequence: List<Symbol> { result.matches(sequence) == (old trie).holds(sequence) }
+  claim result.node_count() == (old trie).nodes.size
 
   Matcher { trie, links: none }
 }
@@ -34,15 +35,19 @@ pub fn Matcher.anywhere(take trie: Trie<Symbol>, edit budget: Budget) -> Matcher
     every sequence: List<Symbol> { result.matches(sequence) == (old trie).has_run_of(sequence) }
   }
 
+  claim if succeeds { result.node_count() == (old trie).nodes.size }
+  claim budget.paid_at_most(old budget, link_bytes((old trie).nodes.size), succeeds)
+
   budget.spend(trie.nodes.size, bytes_per_link)
   var links = List.filled(trie.nodes.size, Link { fallback: root, ends_with_run: false })
 
   // A link only depends on those of shorter beginnings.
-  var order: List<Size> = List.filled_by(trie.nodes.size, number => number)
-  order.sort_by(number => trie.nodes[number].beginning.size)
-  for at, number in order {
+  var order: List<(Size, Size)> =
+    List.filled_by(trie.nodes.size, number => (trie.nodes[number].beginning.size, number))
+  order.sort()
+  for at, (_, number) in order {
     invariant links.size == trie.nodes.size
-    invariant every done in order[..at] { is_link(trie, done, links[done]) }
+    invariant every done in order[..at] { is_link(trie, done.1, links[done.1]) }
 
     links[number] = link_for(trie, links, number)
   }
@@ -153,8 +158,12 @@ pub spec fn Matcher.matches(self, sequence: [Symbol]) -> Bool {
   if @links is none { @trie.holds(sequence) } else { @trie.has_run_of(sequence) }
 }
 
+pub spec fn Matcher.node_count(self) -> Int { @trie.nodes.size }
+
+pub spec fn link_bytes(node_count: Int) -> Int { node_count * bytes_per_link }
+
 pub spec fn Matcher.has_progress(self, progress: Progress) -> Bool {
-  if progress is :at(node) { node < @trie.nodes.size } else { true }
+  if progress is :at(node) { node < @node_count() } else { true }
 }
 
 // Whether this is the right progress after a beginning.

@@ -5,15 +5,17 @@
 // sequence that's unwanted just can't end. So nothing is subtracted, and no digits are lost however
 // little is left.
 
-part proofs/narrowing
+part proofs/narrowing, proofs/narrowing_bytes
 
 import ./budget { Budget, OverBudget }
 import ./demands { Demands }
 import ./graph { Edge, Graph, State, start }
-import ./matcher { Matcher, Progress, progress_decides, settled_is_final, step_keeps_track }
+import ./matcher {
+  Matcher, Progress, link_bytes, progress_decides, settled_is_final, step_keeps_track,
+}
 import ./probability { Probability, product_of }
 import ./runs { occurs_in, shares_more_than }
-import ./trie { Trie }
+import ./trie { Trie, most_trie_bytes }
 
 // What memory is counted as. A state and a pair are in lists that grow, and have room to spare.
 const bytes_per_state = 80
@@ -43,36 +45,51 @@ pub fn narrow<Symbol: Key + Copy + Owned>(
   }
 
   claim if not demands.has_runs() { succeeds and identical(graph, old graph) }
+  claim if succeeds {
+    graph.symbols.size == (old graph).symbols.size
+      and graph.states.size <= (old graph).states.size * most_growth(demands)
+      and narrowing_bytes(graph, demands) <= most_narrowing_bytes(old graph, demands)
+  }
+
+  claim if fails { memory_limit < most_narrowing_bytes(old graph, demands) }
 
   max_length = demands.max_length
   var budget = Budget.new(memory_limit)
   if not demands.barred.is_empty() or not demands.copy_limits.is_empty() {
+    proof pass_fits(old graph, graph, demands, 0)
     matcher = Matcher.anywhere(barred_runs(demands, edit budget), edit budget)
     keep(edit graph, Filter { matcher, should_match: false, max_length }, edit budget)
     budget = budget_beside(graph, memory_limit)
   }
 
-  for run in demands.required {
+  for at in 0..demands.required.size {
     invariant keeps_probabilities(graph, old graph)
     invariant every sequence: List<Symbol> {
       if sequence.size <= demands.max_length {
         graph.produces(sequence)
           == ((old graph).produces(sequence)
             and not demands.bar(sequence)
-            and every done in demands.required { _rest.has(done) or occurs_in(done, sequence) })
+            and every done in 0..at { occurs_in(demands.required.keys()[done], sequence) })
       }
     }
 
+    invariant graph.symbols.size == (old graph).symbols.size
+    invariant graph.states.size <= (old graph).states.size * growth(demands, at + 1)
+    invariant budget.left()
+      >= memory_limit - most_graph_bytes(graph.states.size, graph.symbols.size)
+
+    proof pass_fits(old graph, graph, demands, at + 1)
     var trie = Trie<Symbol>.new(edit budget)
-    trie.add(run, edit budget)
+    trie.add(demands.required.key_at(at), edit budget)
     matcher = Matcher.anywhere(trie, edit budget)
     keep(edit graph, Filter { matcher, should_match: true, max_length }, edit budget)
     budget = budget_beside(graph, memory_limit)
   }
 
   // This comes last, so that the states that it adds aren't made again for each required run.
+  proof pass_fits(old graph, graph, demands, demands.required.size + 1)
   if not demands.ruled_out.is_empty() {
-    matcher = Matcher.whole(ruled_out_sequences(demands, edit budget))
+    matcher = Matcher.whole(trie_of(demands.ruled_out, edit budget))
     keep(edit graph, Filter { matcher, should_match: false, max_length }, edit budget)
     budget = budget_beside(graph, memory_limit)
   }
@@ -89,10 +106,29 @@ fn barred_runs<Symbol: Key + Copy + Owned>(
     every sequence: List<Symbol> { result.has_run_of(sequence) == demands.bar(sequence) }
   }
 
-  var trie = Trie<Symbol>.new(edit budget)
-  for run in demands.barred { trie.add(run, edit budget) }
-  for example, longest in demands.copy_limits {
-    add_copies(edit trie, example, longest, edit budget)
+  claim if succeeds { result.nodes.size <= barred_size(demands) + 1 }
+  claim budget.paid_at_most(old budget, most_trie_bytes(barred_size(demands) + 1), succeeds)
+
+  var trie = trie_of(demands.barred, edit budget)
+  for at in 0..demands.copy_limits.size {
+    spec done = demands.copy_limits.entry_list()[..at]
+    spec size =
+      size_of_all(demands.barred) + done.sum(limit => size_of_copies(limit.key, limit.value))
+
+    invariant trie.nodes.size <= size + 1
+    invariant budget.paid_at_most(old budget, most_trie_bytes(size + 1), true)
+    invariant every sequence: List<Symbol> {
+      trie.has_run_of(sequence)
+        == ((any run in demands.barred { occurs_in(run, sequence) })
+          or any limit in done { shares_more_than(sequence, limit.key, limit.value) })
+    }
+
+    add_copies(
+      edit trie,
+      demands.copy_limits.key_at(at),
+      demands.copy_limits.value_at(at),
+      edit budget,
+    )
   }
 
   trie
@@ -113,7 +149,12 @@ fn add_copies<Symbol: Key + Copy + Owned>(
     }
   }
 
+  claim trie.nodes.size <= (old trie).nodes.size + size_of_copies(example, longest)
+  claim budget.paid_at_most(old budget, most_trie_bytes(size_of_copies(example, longest)), succeeds)
+
   for at in 0..example.size - longest {
+    invariant trie.nodes.size <= (old trie).nodes.size + at * (longest + 1)
+    invariant budget.paid_at_most(old budget, most_trie_bytes(at * (longest + 1)), true)
     invariant every sequence: List<Symbol> {
       trie.has_run_of(sequence)
         == ((old trie).has_run_of(sequence)
@@ -124,22 +165,32 @@ fn add_copies<Symbol: Key + Copy + Owned>(
   }
 }
 
-fn ruled_out_sequences<Symbol: Key + Copy + Owned>(
-  demands: Demands<Symbol>,
+fn trie_of<Symbol: Key + Copy + Owned>(
+  runs: Set<List<Symbol>>,
   edit budget: Budget,
 ) -> Trie<Symbol> {
   claim if succeeds {
-    every sequence: List<Symbol> { result.holds(sequence) == demands.ruled_out.has(sequence) }
+    every sequence: List<Symbol> { result.holds(sequence) == runs.has(sequence) }
   }
 
+  claim if succeeds {
+    every sequence: List<Symbol> {
+      result.has_run_of(sequence) == any run in runs { occurs_in(run, sequence) }
+    }
+  }
+
+  claim if succeeds { result.nodes.size <= size_of_all(runs) + 1 }
+  claim budget.paid_at_most(old budget, most_trie_bytes(size_of_all(runs) + 1), succeeds)
+
   var trie = Trie<Symbol>.new(edit budget)
-  for sequence in demands.ruled_out { trie.add(sequence, edit budget) }
+  for run in runs { trie.add(run, edit budget) }
   trie
 }
 
 // Returns what the limit leaves once all but this graph has been freed.
 fn budget_beside<Symbol: Key + Copy + Owned>(graph: Graph<Symbol>, memory_limit: Size) -> Budget {
   claim if succeeds { result.left() == memory_limit - bytes_in(graph.states) }
+  claim if fails { memory_limit < bytes_in(graph.states) }
 
   var budget = Budget.new(memory_limit)
   for state in graph.states { pay_for_state(state.edges.size, edit budget) }
@@ -167,6 +218,21 @@ fn keep<Symbol: Key + Copy + Owned>(
     }
   }
 
+  spec most = most_pairs(old graph, filter.matcher.node_count())
+  claim if succeeds {
+    graph.states.size <= most and graph.symbols.size == (old graph).symbols.size
+  }
+
+  claim if succeeds {
+    bytes_in(graph.states)
+      <= most_graph_bytes(graph.states.size, graph.symbols.size)
+      <= most_graph_bytes(most, graph.symbols.size)
+  }
+
+  claim if fails {
+    (old budget).left() < most_search_bytes(most, (old graph).symbols.size)
+  }
+
   claim terminates
 
   // The search is breadth first, so a pair's depth is the fewest steps that lead to it.
@@ -185,13 +251,22 @@ fn keep<Symbol: Key + Copy + Owned>(
     }
 
     invariant is_breadth_first(depths.entry_list(), states.size)
+    invariant budget.left()
+      >= (old budget).left()
+        - depths.size * bytes_per_pair
+        - most_graph_bytes(states.size, graph.symbols.size)
     decreases budget.left()
 
+    proof pairs_are_few(depths, graph, filter)
+    proof mul_monotonic(states.size + 1, most, most_state_bytes(graph.symbols.size))
     states.push(state_for(graph, filter, states.size, edit depths, edit budget))
   }
 
+  proof pairs_are_few(depths, graph, filter)
   spec before = graph
   graph.replace_states(states)
+  proof graph_is_within_its_most(graph)
+  proof mul_monotonic(graph.states.size, most, most_state_bytes(graph.symbols.size))
   prove is_product(graph, depths.entry_list(), before, filter)
   prove every sequence: List<Symbol> {
     if graph.produces(sequence) {
@@ -236,9 +311,20 @@ fn state_for<Symbol: Key + Copy + Owned>(
 
   claim if succeeds { budget.left() < (old budget).left() }
 
+  claim budget.paid_at_most(
+    old budget,
+    (
+      (if succeeds { depths.size } else { most_pairs(graph, filter.matcher.node_count()) })
+        - (old depths).size
+    ) * bytes_per_pair + most_state_bytes(graph.symbols.size),
+    succeeds,
+  )
+
+  proof pairs_are_few(depths, graph, filter)
   pair = copy depths.key_at(number)
   depth = copy depths.value_at(number)
   old_state = graph.states[pair.state]
+  proof edges_are_few(graph, pair.state)
   old_edges = if filter.gives_up(pair.progress, depth) {
     old_state.edges[..0]
   } else {
@@ -252,12 +338,18 @@ fn state_for<Symbol: Key + Copy + Owned>(
     invariant (old depths).entry_list().is_prefix_of(depths.entry_list())
     invariant are_pairs(depths.entry_list(), graph, filter)
     invariant is_breadth_first(depths.entry_list(), number)
+    invariant budget.paid_at_most(
+      old budget,
+      (depths.size - (old depths).size) * bytes_per_pair + most_state_bytes(graph.symbols.size),
+      true,
+    )
     invariant edges.size == at and budget.left() < (old budget).left()
     invariant every done in 0..at {
       follows(edges[done], old_edges[done], number, depths.entry_list(), graph, filter)
     }
 
     progress = filter.matcher.next(pair.progress, graph.symbols[edge.symbol])
+    proof there_is_room(depths, Pair { state: edge.target, progress }, graph, filter)
     target = number_of(edit depths, Pair { state: edge.target, progress }, depth + 1, edit budget)
     edges.push(Edge { ..edge, target })
   }
@@ -274,14 +366,20 @@ fn Filter.gives_up(self, progress: Progress, depth: Int) -> Bool {
 // Returns a pair's position in the map, first adding it at this depth if it's new.
 fn number_of(edit depths: Map<Pair, Int>, pair: Pair, depth: Int, edit budget: Budget) -> Size {
   claim if succeeds {
-    result < depths.size
-      and depths.entry_list()[result].key == pair
-      and budget.left() <= (old budget).left()
+    result < depths.size and depths.entry_list()[result].key == pair
   }
 
   claim if succeeds {
     identical(depths, old depths)
       or depths.entry_list() == (old depths).entry_list() + [MapEntry { key: pair, value: depth }]
+  }
+
+  claim if succeeds {
+    budget.left() == (old budget).left() - (depths.size - (old depths).size) * bytes_per_pair
+  }
+
+  claim if fails {
+    not (old depths).has(pair) and (old budget).left() < bytes_per_pair
   }
 
   if depths.position(pair) is some(number) { return number }
@@ -325,6 +423,25 @@ pub spec fn narrowing_bytes<Symbol: Key + Copy + Owned>(
   demands: Demands<Symbol>,
 ) -> Int {
   if demands.has_runs() { bytes_in(graph.states) } else { 0 }
+}
+
+// The most times over that the demands on runs can multiply a graph's states.
+pub spec fn most_growth<Symbol: Key + Copy + Owned>(demands: Demands<Symbol>) -> Int {
+  growth(demands, demands.required.size + 2)
+}
+
+// What the count comes to if no runs share a beginning, and each state is split in every way. While
+// a graph is made, the one before it is still held.
+pub spec fn most_narrowing_bytes<Symbol: Key + Copy + Owned>(
+  graph: Graph<Symbol>,
+  demands: Demands<Symbol>,
+) -> Int {
+  opaque
+  states = graph.states.size * most_growth(demands)
+  most_graph_bytes(states, graph.symbols.size)
+    + most_trie_bytes(states)
+    + link_bytes(states)
+    + most_search_bytes(states, graph.symbols.size)
 }
 
 spec fn bytes_in(states: [State]) -> Int {

@@ -6,11 +6,11 @@ import random { Rng }
 import ./demands { Demands, Position, hold_place_by_place }
 import ./graph { Edge, Graph, start }
 import ./model { Chain }
-import ./narrowing { is_narrowed, narrow, narrowing_bytes }
+import ./narrowing { is_narrowed, most_growth, most_narrowing_bytes, narrow, narrowing_bytes }
 import ./probability { Probability, product_of, quotient_of }
 import ./weights {
   Layer, Weights, has_open, is_body_layer, is_ending, is_ending_or_ruled_out, is_open, most_bytes,
-  weight_through,
+  most_bytes_scale, weight_through,
 }
 
 // Why no sequence can be drawn. If several reasons apply, the first of them is given, except that
@@ -88,6 +88,12 @@ pub fn Sampler.new(
     memory_limit < most_bytes(Graph.new(chain), demands)
   }
 
+  claim if fails :too_large {
+    memory_limit
+      < most_narrowing_bytes(Graph.new(chain), demands)
+        + most_bytes(Graph.new(chain), demands) * most_growth(demands)
+  }
+
   claim terminates
   claim never panics except [probability.add_scales]
 
@@ -110,6 +116,7 @@ pub fn Sampler.new(
 
   spec model = graph
   budget = narrow(edit graph, demands, memory_limit) catch _ { fail :too_large }
+  proof most_bytes_scale(model, graph, demands, most_growth(demands))
   weights = Weights.new(graph, demands, budget) catch _ { fail :too_large }
   if weights.total().is_zero() {
     prove every sequence: List<Symbol> {

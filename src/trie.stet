@@ -37,6 +37,9 @@ pub fn Trie.new(edit budget: Budget) -> Trie<Symbol> {
     }
   }
 
+  claim if succeeds { result.nodes.size == 1 }
+  claim budget.paid_at_most(old budget, most_trie_bytes(1), succeeds)
+
   budget.spend(1, bytes_per_node)
   Trie { nodes: [Node { beginning: [], parent: root, is_held: false }], children: Map() }
 }
@@ -55,10 +58,14 @@ pub fn Trie.add(edit self, run: [Symbol], edit budget: Budget) {
     }
   }
 
+  claim @nodes.size <= old @nodes.size + run.size
+  claim budget.paid_at_most(old budget, most_trie_bytes(run.size), succeeds)
+
   var node: Size = root
   for at, symbol in run {
     invariant node < @nodes.size and @nodes[node].beginning == run[..at]
-    invariant @grew_from(old self)
+    invariant @grew_from(old self) and @nodes.size <= old @nodes.size + at
+    invariant budget.paid_at_most(old budget, most_trie_bytes(at), true)
 
     node = @child(node, symbol) else @add_child(node, run[..at + 1], edit budget)
   }
@@ -94,7 +101,8 @@ fn Trie.add_child(edit self, parent: Size, beginning: [Symbol], edit budget: Bud
     result < @nodes.size and @nodes[result].beginning == beginning
   }
 
-  claim @grew_from(old self)
+  claim @grew_from(old self) and @nodes.size <= old @nodes.size + 1
+  claim budget.paid_at_most(old budget, most_trie_bytes(1), succeeds)
 
   budget.spend(1, bytes_per_node + bytes_per_child)
   child = @nodes.size
@@ -112,6 +120,10 @@ pub spec fn Trie.holds(self, run: [Symbol]) -> Bool {
 // Whether one of its runs occurs in a sequence.
 pub spec fn Trie.has_run_of(self, sequence: [Symbol]) -> Bool {
   any node in @nodes { node.is_held and occurs_in(node.beginning, sequence) }
+}
+
+pub spec fn most_trie_bytes(node_count: Int) -> Int {
+  node_count * (bytes_per_node + bytes_per_child)
 }
 
 pub spec fn Node.follows<Symbol: Key + Copy + Owned>(self, parent: Node<Symbol>) -> Bool {
