@@ -4,6 +4,7 @@ import random { Rng }
 import ./src/demands { Demands }
 import ./src/model { Chain, counts_add_up, same_examples_same_chain }
 import ./src/probability { quotient_of }
+import ./src/runs { occurs_in, shared_run_passes_limit }
 import ./src/sampler { Sampler }
 
 // An example that was just learned can always be forgotten, which leaves the chain as it was.
@@ -88,4 +89,57 @@ pub fn draw_then_score(chain: Chain<Int>, demands: Demands<Int>, edit rng: Rng) 
     identical(draw.model_probability, score)
       and identical(draw.probability, quotient_of(score, total))
   )
+}
+
+// No draw has a barred run, lacks a required one, is ruled out or copies too much, whatever else is
+// demanded. `source` needn't be the chain that's drawn from.
+pub fn demand_then_draw(
+  chain: Chain<Int>,
+  source: Chain<Int>,
+  take demands: Demands<Int>,
+  rude: [Int],
+  wanted: [Int],
+  used: [Int],
+  longest: Size,
+  edit rng: Rng,
+) -> List<Int> {
+  claim if succeeds {
+    every at in 0..result.size + 1 { not rude.is_prefix_of(result[at..]) }
+  }
+
+  claim if succeeds {
+    any at in 0..result.size + 1 { wanted.is_prefix_of(result[at..]) }
+  }
+
+  claim if succeeds { result != used and source.times_learned(result) == 0 }
+  claim if succeeds {
+    every example: List<Int> {
+      every run: List<Int> {
+        if source.times_learned(example) > 0
+            and occurs_in(run, example)
+            and occurs_in(run, result) {
+          run.size <= longest
+        }
+      }
+    }
+  }
+
+  demands.bar_run(rude)
+  demands.require_run(wanted)
+  demands.rule_out(used)
+  demands.rule_out_examples(source)
+  demands.limit_copying(source, longest)
+  drawn = Sampler.new(chain, demands).draw(edit rng).symbols
+
+  prove every example: List<Int> {
+    every run: List<Int> {
+      if source.times_learned(example) > 0 and occurs_in(run, example) and occurs_in(run, drawn) {
+        run.size <= longest
+      }
+    }
+  } by {
+    if run.size > longest { shared_run_passes_limit(drawn, example, run, longest) }
+  }
+
+  drawn
 }

@@ -78,3 +78,17 @@ pub proof fn shares_less_too<Symbol: Key + Copy + Owned>(
     prove example[at..at + looser + 1][..stricter + 1] == example[at..at + stricter + 1]
   }
 }
+
+// A limit on copying is passed by any longer run that the two have in common.
+pub proof fn shared_run_passes_limit<Symbol: Key + Copy + Owned>(
+  sequence: [Symbol],
+  example: [Symbol],
+  run: [Symbol],
+  longest: Size,
+) {
+  require run.size > longest and occurs_in(run, sequence) and occurs_in(run, example)
+  claim shares_more_than(sequence, example, longest)
+
+  part_occurs(run, sequence, longest + 1)
+  part_occurs(run, example, longest + 1)
+}
