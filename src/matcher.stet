@@ -62,7 +62,7 @@ pub fn Matcher.first(self) -> Progress {
   @arrive_at(root)
 }
 
-pub fn Matcher.next(self, progress: Progress, symbol: Symbol) -> Progress {
+internal fn Matcher.next(self, progress: Progress, symbol: Symbol) -> Progress {
   proved require @has_progress(progress)
   claim @has_progress(result) and @steps(progress, symbol, result)
 
@@ -72,7 +72,7 @@ pub fn Matcher.next(self, progress: Progress, symbol: Symbol) -> Progress {
 }
 
 // Says whether a sequence matches if it ends here.
-pub fn Matcher.matches_at(self, progress: Progress) -> Bool {
+internal fn Matcher.matches_at(self, progress: Progress) -> Bool {
   proved require @has_progress(progress)
   claim result == @stops_with_match(progress)
 

@@ -74,7 +74,7 @@ pub fn Trie.add(edit self, run: [Symbol], edit budget: Budget) {
 }
 
 // Returns the node whose beginning is this one's and then the symbol, if some run begins so.
-pub fn Trie.child(self, node: Size, symbol: Symbol) -> Size? {
+internal fn Trie.child(self, node: Size, symbol: Symbol) -> Size? {
   proved require node < @nodes.size
   claim if result is some(child) {
     child < @nodes.size and @nodes[child].beginning == @nodes[node].beginning + [symbol]

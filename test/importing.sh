@@ -28,6 +28,14 @@ fn try_out<Symbol: Key + Copy + Owned>(first: Symbol, last: Symbol) {
   chain.forget([last])
   demands.start_with([first])
   demands.end_with([last])
+  demands.bar_run([last, first])
+  demands.require_run(example)
+  demands.rule_out([first])
+
+  var other = Chain<Symbol>.new()
+  other.learn([last, last])
+  demands.rule_out_examples(other)
+  demands.limit_copying(other, 1)
 
   sampler = Sampler.new(chain, demands)
   draw = sampler.draw(edit rng)
@@ -51,7 +59,7 @@ fn main() {
 STET
 
 # A program that states no claims has none of ours to prove, so no proof can fail for its symbols.
-stet release | tee release.txt
+stet release 2>&1 | tee release.txt
 if grep -q '^Proved' release.txt; then exit 1; fi
 test "$(out/main | sort -u)" = true
 
@@ -59,6 +67,17 @@ test "$(out/main | sort -u)" = true
 cat > src/main.stet <<'STET'
 import local/chains { Chain, Demands, Sampler }
 import random { Rng }
+
+fn invent_new(chain: Chain<Char>, edit rng: Rng) -> List<Char> {
+  claim if succeeds { chain.times_learned(result) == 0 }
+
+  var demands = Demands<Char>.new(0, 9)
+  demands.rule_out_examples(chain)
+  demands.bar_run(['s', 's'])
+  demands.require_run(['a'])
+  demands.limit_copying(chain, 4)
+  invent(chain, demands, edit rng)
+}
 
 fn invent(chain: Chain<Char>, demands: Demands<Char>, edit rng: Rng) -> List<Char> {
   claim if succeeds { demands.hold_for(result) and chain.permits(result) }
@@ -73,6 +92,7 @@ fn main() {
   var chain = Chain<Char>.new(), rng = random.new(1)
   chain.learn(['a'])
   _ = invent(chain, Demands<Char>.new(0, 9), edit rng)
+  _ = invent_new(chain, edit rng)
 }
 STET
 
