@@ -31,14 +31,15 @@ fn invent_names(edit rng: Rng) {
   var demands = Demands<Char>.new(6, 9)
   demands.restrict(:from_start(0), ['m', 's', 'v'])
   demands.end_with("ia".char_list())
+  demands.rule_out_examples(chain)
+  demands.bar_run("mal".char_list())
   sampler = Sampler.new(chain, demands)
 
-  Console.print("Names of 6 to 9 letters that start with m, s or v, and end with ia:")
+  Console.print("New names of 6 to 9 letters that start with m, s or v, end with ia, and lack mal:")
   for _ in 0..6 {
     draw = sampler.draw(edit rng)
     name = draw.symbols.map(letter => "{letter}").join("")
-    origin = if chain.times_learned(draw.symbols) > 0 { "an example" } else { "new" }
-    Console.print("  {name} ({origin}, probability {draw.probability})")
+    Console.print("  {name} (probability {draw.probability})")
   }
 }
 
@@ -53,8 +54,11 @@ fn compose_tune(edit rng: Rng) {
   var demands = Demands<Text>.new(16, 16)
   demands.restrict(:from_start(7), ["G"])
   demands.end_with(["D", "C"])
+  demands.limit_copying(chain, 6)
   draw = Sampler.new(chain, demands).draw(edit rng)
-  Console.print("A tune of 16 notes that's on G halfway, and comes home by D and C:")
+  Console.print(
+    "A tune of 16 notes that's on G halfway, ends on D and C, and copies at most 6 in a row:"
+  )
   Console.print("  {draw.symbols.join(" ")}")
 }
 
@@ -68,10 +72,11 @@ fn chain_of_visits() -> Chain<Page> {
 
 fn find_paths(edit rng: Rng) {
   chain = chain_of_visits()
-  Console.print("Visits that end at the checkout:")
+  Console.print("Visits that pass through the search page, and end at the checkout:")
   for max_length in [7, 3] {
     var demands = Demands<Page>.new(1, max_length)
     demands.end_with([:checkout])
+    demands.require_run([:search])
     sampler = Sampler.new(chain, demands) catch why {
       Console.print("  within {max_length} pages: {why}")
       continue
