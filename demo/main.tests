@@ -47,6 +47,17 @@ test "names of any length take only the memory that they really need" {
   expect Sampler.new(chain_of_names(), demands, memory_limit: 100_000) fails :too_large
 }
 
+test "new names of any length are still cheap, with runs barred and required" {
+  chain = chain_of_names()
+  var demands = Demands<Char>.new(0, Size.largest())
+  demands.rule_out_examples(chain)
+  demands.limit_copying(chain, 5)
+  demands.bar_run("ss".char_list())
+  demands.require_run("el".char_list())
+  sampler = Sampler.new(chain, demands, memory_limit: 10_000_000)
+  for draw in hundred_draws(sampler) { expect demands.are_met_by(draw.symbols) }
+}
+
 test "a small limit doesn't change which names are drawn" {
   demands = Demands<Char>.new(5, 9)
   sampler = Sampler.new(chain_of_names(), demands, memory_limit: 100_000)
