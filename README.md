@@ -1,7 +1,7 @@
 # chains
 A Stet package that learns which symbols follow which from examples, and draws new sequences that
-meet your demands on length, fixed positions and endings. A symbol is anything that can be a Map's
-key: a letter, a note, a page, a record of your own.
+meet your demands on length, fixed positions, endings, runs of symbols and novelty. A symbol is
+anything that can be a Map's key: a letter, a note, a page, a record of your own.
 
 It weighs every way of meeting the demands before it draws. So nothing is retried or patched up,
 valid sequences keep their relative probabilities, and impossible demands are reported first.
@@ -22,6 +22,10 @@ fn main() {
   var demands = Demands<Char>.new(5, 8)  // 5 to 8 letters,
   demands.restrict(:from_start(0), ['m', 's'])  // of which the first is m or s,
   demands.end_with(['i', 'a'])  // and the last two are ia.
+  demands.rule_out_examples(chain)  // It's a new name,
+  demands.limit_copying(chain, 5)  // takes at most 5 letters in a row from any example,
+  demands.require_run(['e', 'l'])  // has el somewhere,
+  demands.bar_run(['m', 'a'])  // and has ma nowhere.
 
   sampler = Sampler.new(chain, demands)  // This fails if nothing could meet the demands.
   var rng = random.new(7)
@@ -40,17 +44,27 @@ demo/main.stet invents names, a tune and click paths. Build it with
 |-|-|
 | `chain.learn(example)` | Counts an example. One that's learned twice counts twice. |
 | `chain.forget(example)` | Undoes one `learn`, or fails with `NotLearned`. |
-| `chain.times_learned(example)` | Says how many times an example is held. Use it to tell whether a draw is new. |
+| `chain.times_learned(example)` | Says how many times an example is held. |
 | `chain.is_empty()` | Says whether it holds no examples. |
 | `chain.probability(sequence)` | Returns a sequence's probability under the model. |
 | `chain.evidence(beginning, next)` | Returns the counts behind one step. A `next` of none is the end. |
 | `Demands<T>.new(min, max)` | Demands a length in this range, including both ends. |
 | `demands.restrict(position, symbols)` | Allows only these symbols at `:from_start(n)` or `:from_end(n)`, counting from 0. The sequence has to reach that position. Restricting it again narrows it. |
 | `demands.start_with(symbols)`, `end_with` | Fixes the first or last symbols. |
-| `demands.are_met_by(sequence)` | Tests any sequence. |
+| `demands.bar_run(run)` | No result has these symbols next to each other, in this order, anywhere. |
+| `demands.require_run(run)` | Every result has this run at least once. Required runs may come in any order, and may overlap each other or restricted positions. |
+| `demands.rule_out(sequence)` | No result is exactly this. Longer ones may still contain it. |
+| `demands.rule_out_examples(chain)` | Rules out each example that a chain holds now. It needn't be the chain that you draw from. |
+| `demands.limit_copying(chain, n)` | No result shares a run of more than n symbols with any one example that a chain holds now. n may be 0. |
+| `demands.are_met_by(sequence)` | Tests any sequence against all of the demands. |
 | `Sampler.new(chain, demands)` | Does the weighing, or fails with an `Impossible`: `:no_examples`, `:no_length`, `:no_symbol(position)`, `:no_sequence` or `:too_large`. It can also take a `memory_limit`. |
 | `sampler.draw(edit rng)` | Returns `symbols`, their `probability` among the valid sequences, and their `model_probability` with no demands. |
 | `sampler.probability_of_demands()` | Says how likely the model is to meet the demands by chance. |
+
+You can make any number of each demand, in any order, and they all hold together. If those on runs,
+ruled-out sequences and copying leave nothing, the reason is `:no_sequence`, since `:no_length` and
+`:no_symbol` look only at lengths and positions. To get no result twice, rule out each one that you
+draw, and make a new sampler.
 
 A `Probability` can be printed, and has `to_float()`, `ln()` and `is_zero()`. It's never rounded to
 zero, so a long sequence can report 8.1e-2000.
@@ -82,13 +96,20 @@ weighing come first, under any limit. They're `:no_examples`, `:no_length`, `:no
 `:no_sequence` for demands beyond the chain's longest sequence. A limit never changes a sampler's
 draws or probabilities, and raising it never turns a sampler into a refusal.
 
-The limit covers all that weighing keeps, whichever lengths or positions make it large. It doesn't
-cover the chain, the demands, or the sampler's own form of them, and each sampler has its own.
+The limit covers all that weighing keeps, whichever demands make it large, and all that's built on
+the way for runs, ruled-out sequences and copying. It doesn't cover the chain, the demands, or the
+sampler's own form of them, and each sampler has its own. Demands hold one copy of each run, sequence
+and example that you give them, and a sampler has a copy of the demands.
 
 It goes by a count that's the same on every machine. Each place that's really weighed counts 16
 bytes for each context, 1 for each symbol and 96 more, and each ending counts another 48. Weighing
 never holds more than twice the limit, even on its way to a refusal, and demands that need under
-half of it aren't refused for size. Large runs have held 0.7 to 1.3 times their count.
+half of it aren't refused for size. Large demands have held 0.6 to 1.3 times their count.
+
+Demands on runs, ruled-out sequences and copying split the contexts into states, which then count
+in their place. Each state also counts 80 bytes, and 32 for each step out of it. Until it's freed,
+what's used to make them counts too: 96 bytes for each new state, up to 160 for each different way
+that one of the runs or sequences begins, and the states of the pass before.
 
 ## Cost
 Make a sampler once, and draw from it many times. It weighs every place up to the minimum length and
@@ -103,6 +124,20 @@ weight, which is typically after 35 times the examples' mean length. That's chea
 thousand melodies of a thousand notes need 3 GB, which the default limit refuses. So give a large
 chain the length that you want.
 
+The other demands add states, and every place is weighed for every state. There's one pass over the
+states for all the barred runs and copying limits, one for each required run, and one for all that's
+ruled out. Only states that can be reached within the maximum length are made.
+
+| Demand | States that it adds | On one core |
+|-|-|-|
+| Ruling out | Up to one for each symbol of each sequence. | Ruling out 20,000 names, with 500 runs barred, took 0.4 s and 76 MB for lengths 4 to 12, and 2.3 s and 450 MB for any length. |
+| Barring a run | Up to one for each symbol, and a dead end for each context that it can end in. | Barring one symbol 10,000 times in a row took 0.5 s. The time for a run that repeats itself grows with its square. |
+| Limiting copying to n | It bars each run of n + 1 in the examples, so up to n + 1 for each of their symbols. It takes that much time even where they repeat themselves. | For 64 notes from 50 tunes of 200, a limit of 6 took 0.4 s and 38 MB, and one of 30 took 1.6 s and 300 MB. |
+| Requiring a run | **Each one can double them,** and add its own symbols, so many required runs are dear. | Requiring 10 different symbols took 0.03 s and 7 MB, and 15 took 2.4 s and 300 MB. The default limit refuses 17. |
+
+bench/runs.stet has those cases. `are_met_by` searches the sequence once for each barred or required
+run, and once for each symbol of the examples whose copying is limited.
+
 Keep `max_context` short, since a chain's memory grows with its square, and the memory limit doesn't
 cover that. With a huge one, one example of a thousand symbols took 1.6 GB.
 
@@ -111,12 +146,20 @@ sampler 0.01 to 1.1 s, and drawing a thousand sequences 0.4 to 100 ms, in at mos
 
 ## What's proved
 - Every draw has a length in the range and an allowed symbol at each restricted position, and takes
-  only steps that the model permits.
+  only steps that the model permits. It has no barred run and every required one, isn't ruled out,
+  and shares no longer run with an example than you allow.
+- Each call that adds a demand adds just that one, whatever came before, and `are_met_by` is true
+  just when all of them hold. Here and below, "the demands" means all of them.
 - Every reason but `:too_large` is given only if no permitted sequence meets the demands. Once a
   sampler is made, every draw finishes, and its probabilities aren't zero.
-- The count of all that a sampler's weighing keeps is within the limit. `:too_large` is given only
-  if the count would pass the limit in the worst case, where no positions clash and weighing doesn't
-  stop early. That says little if the maximum length is huge, and the exact point is only tested.
+- The count of all that a sampler's weighing keeps is within the limit, with any states that were
+  made for the demands. `:too_large` is given only if the count would pass the limit in the worst
+  case, where no positions clash, weighing doesn't stop early, and each state is split for every
+  symbol of the runs and sequences. That says little if the maximum length is huge or there are many
+  of those, and the exact point is only tested.
+- Up to the maximum length, the states that are weighed have just the model's sequences that meet
+  the demands on runs, ruled-out sequences and copying. Each has one path, and its model probability
+  to the last bit.
 - Making a sampler finishes, for any chain and any demands. Neither that nor a draw can panic,
   unless a probability's exponent overflows 64 bits.
 - A chain's counts are exactly those of the examples that it holds, so forgetting an example leaves
@@ -143,14 +186,18 @@ only has to prove them again if your own claims or `must` lines rely on them.
 - That the weights come to the total probability of the valid sequences, with little lost to
   rounding. The tests compare it, and the draws' probabilities, with two plain versions to 12
   digits. One lists every sequence of up to 6 symbols from 3 letters. The other works forward, on up
-  to 53 symbols from 26 letters.
+  to 53 symbols from 26 letters. Only the first has runs, ruled-out sequences and copying.
+- That repeating or reordering demands leaves the odds and a seed's draws as they were. It's proved
+  that the same sequences meet them.
 - That a `Probability` rounds just as a float would if its exponent had no limit, and what its
   `to_float()`, `ln()` and text give.
 - That weighing stops early when the maximum length is huge, and is skipped for clashing positions
   and for demands beyond the chain's longest sequence.
 - That `:too_large` is given just when the count passes the limit, and that every limit which allows
   the demands gives the same weights.
-- That the count is fair, and that weighing keeps to the limit on its way to a refusal. The tests
-  measure what's allocated, and test/memory.sh measures a built program's peak.
+- That the count is fair, and that weighing keeps to the limit on its way to a refusal and in what
+  it builds and frees again. The tests measure what's allocated, and test/memory.sh measures a built
+  program's peak.
+- That demands take memory only in proportion to what you give them.
 - That a program can add the package and be released, with each of eight kinds of symbol.
 - Which reason a refusal gives, its text, the default settings and the default limit.

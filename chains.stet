@@ -1,5 +1,5 @@
 // Learns which symbols follow which from examples, and draws new sequences that meet demands on
-// their length, their positions and their endings.
+// their length, their positions, their endings and the runs that they have.
 
 pub module
 
