@@ -4,7 +4,7 @@
 part proofs/matcher
 
 import ./budget { Budget }
-import ./runs { ends_with, occurs_earlier_or_at_end, occurs_in }
+import ./runs { ends_with }
 import ./trie { Trie, beginnings_differ, root }
 
 // What a link is counted as, with its share of the sorting.
@@ -46,7 +46,6 @@ pub fn Matcher.anywhere(take trie: Trie<Symbol>, edit budget: Budget) -> Matcher
     List.filled_by(trie.nodes.size, number => (trie.nodes[number].beginning.size, number))
   order.sort()
   for at, (_, number) in order {
-    invariant links.size == trie.nodes.size
     invariant every done in order[..at] { is_link(trie, done.1, links[done.1]) }
 
     links[number] = link_for(trie, links, number)
@@ -58,7 +57,6 @@ pub fn Matcher.anywhere(take trie: Trie<Symbol>, edit budget: Budget) -> Matcher
 pub fn Matcher.first(self) -> Progress {
   claim @has_progress(result) and @is_after([], result)
 
-  proof has_run_earlier_or_at_end(@trie, [])
   @arrive_at(root)
 }
 
@@ -98,10 +96,6 @@ fn link_for<Symbol: Key + Copy + Owned>(trie: Trie<Symbol>, links: [Link], numbe
   if number == root { return Link { fallback: root, ends_with_run: node.is_held } }
 
   last = node.beginning[node.beginning.size - 1]
-  prove if node.parent != root {
-    is_longest_end(trie, links[node.parent].fallback, trie.nodes[node.parent].beginning[1..])
-      and node.beginning[1..] == trie.nodes[node.parent].beginning[1..] + [last]
-  }
 
   fallback = if node.parent == root {
     root
@@ -145,7 +139,6 @@ fn follow<Symbol: Key + Copy + Owned>(
     decreases trie.nodes[node].beginning.size
 
     if trie.child(node, symbol) is some(child) { return child }
-    prove has_no_end_over(trie, beginning + [symbol], trie.nodes[node].beginning.size)
     if node == root { return root }
     proof fallback_skips_nothing(trie, beginning, symbol, node, links[node].fallback)
     node = links[node].fallback

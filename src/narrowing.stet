@@ -155,11 +155,6 @@ fn add_copies<Symbol: Key + Copy + Owned>(
   for at in 0..example.size - longest {
     invariant trie.nodes.size <= (old trie).nodes.size + at * (longest + 1)
     invariant budget.paid_at_most(old budget, most_trie_bytes(at * (longest + 1)), true)
-    invariant every sequence: List<Symbol> {
-      trie.has_run_of(sequence)
-        == ((old trie).has_run_of(sequence)
-          or any done in 0..at { occurs_in(example[done..done + longest + 1], sequence) })
-    }
 
     trie.add(example[at..at + longest + 1], edit budget)
   }
@@ -258,16 +253,12 @@ fn keep<Symbol: Key + Copy + Owned>(
     decreases budget.left()
 
     proof pairs_are_few(depths, graph, filter)
-    proof mul_monotonic(states.size + 1, most, most_state_bytes(graph.symbols.size))
     states.push(state_for(graph, filter, states.size, edit depths, edit budget))
   }
 
-  proof pairs_are_few(depths, graph, filter)
   spec before = graph
   graph.replace_states(states)
   proof graph_is_within_its_most(graph)
-  proof mul_monotonic(graph.states.size, most, most_state_bytes(graph.symbols.size))
-  prove is_product(graph, depths.entry_list(), before, filter)
   prove every sequence: List<Symbol> {
     if graph.produces(sequence) {
       before.produces(sequence)
@@ -338,11 +329,6 @@ fn state_for<Symbol: Key + Copy + Owned>(
     invariant (old depths).entry_list().is_prefix_of(depths.entry_list())
     invariant are_pairs(depths.entry_list(), graph, filter)
     invariant is_breadth_first(depths.entry_list(), number)
-    invariant budget.paid_at_most(
-      old budget,
-      (depths.size - (old depths).size) * bytes_per_pair + most_state_bytes(graph.symbols.size),
-      true,
-    )
     invariant edges.size == at and budget.left() < (old budget).left()
     invariant every done in 0..at {
       follows(edges[done], old_edges[done], number, depths.entry_list(), graph, filter)

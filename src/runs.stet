@@ -43,22 +43,6 @@ pub spec fn ends_with<Symbol: Key + Copy + Owned>(sequence: [Symbol], run: [Symb
   run.size <= sequence.size and sequence[sequence.size - run.size..] == run
 }
 
-// A run can be looked for one symbol at a time, which is how a matcher does it.
-pub proof fn occurs_earlier_or_at_end<Symbol: Key + Copy + Owned>(
-  run: [Symbol],
-  sequence: [Symbol],
-) {
-  claim occurs_in(run, sequence)
-    == (ends_with(sequence, run)
-      or (sequence.size > 0 and occurs_in(run, sequence[..sequence.size - 1])))
-}
-
-// A sequence that has a run also has each part of it.
-pub proof fn part_occurs<Symbol: Key + Copy + Owned>(run: [Symbol], sequence: [Symbol], size: Int) {
-  require occurs_in(run, sequence) and 0 <= size <= run.size
-  claim occurs_in(run[..size], sequence)
-}
-
 // A stricter limit on copying covers a looser one.
 pub proof fn shares_less_too<Symbol: Key + Copy + Owned>(
   sequence: [Symbol],
@@ -68,15 +52,6 @@ pub proof fn shares_less_too<Symbol: Key + Copy + Owned>(
 ) {
   require stricter <= looser and shares_more_than(sequence, example, looser)
   claim shares_more_than(sequence, example, stricter)
-
-  prove every at in 0..example.size - looser {
-    if occurs_in(example[at..at + looser + 1], sequence) {
-      occurs_in(example[at..at + stricter + 1], sequence)
-    }
-  } by {
-    part_occurs(example[at..at + looser + 1], sequence, stricter + 1)
-    prove example[at..at + looser + 1][..stricter + 1] == example[at..at + stricter + 1]
-  }
 }
 
 // A limit on copying is passed by any longer run that the two have in common.
@@ -88,7 +63,4 @@ pub proof fn shared_run_passes_limit<Symbol: Key + Copy + Owned>(
 ) {
   require run.size > longest and occurs_in(run, sequence) and occurs_in(run, example)
   claim shares_more_than(sequence, example, longest)
-
-  part_occurs(run, sequence, longest + 1)
-  part_occurs(run, example, longest + 1)
 }

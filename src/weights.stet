@@ -656,15 +656,7 @@ pub proof fn most_bytes_scale<Symbol: Key + Copy + Owned>(
     and larger.states.size <= graph.states.size * factor
   claim most_bytes(larger, demands) <= most_bytes(graph, demands) * factor
 
-  steps_scale(graph, larger, demands.max_length - demands.end_reach + 1, factor)
   steps_scale(graph, larger, demands.end_reach, factor)
-  overlapping =
-    min(demands.start_reach + demands.end_reach, demands.max_length) - demands.shortest()
-  mul_monotonic(
-    bytes_per_ending + ending_bytes(larger, demands),
-    (bytes_per_ending + ending_bytes(graph, demands)) * factor,
-    max(overlapping, 0) + 1,
-  )
 }
 
 proof fn steps_scale<Symbol: Key + Copy + Owned>(
@@ -677,11 +669,4 @@ proof fn steps_scale<Symbol: Key + Copy + Owned>(
   require larger.symbols.size == graph.symbols.size
     and larger.states.size <= graph.states.size * factor
   claim bytes_for_steps(larger, steps) <= bytes_for_steps(graph, steps) * factor
-
-  mul_monotonic(1, factor, graph.symbols.size)
-  mul_monotonic(
-    layer_bytes(larger.states.size, larger.symbols.size),
-    layer_bytes(graph.states.size, graph.symbols.size) * factor,
-    steps,
-  )
 }

@@ -52,42 +52,6 @@ spec fn links_up_to<Symbol: Key + Copy + Owned>(
   }
 }
 
-// Of two ends of a sequence, the shorter is an end of the longer.
-proof fn ends_nest<Symbol: Key + Copy + Owned>(
-  sequence: [Symbol],
-  longer: [Symbol],
-  shorter: [Symbol],
-) {
-  require ends_with(sequence, longer) and shorter.size <= longer.size
-  claim ends_with(sequence, shorter) == ends_with(longer, shorter)
-}
-
-proof fn ends_with_one_more<Symbol: Key + Copy + Owned>(
-  sequence: [Symbol],
-  symbol: Symbol,
-  run: [Symbol],
-) {
-  require run.size > 0
-  claim ends_with(sequence + [symbol], run)
-    == (ends_with(sequence, run[..run.size - 1]) and run[run.size - 1] == symbol)
-}
-
-// A sequence ends with the same beginnings as its longest end does.
-proof fn longest_end_has_the_same_ends<Symbol: Key + Copy + Owned>(
-  trie: Trie<Symbol>,
-  sequence: [Symbol],
-  node: Int,
-) {
-  require is_longest_end(trie, node, sequence)
-  claim every other in trie.nodes {
-    ends_with(sequence, other.beginning) == ends_with(trie.nodes[node].beginning, other.beginning)
-  } by {
-    if other.beginning.size <= trie.nodes[node].beginning.size {
-      ends_nest(sequence, trie.nodes[node].beginning, other.beginning)
-    }
-  }
-}
-
 // The next longest end depends only on this one and the next symbol. That's what lets a node stand
 // for all that was read.
 proof fn longest_end_is_enough<Symbol: Key + Copy + Owned>(
@@ -100,18 +64,6 @@ proof fn longest_end_is_enough<Symbol: Key + Copy + Owned>(
   require is_longest_end(trie, node, sequence)
   require is_longest_end(trie, next, trie.nodes[node].beginning + [symbol])
   claim is_longest_end(trie, next, sequence + [symbol])
-
-  longest_end_has_the_same_ends(trie, sequence, node)
-  prove every number, other in trie.nodes {
-    ends_with(sequence + [symbol], other.beginning)
-      == ends_with(trie.nodes[node].beginning + [symbol], other.beginning)
-  } by {
-    if number > root {
-      prove other.follows(trie.nodes[other.parent])
-      ends_with_one_more(sequence, symbol, other.beginning)
-      ends_with_one_more(trie.nodes[node].beginning, symbol, other.beginning)
-    }
-  }
 }
 
 proof fn fallback_skips_nothing<Symbol: Key + Copy + Owned>(
@@ -126,19 +78,6 @@ proof fn fallback_skips_nothing<Symbol: Key + Copy + Owned>(
   require is_longest_end(trie, fallback, trie.nodes[node].beginning[1..])
   claim ends_with(sequence, trie.nodes[fallback].beginning)
   claim has_no_end_over(trie, sequence + [symbol], trie.nodes[fallback].beginning.size + 1)
-
-  shorter = trie.nodes[node].beginning[1..]
-  prove ends_with(sequence, shorter)
-  ends_nest(sequence, shorter, trie.nodes[fallback].beginning)
-  prove every number, other in trie.nodes {
-    if number > root and ends_with(sequence + [symbol], other.beginning) {
-      other.beginning.size <= trie.nodes[fallback].beginning.size + 1
-    }
-  } by {
-    prove other.follows(trie.nodes[other.parent])
-    ends_with_one_more(sequence, symbol, other.beginning)
-    ends_nest(sequence, shorter, trie.nodes[other.parent].beginning)
-  }
 }
 
 proof fn ends_with_run_through_fallback<Symbol: Key + Copy + Owned>(
@@ -152,15 +91,11 @@ proof fn ends_with_run_through_fallback<Symbol: Key + Copy + Owned>(
     == (trie.nodes[node].is_held or has_run_at_end(trie, trie.nodes[fallback].beginning))
 
   beginning = trie.nodes[node].beginning
-  longest_end_has_the_same_ends(trie, beginning[1..], fallback)
   prove every number, other in trie.nodes {
     ends_with(beginning, other.beginning)
       == (number == node or ends_with(beginning[1..], other.beginning))
   } by {
     if other.beginning == beginning { beginnings_differ(trie, number, node) }
-    if other.beginning.size < beginning.size {
-      ends_nest(beginning, beginning[1..], other.beginning)
-    }
   }
 }
 
@@ -171,14 +106,6 @@ proof fn has_run_earlier_or_at_end<Symbol: Key + Copy + Owned>(
   claim trie.has_run_of(sequence)
     == (has_run_at_end(trie, sequence)
       or (sequence.size > 0 and trie.has_run_of(sequence[..sequence.size - 1])))
-
-  prove every node in trie.nodes {
-    occurs_in(node.beginning, sequence)
-      == (ends_with(sequence, node.beginning)
-        or (sequence.size > 0 and occurs_in(node.beginning, sequence[..sequence.size - 1])))
-  } by {
-    occurs_earlier_or_at_end(node.beginning, sequence)
-  }
 }
 
 // The three lemmas below are all that narrowing has to know of a matcher.
@@ -196,7 +123,6 @@ pub proof fn step_keeps_track<Symbol: Key + Copy + Owned>(
   trie = matcher.trie
   earlier = beginning[..beginning.size - 1]
   symbol = beginning[beginning.size - 1]
-  prove beginning == earlier + [symbol]
   has_run_earlier_or_at_end(trie, beginning)
   if matcher.links is not none and progress is :at(node) {
     prove every target in 0..trie.nodes.size {
@@ -206,7 +132,6 @@ pub proof fn step_keeps_track<Symbol: Key + Copy + Owned>(
       }
     } by {
       longest_end_is_enough(trie, earlier, symbol, node, target)
-      longest_end_has_the_same_ends(trie, beginning, target)
     }
   }
 }
@@ -219,7 +144,6 @@ pub proof fn progress_decides<Symbol: Key + Copy + Owned>(
   require matcher.is_after(sequence, progress)
   claim matcher.stops_with_match(progress) == matcher.matches(sequence)
 
-  has_run_earlier_or_at_end(matcher.trie, sequence)
   if matcher.links is none and progress is :at(node) {
     prove every number, other in matcher.trie.nodes {
       if other.beginning == sequence { number == node }
@@ -239,10 +163,8 @@ pub proof fn settled_is_final<Symbol: Key + Copy + Owned>(
   decreases sequence.size - size
   claim matcher.matches(sequence) == matches
 
-  if size == sequence.size {
-    progress_decides(matcher, sequence, :settled(matches))
-  } else {
-    prove sequence[..size + 1][..size] == sequence[..size]
+  if size < sequence.size {
+    // A settled progress steps to itself, so it's still right one symbol later.
     step_keeps_track(matcher, sequence[..size + 1], :settled(matches), :settled(matches))
     settled_is_final(matcher, sequence, size + 1, matches)
   }

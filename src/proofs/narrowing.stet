@@ -153,8 +153,6 @@ proof fn paths_are_old_paths<Symbol: Key + Copy + Owned>(
     } by {
       edge_is_old_edge(graph, pairs, before, filter, beginning, number, at)
     }
-  } else {
-    prove beginning == []
   }
 }
 
@@ -177,8 +175,6 @@ proof fn edge_is_old_edge<Symbol: Key + Copy + Owned>(
 
   pair = pairs[number].key
   edge = graph.states[number].edges[at]
-  prove stands_for(graph.states[number], number, pairs, before, filter)
-  prove follows(edge, before.states[pair.state].edges[at], number, pairs, before, filter)
   take_edge(graph, beginning, number, at)
   take_edge(before, beginning, pair.state, at)
   step_keeps_track(filter.matcher, beginning, pair.progress, pairs[edge.target].key.progress)
@@ -197,9 +193,6 @@ proof fn only_passing_are_kept<Symbol: Key + Copy + Owned>(
 
   paths_are_old_paths(graph, pairs, before, filter, sequence)
   number = graph.state_after(sequence)
-  prove comes_to(graph, pairs, before, filter, sequence, number)
-    and not graph.states[number].end.is_zero()
-  prove stands_for(graph.states[number], number, pairs, before, filter)
   progress_decides(filter.matcher, sequence, pairs[number].key.progress)
 }
 
@@ -227,7 +220,6 @@ proof fn old_paths_are_kept<Symbol: Key + Copy + Owned>(
     beginning = sequence[..size]
     earlier = sequence[..size - 1]
     number = graph.state_after(earlier)
-    prove beginning[..size - 1] == earlier
     old_paths_are_kept(graph, pairs, before, filter, sequence, size - 1)
     paths_are_old_paths(graph, pairs, before, filter, earlier)
     prove every old_number, old_state in before.states {
@@ -241,15 +233,11 @@ proof fn old_paths_are_kept<Symbol: Key + Copy + Owned>(
         }
       }
     } by {
-      prove comes_to(graph, pairs, before, filter, earlier, number)
       if pairs[number].key.progress is :settled(matches) {
         settled_is_final(filter.matcher, sequence, size - 1, matches)
       }
 
-      prove stands_for(graph.states[number], number, pairs, before, filter)
       prove graph.states[number].edges.size == old_state.edges.size
-      prove follows(graph.states[number].edges[at], edge, number, pairs, before, filter)
-      take_edge(graph, beginning, number, at)
     }
   }
 }
@@ -265,13 +253,8 @@ proof fn all_passing_are_kept<Symbol: Key + Copy + Owned>(
   require before.produces(sequence) and filter.passes(sequence)
   claim graph.produces(sequence)
 
-  prove sequence[..sequence.size] == sequence
-
   old_paths_are_kept(graph, pairs, before, filter, sequence, sequence.size)
   paths_are_old_paths(graph, pairs, before, filter, sequence)
   number = graph.state_after(sequence)
-  prove graph.leads_to(sequence, number)
-    and comes_to(graph, pairs, before, filter, sequence, number)
-  prove stands_for(graph.states[number], number, pairs, before, filter)
   progress_decides(filter.matcher, sequence, pairs[number].key.progress)
 }

@@ -87,24 +87,6 @@ spec fn can_be<Symbol: Key + Copy + Owned>(
   pair.state < graph.states.size and filter.matcher.has_progress(pair.progress)
 }
 
-proof fn codes_differ<Symbol: Key + Copy + Owned>(
-  a: Pair,
-  b: Pair,
-  graph: Graph<Symbol>,
-  filter: Filter<Symbol>,
-) {
-  require can_be(a, graph, filter) and can_be(b, graph, filter)
-  claim 0
-    <= code_of(a, filter.matcher.node_count())
-    < most_pairs(graph, filter.matcher.node_count())
-  claim a == b or code_of(a, filter.matcher.node_count()) != code_of(b, filter.matcher.node_count())
-
-  width = filter.matcher.node_count() + 2
-  mul_monotonic(a.state + 1, graph.states.size, width)
-  if a.state < b.state { mul_monotonic(a.state + 1, b.state, width) }
-  if b.state < a.state { mul_monotonic(b.state + 1, a.state, width) }
-}
-
 proof fn distinct_pairs_are_few<Symbol: Key + Copy + Owned>(
   pairs: [Pair],
   graph: Graph<Symbol>,
@@ -114,14 +96,6 @@ proof fn distinct_pairs_are_few<Symbol: Key + Copy + Owned>(
   claim pairs.size <= most_pairs(graph, filter.matcher.node_count())
 
   nodes = filter.matcher.node_count()
-  prove every a in pairs {
-    every b in pairs {
-      0 <= code_of(a, nodes) < most_pairs(graph, nodes)
-        and (a == b or code_of(a, nodes) != code_of(b, nodes))
-    }
-  } by {
-    codes_differ(a, b, graph, filter)
-  }
 
   pigeonhole_in_range(pairs, pair => code_of(pair, nodes), 0, most_pairs(graph, nodes))
 }
@@ -156,10 +130,7 @@ proof fn growth_rises<Symbol: Key + Copy + Owned>(demands: Demands<Symbol>, fewe
   decreases more
   claim growth(demands, fewer) <= growth(demands, more)
 
-  if fewer < more {
-    growth_rises(demands, fewer, more - 1)
-    mul_monotonic(1, pass_size(demands, more - 1) + 3, growth(demands, more - 1))
-  }
+  if fewer < more { growth_rises(demands, fewer, more - 1) }
 }
 
 // Whatever its trie turns out to be, a pass keeps within the worst case, and so does skipping it.
@@ -183,19 +154,12 @@ proof fn pass_fits<Symbol: Key + Copy + Owned>(
     most_pairs(graph, nodes) <= most
       and most_graph_bytes(most_pairs(graph, nodes), graph.symbols.size)
         <= most_graph_bytes(most, graph.symbols.size)
-  } by {
-    mul_monotonic(nodes + 2, pass_size(demands, pass) + 3, graph.states.size)
-    mul_monotonic(most_pairs(graph, nodes), most, most_state_bytes(graph.symbols.size))
   }
 
   size = pass_size(demands, pass)
   states = whole.states.size * most_growth(demands)
   growth_rises(demands, pass + 1, demands.required.size + 2)
-  mul_monotonic(growth(demands, pass + 1), most_growth(demands), whole.states.size)
-  mul_monotonic(graph.states.size, whole.states.size * growth(demands, pass), size + 3)
   product_grows(1, size + 3, graph.states.size, size + 3)
-  product_grows(graph.states.size, 1, graph.states.size, size + 3)
   prove most <= whole.states.size * growth(demands, pass + 1) <= states
   mul_monotonic(graph.states.size, states, most_state_bytes(graph.symbols.size))
-  mul_monotonic(most, states, most_state_bytes(graph.symbols.size))
 }
