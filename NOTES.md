@@ -1,7 +1,11 @@
 # Notes
 
 ## Open questions
-None.
+- Should an example that has left the window ever count again? The window's ticket doesn't mention
+  forgetting, but SPEC.md and rule 5 say that it restores the earlier counts. So for now it does: a
+  window of 2 that learns "ab", "ac" and "ad", and forgets "ad", goes by "ab" and "ac". The price is
+  that a chain with a window keeps every example until it's forgotten, so a window doesn't bound
+  its memory, and forgetting searches them.
 
 ## Rules that must always hold
 1. Every result has a length in my range, and an allowed symbol at each position that I chose. None
@@ -13,7 +17,7 @@ None.
    are. Possible demands, however unlikely, are refused only as too large, and only if weighing's
    count of its memory would pass my limit. Every draw from a sampler succeeds.
 5. Removing an example leaves exactly the counts that I'd have had without it. Removing one that I
-   never added is refused, and changes nothing.
+   never added is refused, and changes nothing. That holds with a window too.
 6. Whatever I demand, weighing's fair count of its memory keeps to my limit, and I get a sampler or
    a refusal. Weighing includes all that's built for runs, ruled-out sequences and copying. Fair
    means that weighing never really holds more than twice the limit, and that demands which really
@@ -22,6 +26,10 @@ None.
    under any limit, and raising the limit never turns a sampler into a refusal.
 8. All of my demands hold together, and repeating or reordering them doesn't change the odds.
 9. Demands take memory only in proportion to the runs, sequences and examples that I give them.
+10. No more examples count than the window has room for, and they're the latest ones.
+11. A chain with a window has the same evidence and odds as one without, which has learned only the
+    examples that count.
+12. A larger window doesn't make each learning slower.
 
 ## Other rules
 - A sequence has to reach a restricted position. If the fifth symbol has to be an "a", then a
@@ -40,8 +48,9 @@ None.
   so the reason is `:no_sequence`, or `:too_large` if the limit comes first.
 - The empty sequence can be an example, and can be drawn if the range includes 0.
 - A sampler isn't affected by later changes to its chain or its demands.
-- The same calls and the same seed give the same draws. Chains that got the same examples in another
-  order are equal and have the same odds, but may turn a seed into other draws.
+- The same calls and the same seed give the same draws. Chains with no window that got the same
+  examples in another order are equal and have the same odds, but may turn a seed into other draws.
+  The two chains of rule 11 may also turn a seed into different draws.
 - An allowed symbol that the chain has never seen is ignored, unless that leaves its position with
   none.
 - If `min_context` is more than `max_context`, contexts have at most `max_context` places and never
@@ -50,9 +59,16 @@ None.
 - Every sequence has the empty run, so barring it leaves nothing, and requiring it changes nothing.
 - A run with a symbol that the chain has never seen is harmless to bar, and impossible to require.
 - Ruling out a sequence leaves the longer ones that contain it. The empty one can be ruled out.
-- Ruling out a chain's examples, or limiting copying from it, goes by the examples that it holds at
+- Ruling out a chain's examples, or limiting copying from it, goes by the examples that count at
   that call. It needn't be the chain that I draw from.
 - A copied run lies within one example, and the start and the end aren't part of it. So a limit of
   n allows a whole example of n symbols or fewer, and a limit of 0 bars each of the chain's symbols.
 - The order of required runs can change the memory count a little, and so whether a tight limit
   refuses them.
+- Each learning takes one place in the window, whatever its length, and leaves in its own turn. A
+  window of 0 keeps the chain empty. By default there's no window, and every example counts.
+- Forgetting undoes an example's latest learning. If that was in the window, the last one to have
+  left counts again. If it had left, no count changes, but it can no longer come back. So with a
+  window, an example that's learned 0 times may still be there to forget.
+- Chains with a window are equal only if they hold the same examples in the same order, including
+  those that have left it.
