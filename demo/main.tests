@@ -30,8 +30,8 @@ test "the demo prints results that meet its demands, and reports the one that's 
   expect lines[11] == "  within 3 pages: no sequence that the chain can produce meets the demands"
 }
 
-fn chain_of_names() -> Chain<Char> {
-  var chain = Chain<Char>.new()
+fn chain_of_names(window: Size? = none) -> Chain<Char> {
+  var chain = Chain<Char>.new(Settings { window })
   for name in names.words() { chain.learn(name.char_list()) }
   chain
 }
@@ -118,6 +118,18 @@ test "barred and required runs hold together with the examples that are ruled ou
   demands.bar_run("mar".char_list())
   demands.require_run("el".char_list())
   expect "{Sampler.new(chain_of_names(), demands).probability_of_demands()}" == "0.158786"
+}
+
+fn chance_of_name(window: Size?) -> Text {
+  "{Sampler.new(chain_of_names(window), Demands<Char>.new(5, 9)).probability_of_demands()}"
+}
+
+test "a window changes the odds only if it's too small for all of the names" {
+  expect chance_of_name(20) == "0.518498"
+  expect chain_of_names(20).times_learned("miranda".char_list()) == 0
+  expect chain_of_names(20).times_learned("mirella".char_list()) == 1
+  expect chance_of_name(67) == "0.65362" and chance_of_name(Size.largest()) == "0.65362"
+  expect chance_of_name(none) == "0.65362"
 }
 
 fn visits_to_checkout() -> Demands<Page> {

@@ -116,7 +116,7 @@ pub fn Demands.rule_out(edit self, unwanted: [Symbol]) {
   if @min_length <= unwanted.size <= @max_length { @ruled_out.add(unwanted) }
 }
 
-// Rules out each example that the chain holds now. It needn't be the chain that's drawn from.
+// Rules out each example that counts in the chain now. It needn't be the chain that's drawn from.
 pub fn Demands.rule_out_examples(edit self, chain: Chain<Symbol>) {
   claim every sequence: List<Symbol> {
     @hold_for(sequence) == ((old self).hold_for(sequence) and chain.times_learned(sequence) == 0)
@@ -126,7 +126,7 @@ pub fn Demands.rule_out_examples(edit self, chain: Chain<Symbol>) {
 }
 
 // Demands that a sequence share no run of more than `longest` symbols with any one of the examples
-// that the chain holds now. It needn't be the chain that's drawn from.
+// that counts in the chain now. It needn't be the chain that's drawn from.
 pub fn Demands.limit_copying(edit self, chain: Chain<Symbol>, longest: Size) {
   claim every sequence: List<Symbol> {
     @hold_for(sequence)

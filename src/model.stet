@@ -18,27 +18,44 @@ pub data Settings {
   // A context of this size or less never gives way. At 1, any two neighbors in a result were also
   // neighbors in an example. At 0, anything may follow a rare symbol.
   min_context: Size = 1,
+
+  // How many of its latest examples a chain goes by. With none, every example counts.
+  window: Size? = none,
 }
 
 pub type Chain<Symbol: Key + Copy + Owned> {
   pub readonly settings: Settings,
 
-  // How many times each example was learned. The counts alone can't show whether one was, since
-  // all of its steps may have come from other examples.
+  // With a window, each learning that hasn't been undone, oldest first. Those that have left the
+  // window are kept, since forgetting a later one brings them back.
+  learnings: List<List<Symbol>>,
+
+  // How many times each example counts. The counts alone can't show whether one does, since all of
+  // its steps may have come from other examples.
   internal readonly examples: Map<List<Symbol>, Int>,
 
   // How many times each run of tokens was seen. A run is a context and the token that followed it.
   // The empty run is counted at every step, and no count is 0.
   counts: Map<List<Token<Symbol>>, Int>,
 }
-  // The counts depend only on the examples that are held now, and not on what came and went.
+  // The counts depend only on the examples that count now, and not on what came and went.
   claim every run: List<Token<Symbol>> {
     count_in(@counts, run) == sightings_in_all(@examples, run, @settings.max_context)
   }
   claim every _, times in @examples { times > 0 }
   claim every _, count in @counts { count > 0 }
 
-// Two chains are equal if they have the same settings, examples and counts.
+  // The examples that count are just the latest ones that the window has room for.
+  claim if @settings.window is some(window) {
+    every example: List<Symbol> {
+      count_in(@examples, example) == latest(@learnings, window).count_of(example)
+    }
+  } else {
+    @learnings.is_empty()
+  }
+
+// Two chains are equal if they have the same settings, examples and counts. With a window, they
+// also need the same learnings in the same order, since those decide what will count later.
 pub Chain is Equal
 
 // What a step's probability rests on: its context was seen `total` times, and this step followed it
@@ -52,45 +69,68 @@ NotLearned is Shown {
 }
 
 pub fn Chain.new(settings: Settings = Settings {}) -> Chain<Symbol> {
-  claim result.settings == settings
+  claim result.settings == settings and result.held_in_order().size == 0
   claim every example: List<Symbol> { result.times_learned(example) == 0 }
 
-  Chain { settings, examples: Map(), counts: Map() }
+  Chain { settings, learnings: [], examples: Map(), counts: Map() }
 }
 
-// Adds an example. One that's learned twice counts twice.
+// Adds an example. One that's learned twice counts twice. If that overfills the window, the oldest
+// one there stops counting.
 pub fn Chain.learn(edit self, example: [Symbol]) {
   claim @settings == old @settings
-  claim every other: List<Symbol> {
-    @times_learned(other) == (old self).times_learned(other) + Int(other == example)
+  claim if @settings.window is none {
+    every other: List<Symbol> {
+      @times_learned(other) == (old self).times_learned(other) + Int(other == example)
+    }
+  } else {
+    @held_in_order() == (old self).held_in_order() + [example]
   }
 
-  @examples.get_or_insert(example, 0) += 1
-  tokens = tokens_of(example)
-  count_up(edit @counts, runs_in(tokens, @settings.max_context))
+  start_counting(edit @examples, edit @counts, example, @settings.max_context)
+  window = @settings.window else return
+  @learnings.push(example)
+  if @learnings.size > window {
+    leaving = @learnings[@learnings.size - 1 - window]
+    stop_counting(edit @examples, edit @counts, leaving, @settings.max_context)
+  }
 }
 
-// Undoes one call of `learn` with this example.
+// Undoes the latest call of `learn` with this example, even if it has left the window. If that
+// makes room in the window, the last example to have left counts again.
 pub fn Chain.forget(edit self, example: [Symbol]) fails NotLearned {
   claim never panics
-  claim fails == ((old self).times_learned(example) == 0)
+  claim fails == not (old self).holds(example)
   claim if fails { identical(self, old self) }
   claim @settings == old @settings
-  claim if succeeds {
+  claim if succeeds and @settings.window is none {
     every other: List<Symbol> {
       @times_learned(other) == (old self).times_learned(other) - Int(other == example)
     }
   }
 
-  edit times = @examples.get(example) else fail NotLearned {}
-  times -= 1
-  if times == 0 { @examples.swap_remove(example) }
+  claim if succeeds and @settings.window is not none {
+    @held_in_order() == without_latest((old self).held_in_order(), example)
+  }
 
-  tokens = tokens_of(example)
-  count_down(edit @counts, runs_in(tokens, @settings.max_context))
+  if @settings.window is some(window) {
+    at = @learnings.find_last_where(held => held == example) else fail NotLearned {}
+    window_start = @learnings.size - window
+    @learnings.remove(at)
+    if at < window_start { return }
+    if window_start > 0 {
+      returning = @learnings[window_start - 1]
+      start_counting(edit @examples, edit @counts, returning, @settings.max_context)
+    }
+  } else if not @examples.has(example) {
+    fail NotLearned {}
+  }
+
+  stop_counting(edit @examples, edit @counts, example, @settings.max_context)
 }
 
-// Returns how many times an example has been learned, less the times that it was forgotten.
+// Returns how many of an example's learnings count, which leaves out those that were forgotten or
+// have left the window.
 pub fn Chain.times_learned(self, example: [Symbol]) -> Int { @examples.get(example) else 0 }
 
 pub fn Chain.is_empty(self) -> Bool { @examples.is_empty() }
@@ -198,6 +238,31 @@ internal fn Chain.runs_by_context(self) -> Map<[Token<Symbol>], List<[Token<Symb
   groups
 }
 
+fn start_counting<Symbol: Key + Copy + Owned>(
+  edit examples: Map<List<Symbol>, Int>,
+  edit counts: Map<List<Token<Symbol>>, Int>,
+  example: [Symbol],
+  max_context: Size,
+) {
+  examples.get_or_insert(example, 0) += 1
+  tokens = tokens_of(example)
+  count_up(edit counts, runs_in(tokens, max_context))
+}
+
+fn stop_counting<Symbol: Key + Copy + Owned>(
+  edit examples: Map<List<Symbol>, Int>,
+  edit counts: Map<List<Token<Symbol>>, Int>,
+  example: [Symbol],
+  max_context: Size,
+) {
+  edit times = examples.get(example) else panic("only an example that counts is taken away")
+  times -= 1
+  if times == 0 { examples.swap_remove(example) }
+
+  tokens = tokens_of(example)
+  count_down(edit counts, runs_in(tokens, max_context))
+}
+
 fn count_up<Item: Key + Copy + Owned>(edit counts: Map<List<Item>, Int>, runs: [[Item]]) {
   proved require every _, count in counts { count > 0 }
   claim every _, count in counts { count > 0 }
@@ -266,6 +331,23 @@ fn runs_in<Item: Key + Copy + Owned>(tokens: [Item], max_context: Size) -> List<
 }
 
 // The claims above are written in terms of these definitions, which are never compiled.
+
+// Whether an example has been learned more often than forgotten, even if it has left the window.
+pub spec fn Chain.holds(self, example: [Symbol]) -> Bool {
+  if @settings.window is none { count_in(@examples, example) > 0 } else { @learnings.has(example) }
+}
+
+// The examples that a chain with a window holds, oldest first. One without keeps no order.
+pub spec fn Chain.held_in_order(self) -> [List<Symbol>] { @learnings }
+
+spec fn latest<Item: Exact>(items: [Item], room: Size) -> [Item] {
+  items[max(items.size - room, 0)..]
+}
+
+spec fn without_latest<Item: Exact>(items: [Item], item: Item) -> [Item] {
+  at = items.find_last_where(other => other == item) else return items
+  items[..at] + items[at + 1..]
+}
 
 // Whether the model can produce a sequence: its start, each of its steps and its end.
 pub spec fn Chain.permits(self, sequence: [Symbol]) -> Bool { @permits_steps(framed(sequence)) }

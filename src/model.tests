@@ -44,6 +44,11 @@ test "a refusal to forget says why" {
 
 type Step = learn(List<Letter>) | forget(List<Letter>) | forget_held(u8)
 
+fn forget_in_both(edit chain: Chain<Letter>, edit held: List<List<Letter>>, example: [Letter]) {
+  chain.forget(example)
+  held.remove(held.find_last_where(other => other == example) else panic("it's held"))
+}
+
 test "a chain equals one that only learned the examples that remain" (
   settings: Settings,
   steps: List<Step>,
@@ -55,13 +60,13 @@ test "a chain equals one that only learned the examples that remain" (
         chain.learn(example)
         held.push(example)
       }
-      :forget(example) => if held.find(example) is some(at) {
-        chain.forget(held.remove(at))
+      :forget(example) => if held.has(example) {
+        forget_in_both(edit chain, edit held, example)
       } else {
         expect chain.forget(example) fails NotLearned {}
       }
       :forget_held(pick) => if not held.is_empty() {
-        chain.forget(held.remove(Int(pick) % held.size))
+        forget_in_both(edit chain, edit held, held[Int(pick) % held.size])
       }
     }
   }
