@@ -2,18 +2,75 @@
 
 import random { Rng }
 import ./src/demands { Demands }
-import ./src/model { Chain, counts_add_up, same_examples_same_chain }
+import ./src/model {
+  Chain, Settings, counts_add_up, same_examples_same_chain, same_examples_same_odds,
+}
 import ./src/probability { quotient_of }
 import ./src/runs { occurs_in, shared_run_passes_limit }
 import ./src/sampler { Sampler }
 
-// An example that was just learned can always be forgotten, which leaves the chain as it was.
+// An example that was just learned can always be forgotten, which leaves the chain as it was, even
+// if it had pushed another out of the window.
 pub fn learn_then_forget(edit chain: Chain<Int>, example: [Int]) {
   claim succeeds and chain == old chain
 
   chain.learn(example)
   chain.forget(example)
   proof same_examples_same_chain(chain, old chain)
+}
+
+// With no window, nothing is brought back, so forgetting can't even overflow a count.
+pub fn forget_with_no_window(edit chain: Chain<Int>, example: [Int]) {
+  proved require chain.settings.window is none
+  claim never panics
+
+  chain.forget(example)
+}
+
+// Of all that a chain has learned, just the latest examples count, as many as there's room for.
+pub fn learn_all(settings: Settings, examples: [List<Int>]) -> Chain<Int> {
+  claim result.settings == settings
+  claim every example: List<Int> {
+    result.times_learned(example)
+      == examples.last_items(settings.window else examples.size).count_of(example)
+  }
+
+  var chain = Chain<Int>.new(settings)
+  for at, next in examples {
+    invariant chain.settings == settings
+    invariant if settings.window is none {
+      every example: List<Int> {
+        chain.times_learned(example) == examples[..at].count_of(example)
+      }
+    } else {
+      chain.held_in_order() == examples[..at]
+    }
+
+    chain.learn(next)
+  }
+
+  chain
+}
+
+// Whatever it has learned and forgotten, a chain with a window has the same evidence and odds as
+// one without, which has learned only the latest examples that it holds.
+pub fn matches_its_latest(
+  chain: Chain<Int>,
+  latest: [List<Int>],
+  sequence: [Int],
+  next: Int?,
+) -> ProofOnly<Bool> {
+  proved require chain.settings.window is some(window)
+    and latest == chain.held_in_order().last_items(window)
+  claim result
+
+  plain = learn_all(Settings { ..chain.settings, window: none }, latest)
+  proof same_examples_same_odds(chain, plain, sequence)
+  is_same = chain.is_empty() == plain.is_empty()
+    and chain.evidence(sequence, next) == plain.evidence(sequence, next)
+  odds = chain.probability(sequence)
+  plain_odds = plain.probability(sequence)
+  proof_only(is_same and identical(odds, plain_odds))
 }
 
 // After any beginning, the counts of the end and of each symbol add up to each one's total. So a

@@ -90,6 +90,9 @@ pub fn Chain.learn(edit self, example: [Symbol]) {
   start_counting(edit @examples, edit @counts, example, @settings.max_context)
   window = @settings.window else return
   @learnings.push(example)
+
+  // Adding the last one is a removal run backward. Saying so saves the prover a long search.
+  proof removal_moves_window(@learnings, window, @learnings.size - 1)
   if @learnings.size > window {
     leaving = @learnings[@learnings.size - 1 - window]
     stop_counting(edit @examples, edit @counts, leaving, @settings.max_context)
@@ -99,7 +102,7 @@ pub fn Chain.learn(edit self, example: [Symbol]) {
 // Undoes the latest call of `learn` with this example, even if it has left the window. If that
 // makes room in the window, the last example to have left counts again.
 pub fn Chain.forget(edit self, example: [Symbol]) fails NotLearned {
-  claim never panics
+  claim never panics except [count_up]  // Bringing an example back adds to 64-bit counts.
   claim fails == not (old self).holds(example)
   claim if fails { identical(self, old self) }
   claim @settings == old @settings
@@ -116,6 +119,7 @@ pub fn Chain.forget(edit self, example: [Symbol]) fails NotLearned {
   if @settings.window is some(window) {
     at = @learnings.find_last_where(held => held == example) else fail NotLearned {}
     window_start = @learnings.size - window
+    proof removal_moves_window(@learnings, window, at)
     @learnings.remove(at)
     if at < window_start { return }
     if window_start > 0 {
@@ -244,6 +248,12 @@ fn start_counting<Symbol: Key + Copy + Owned>(
   example: [Symbol],
   max_context: Size,
 ) {
+  proved require are_counts_of(counts, examples, max_context)
+  claim are_counts_of(counts, examples, max_context)
+  claim every other: List<Symbol> {
+    count_in(examples, other) == count_in(old examples, other) + Int(other == example)
+  }
+
   examples.get_or_insert(example, 0) += 1
   tokens = tokens_of(example)
   count_up(edit counts, runs_in(tokens, max_context))
@@ -255,6 +265,12 @@ fn stop_counting<Symbol: Key + Copy + Owned>(
   example: [Symbol],
   max_context: Size,
 ) {
+  proved require are_counts_of(counts, examples, max_context) and count_in(examples, example) > 0
+  claim are_counts_of(counts, examples, max_context)
+  claim every other: List<Symbol> {
+    count_in(examples, other) == count_in(old examples, other) - Int(other == example)
+  }
+
   edit times = examples.get(example) else panic("only an example that counts is taken away")
   times -= 1
   if times == 0 { examples.swap_remove(example) }
@@ -346,7 +362,7 @@ spec fn latest<Item: Exact>(items: [Item], room: Size) -> [Item] {
 
 spec fn without_latest<Item: Exact>(items: [Item], item: Item) -> [Item] {
   at = items.find_last_where(other => other == item) else return items
-  items[..at] + items[at + 1..]
+  items.without(at)
 }
 
 // Whether the model can produce a sequence: its start, each of its steps and its end.
@@ -431,6 +447,19 @@ spec fn Chain.trusts_end(self, history: [Token<Symbol>], size: Int) -> Bool {
   size <= @settings.min_context
     or (size <= history.size
       and count_in(@counts, history[history.size - size..]) >= @settings.min_evidence)
+}
+
+// Chain's claims about its counts, for the helpers that are given just its fields.
+spec fn are_counts_of<Symbol: Key + Copy + Owned>(
+  counts: Map<List<Token<Symbol>>, Int>,
+  examples: Map<List<Symbol>, Int>,
+  max_context: Int,
+) -> Bool {
+  (every _, times in examples { times > 0 })
+    and (every _, count in counts { count > 0 })
+    and every run: List<Token<Symbol>> {
+      count_in(counts, run) == sightings_in_all(examples, run, max_context)
+    }
 }
 
 spec fn count_in<Item: Key + Copy + Owned>(counts: Map<List<Item>, Int>, run: [Item]) -> Int {

@@ -1,22 +1,86 @@
 part of model
 
-// However two chains came to hold the same examples, they're equal in every count.
+// However two chains came to hold the same examples, in the same order if they have a window,
+// they're equal in every count.
 pub proof fn same_examples_same_chain<Symbol: Key + Copy + Owned>(
   a: Chain<Symbol>,
   b: Chain<Symbol>,
 ) {
-  require a.settings == b.settings
+  require a.settings == b.settings and a.held_in_order() == b.held_in_order()
   require every example: List<Symbol> { a.times_learned(example) == b.times_learned(example) }
   claim a == b
+
+  same_examples_same_counts(a, b)
+  prove every run: List<Token<Symbol>> { count_in(a.counts, run) == count_in(b.counts, run) }
+  prove every run, count in a.counts {
+    count_in(a.counts, run) == count and b.counts.get(run) == count
+  }
+}
+
+// Chains that go by the same examples have the same counts, whatever their windows.
+proof fn same_examples_same_counts<Symbol: Key + Copy + Owned>(a: Chain<Symbol>, b: Chain<Symbol>) {
+  require Settings { ..a.settings, window: none } == Settings { ..b.settings, window: none }
+  require every example: List<Symbol> { a.times_learned(example) == b.times_learned(example) }
+  claim a.is_empty() == b.is_empty()
+  claim every run: List<Token<Symbol>> { a.times_seen(run) == b.times_seen(run) }
 
   prove every example, times in a.examples {
     a.times_learned(example) == times and b.examples.get(example) == times
   }
 
   permutation_of_equal_maps(a.examples, b.examples)
-  prove every run: List<Token<Symbol>> { count_in(a.counts, run) == count_in(b.counts, run) }
-  prove every run, count in a.counts {
-    count_in(a.counts, run) == count and b.counts.get(run) == count
+}
+
+// So they also choose the same contexts, and give each sequence the same probability.
+pub proof fn same_examples_same_odds<Symbol: Key + Copy + Owned>(
+  a: Chain<Symbol>,
+  b: Chain<Symbol>,
+  sequence: [Symbol],
+) {
+  require Settings { ..a.settings, window: none } == Settings { ..b.settings, window: none }
+  require every example: List<Symbol> { a.times_learned(example) == b.times_learned(example) }
+  claim a.is_empty() == b.is_empty()
+  claim every run: List<Token<Symbol>> { a.times_seen(run) == b.times_seen(run) }
+  claim a.context_of(opened(sequence)) == b.context_of(opened(sequence))
+  claim identical(a.probability_of(sequence), b.probability_of(sequence))
+
+  same_examples_same_counts(a, b)
+  same_counts_same_steps(a, b, opened(sequence))
+  same_counts_same_steps(a, b, framed(sequence))
+}
+
+proof fn same_counts_same_steps<Symbol: Key + Copy + Owned>(
+  a: Chain<Symbol>,
+  b: Chain<Symbol>,
+  tokens: [Token<Symbol>],
+) {
+  require Settings { ..a.settings, window: none } == Settings { ..b.settings, window: none }
+  require every run: List<Token<Symbol>> { a.times_seen(run) == b.times_seen(run) }
+  claim a.context_of(tokens) == b.context_of(tokens)
+  claim identical(a.probability_of_steps(tokens), b.probability_of_steps(tokens))
+
+  if tokens.size > 1 { same_counts_same_steps(a, b, tokens[..tokens.size - 1]) }
+}
+
+// Removing one of the latest items makes room for the one before them, if there is one. Removing an
+// earlier item leaves them alone.
+proof fn removal_moves_window<Item: Key + Copy + Owned>(items: [Item], room: Size, at: Int) {
+  require 0 <= at < items.size
+
+  spec start = items.size - room
+  claim if at < start { latest(items.without(at), room) == latest(items, room) }
+  claim if at >= start {
+    every item: Item {
+      latest(items.without(at), room).count_of(item)
+        == latest(items, room).count_of(item)
+          - Int(items[at] == item)
+          + Int(start > 0 and items[start - 1] == item)
+    }
+  }
+
+  if at >= start and start > 0 {
+    prove latest(items.without(at), room)
+      == [items[start - 1]] + latest(items, room).without(at - start)
   }
 }
 
