@@ -42,10 +42,10 @@ demo/main.stet invents names, a tune and click paths. Build it with
 
 | Call | What it does |
 |-|-|
-| `chain.learn(example)` | Counts an example. One that's learned twice counts twice. |
-| `chain.forget(example)` | Undoes one `learn`, or fails with `NotLearned`. |
-| `chain.times_learned(example)` | Says how many times an example is held. |
-| `chain.is_empty()` | Says whether it holds no examples. |
+| `chain.learn(example)` | Counts an example. One that's learned twice counts twice. If that overfills a window, the oldest one there stops counting. |
+| `chain.forget(example)` | Undoes its latest `learn`, or fails with `NotLearned`. |
+| `chain.times_learned(example)` | Says how many times an example counts. |
+| `chain.is_empty()` | Says whether no examples count. |
 | `chain.probability(sequence)` | Returns a sequence's probability under the model. |
 | `chain.evidence(beginning, next)` | Returns the counts behind one step. A `next` of none is the end. |
 | `Demands<T>.new(min, max)` | Demands a length in this range, including both ends. |
@@ -54,8 +54,8 @@ demo/main.stet invents names, a tune and click paths. Build it with
 | `demands.bar_run(run)` | No result has these symbols next to each other, in this order, anywhere. |
 | `demands.require_run(run)` | Every result has this run at least once. Required runs may come in any order, and may overlap each other or restricted positions. |
 | `demands.rule_out(sequence)` | No result is exactly this. Longer ones may still contain it. |
-| `demands.rule_out_examples(chain)` | Rules out each example that a chain holds now. It needn't be the chain that you draw from. |
-| `demands.limit_copying(chain, n)` | No result shares a run of more than n symbols with any one example that a chain holds now. n may be 0. |
+| `demands.rule_out_examples(chain)` | Rules out each example that counts in a chain now. It needn't be the chain that you draw from. |
+| `demands.limit_copying(chain, n)` | No result shares a run of more than n symbols with any one example that counts in a chain now. n may be 0. |
 | `demands.are_met_by(sequence)` | Tests any sequence against all of the demands. |
 | `Sampler.new(chain, demands)` | Does the weighing, or fails with an `Impossible`: `:no_examples`, `:no_length`, `:no_symbol(position)`, `:no_sequence` or `:too_large`. It can also take a `memory_limit`. |
 | `sampler.draw(edit rng)` | Returns `symbols`, their `probability` among the valid sequences, and their `model_probability` with no demands. |
@@ -79,6 +79,25 @@ was seen often enough, and the start of a sequence takes up one place in it.
 | `max_context` | 3 | How far back a step may look. Lower it for more novel results. |
 | `min_evidence` | 2 | A context that was seen fewer times gives way to the next shorter one. |
 | `min_context` | 1 | A context this short never gives way. At 0, anything may follow a rare symbol. |
+| `window` | none | How many of its latest examples a chain goes by, from 0 up. With none, they all count. |
+
+## A window
+```stet
+var chain = Chain<Char>.new(Settings { window: 2 })
+for word in ["ab", "ac", "ad"] { chain.learn(word.char_list()) }  // Only ac and ad count.
+chain.forget(['a', 'd'])  // Now ab and ac do, as if ad had never been learned.
+```
+
+Each learning takes one place, whatever its length. Evidence, probabilities, new samplers,
+`times_learned`, `is_empty`, `rule_out_examples` and `limit_copying` all go by just the examples that
+count. Samplers and demands that you've already made stay as they are.
+
+Forgetting still leaves the counts that you'd have had without the example, so it can bring back one
+that had left the window. You can also forget one that has left, and then it never comes back.
+
+**So a window doesn't bound a chain's memory.** The chain holds a copy of each learning until it's
+forgotten, which is about 90 bytes for a visit of 8 pages. To be rid of the old ones, have a new
+chain learn just the latest.
 
 ## The memory limit
 Weighing keeps to a limit in bytes, which is 1,000,000,000 unless you give another:
@@ -144,6 +163,11 @@ cover that. With a huge one, one example of a thousand symbols took 1.6 GB.
 bench/main.stet times a million symbols. On one core, learning them took 0.15 to 0.4 s, making a
 sampler 0.01 to 1.1 s, and drawing a thousand sequences 0.4 to 100 ms, in at most 420 MB.
 
+With a window of any size, a learning counts one example and takes away at most one. bench/window.stet
+learns 200,000 visits of 8 pages in about 1 s, with a window of 100 or of 100,000. With a window,
+`forget` searches back from the newest example, so it's slower for old ones, and for a refusal.
+Forgetting the oldest of those visits took 2 ms.
+
 ## What's proved
 - Every draw has a length in the range and an allowed symbol at each restricted position, and takes
   only steps that the model permits. It has no barred run and every required one, isn't ruled out,
@@ -162,9 +186,12 @@ sampler 0.01 to 1.1 s, and drawing a thousand sequences 0.4 to 100 ms, in at mos
   to the last bit.
 - Making a sampler finishes, for any chain and any demands. Neither that nor a draw can panic,
   unless a probability's exponent overflows 64 bits.
-- A chain's counts are exactly those of the examples that it holds, so forgetting an example leaves
-  the counts that it would have had without it. `forget` is refused just when the example isn't
-  held, and then changes nothing.
+- A chain's counts are exactly those of the examples that count, and forgetting an example leaves
+  the counts that it would have had without it, with or without a window. `forget` is refused just
+  when the example has been forgotten as often as it was learned, and then changes nothing.
+- With a window, the examples that count are the latest that haven't been forgotten, as many as it
+  has room for. The chain has the same evidence as one with no window that learned only those, gives
+  each sequence the same probability to the last bit, and is empty just when that one is.
 - `evidence` uses the longest context that the settings trust, and returns how often the examples
   have that context and that step. The counts of all that can follow a context add up to its total.
 - A sequence's probability is the product of count / total over its steps. A draw's
@@ -199,5 +226,6 @@ only has to prove them again if your own claims or `must` lines rely on them.
   it builds and frees again. The tests measure what's allocated, and test/memory.sh measures a built
   program's peak.
 - That demands take memory only in proportion to what you give them.
+- That learning is fast under a large window, which test/window.sh times.
 - That a program can add the package and be released, with each of eight kinds of symbol.
 - Which reason a refusal gives, its text, the default settings and the default limit.

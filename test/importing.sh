@@ -13,7 +13,7 @@ cd user
 stet add "$package" local/chains
 
 cat > src/main.stet <<'STET'
-import local/chains { Chain, Demands, Sampler }
+import local/chains { Chain, Demands, Sampler, Settings }
 import random
 
 data Note { pitch: Int }
@@ -32,7 +32,8 @@ fn try_out<Symbol: Key + Copy + Owned>(first: Symbol, last: Symbol) {
   demands.require_run(example)
   demands.rule_out([first])
 
-  var other = Chain<Symbol>.new()
+  var other = Chain<Symbol>.new(Settings { window: 1 })
+  other.learn(example)
   other.learn([last, last])
   demands.rule_out_examples(other)
   demands.limit_copying(other, 1)
