@@ -24,10 +24,6 @@ proof fn same_examples_same_counts<Symbol: Key + Copy + Owned>(a: Chain<Symbol>,
   claim a.is_empty() == b.is_empty()
   claim every run: List<Token<Symbol>> { a.times_seen(run) == b.times_seen(run) }
 
-  prove every example, times in a.examples {
-    a.times_learned(example) == times and b.examples.get(example) == times
-  }
-
   permutation_of_equal_maps(a.examples, b.examples)
 }
 
