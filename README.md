@@ -169,42 +169,49 @@ learns 200,000 visits of 8 pages in about 1 s, with a window of 100 or of 100,00
 Forgetting the oldest of those visits took 2 ms.
 
 ## What's proved
-- Every draw has a length in the range and an allowed symbol at each restricted position, and takes
-  only steps that the model permits. It has no barred run and every required one, isn't ruled out,
-  and shares no longer run with an example than you allow.
+The proofs cover which sequences can be drawn, the counts, and the formulas for the probabilities.
+**How often each sequence is drawn is only tested,** and so is the arithmetic in those formulas.
+
+Draws and demands:
+- Every draw takes only steps that the model permits, and meets all of your demands: on its length,
+  its positions, barred and required runs, ruled-out sequences and copying.
 - Each call that adds a demand adds just that one, whatever came before, and `are_met_by` is true
-  just when all of them hold. Here and below, "the demands" means all of them.
-- Every reason but `:too_large` is given only if no permitted sequence meets the demands. Once a
-  sampler is made, every draw finishes, and its probabilities aren't zero.
-- The count of all that a sampler's weighing keeps is within the limit, with any states that were
-  made for the demands. `:too_large` is given only if the count would pass the limit in the worst
-  case, where no positions clash, weighing doesn't stop early, and each state is split for every
-  symbol of the runs and sequences. That says little if the maximum length is huge or there are many
-  of those, and the exact point is only tested.
-- Up to the maximum length, the states that are weighed have just the model's sequences that meet
-  the demands on runs, ruled-out sequences and copying. Each has one path, and its model probability
-  to the last bit.
-- Making a sampler finishes, for any chain and any demands. Neither that nor a draw can panic,
-  unless a probability's exponent overflows 64 bits.
-- A chain's counts are exactly those of the examples that count, and forgetting an example leaves
-  the counts that it would have had without it, with or without a window. `forget` is refused just
-  when the example has been forgotten as often as it was learned, and then changes nothing.
+  just when all of them hold.
+- Demands are refused only if no sequence that the model permits meets them, or as `:too_large`.
+- Making a sampler finishes, for any chain and any demands, and so does every draw. Neither can
+  panic.
+
+Learning and forgetting:
+- A chain's counts are exactly those of the examples that count. Forgetting an example leaves the
+  counts that it would have had without that example's latest learning, with or without a window.
+- `forget` is refused just when the example has been forgotten as often as it was learned, and then
+  changes nothing.
 - With a window, the examples that count are the latest that haven't been forgotten, as many as it
-  has room for. The chain has the same evidence as one with no window that learned only those, gives
-  each sequence the same probability to the last bit, and is empty just when that one is.
+  has room for. `evidence`, `probability` and `is_empty` give exactly what they would for a chain
+  with no window that learned only those.
 - `evidence` uses the longest context that the settings trust, and returns how often the examples
   have that context and that step. The counts of all that can follow a context add up to its total.
-- A sequence's probability is the product of count / total over its steps. A draw's
-  `model_probability` is that, to the last bit, and its `probability` is that divided by
-  `probability_of_demands()`. So the reported probabilities keep the model's proportions.
-- Each weight that guides a draw is the sum, over every allowed way to go on, of that step's
-  probability times the weight that it leads to. No step is left out or counted twice, and that
-  also holds where weighing stopped early. `probability_of_demands()` is the weight of the start.
 
-The proofs are checked for Int, and mostly for Char, Text, a list and a variant too. They assume
-that memory doesn't run out and that no exponent overflows, and they don't say how long a call
-takes. Their sums, products and quotients are the package's own, with its rounding. Your release
-only has to prove them again if your own claims or `must` lines rely on them.
+Probabilities:
+- A sequence's probability is the product of count / total over its steps. It's zero just when the
+  model doesn't permit the sequence.
+- A draw's `model_probability` is exactly that, whatever the demands, and its `probability` is that
+  divided by `probability_of_demands()`. So the reported probabilities keep the model's proportions.
+  None of the three is ever zero.
+- At each place, weighing adds up every allowed next step just once, even where it stops early. That
+  this makes `probability_of_demands()` the total for all the valid sequences is only tested.
+
+The memory limit:
+- What a finished sampler keeps from weighing is within the limit, by the count that "The memory
+  limit" describes. That real memory stays near that count is only tested.
+- `:too_large` is given only if a worst-case count would pass the limit. That worst case is far too
+  high if the maximum length is huge, or there are more than a few demands on runs, ruled-out
+  sequences or copying. There, it's only tested that demands which fit aren't refused.
+
+The proofs are checked for Int symbols, and mostly for Char, Text, a list and a variant too. They
+assume that memory doesn't run out, and that no count or probability's exponent overflows 64 bits.
+They don't say how long a call takes. Your release only has to prove them again if your own claims
+or `must` lines rely on them.
 
 ## What's only tested
 - That a sequence is really drawn with the probability that it reports. Each choice turns 53 random
@@ -216,8 +223,9 @@ only has to prove them again if your own claims or `must` lines rely on them.
   to 53 symbols from 26 letters. Only the first has runs, ruled-out sequences and copying.
 - That repeating or reordering demands leaves the odds and a seed's draws as they were. It's proved
   that the same sequences meet them.
-- That a `Probability` rounds just as a float would if its exponent had no limit, and what its
-  `to_float()`, `ln()` and text give.
+- That probabilities are added, multiplied and divided correctly, and round just as a float would if
+  its exponent had no limit. The tests also cover their `to_float()`, `ln()` and text.
+- That learning, adding a demand and asking for evidence or a probability don't panic.
 - That weighing stops early when the maximum length is huge, and is skipped for clashing positions
   and for demands beyond the chain's longest sequence.
 - That `:too_large` is given just when the count passes the limit, and that every limit which allows
