@@ -84,3 +84,16 @@ test "forgetting undoes an example's latest learning" {
   chain.forget(['a', 'b'])
   expect chain == chain_of(["ab", "ac"], settings)
 }
+
+test "an example that was learned twice is forgotten one learning at a time, latest first" {
+  settings = Settings { window: 2 }
+  var chain = chain_of(["ab", "ac", "ab", "ad"], settings)
+  chain.forget(['a', 'b'])
+  expect goes_by(chain, ["ac", "ad"])
+  chain.forget(['a', 'd'])
+  expect goes_by(chain, ["ab", "ac"])
+  chain.forget(['a', 'b'])
+  expect goes_by(chain, ["ac"])
+  expect chain.forget(['a', 'b']) fails NotLearned {}
+  expect chain == chain_of(["ac"], settings)
+}

@@ -1,0 +1,63 @@
+// Does one long job, and checks its answers. Build it before you run it, so that it's optimized.
+// test/long_jobs.sh limits the time.
+
+import chains { Chain, Settings }
+import random { Rng }
+
+fn check(is_right: Bool, what: Str) {
+  if not is_right { panic("it isn't so that {what}") }
+}
+
+fn chain_of<Symbol: Key + Copy + Owned>(
+  examples: [List<Symbol>],
+  settings: Settings = Settings {},
+) -> Chain<Symbol> {
+  var chain = Chain<Symbol>.new(settings)
+  for example in examples { chain.learn(example) }
+  chain
+}
+
+// Makes 200,000 different visits of 8 pages from 20.
+fn made_up_visits(edit rng: Rng) -> List<List<Int>> {
+  var visits = Set<List<Int>>()
+  while visits.size < 200_000 { visits.add(List.filled_by(8, _ => rng.below(20))) }
+  visits.keys()
+}
+
+fn forget_oldest(edit rng: Rng) {
+  visits = made_up_visits(edit rng)
+  settings = Settings { window: 1000 }
+  var chain = chain_of(visits, settings)
+  for visit in visits[..100_000] { chain.forget(visit) }
+  for visit in visits[..100_000] {
+    chain.forget(visit) catch _ { continue }
+    panic("a visit was forgotten twice")
+  }
+
+  check(chain == chain_of(visits[100_000..], settings), "just the latest visits are left")
+}
+
+fn forget_at_random(edit rng: Rng) {
+  visits = made_up_visits(edit rng)
+  settings = Settings { window: 100_000 }
+  var chain = chain_of(visits, settings), shuffled = copy visits
+  rng.shuffle(edit shuffled)
+  for visit in shuffled[..150_000] { chain.forget(visit) }
+
+  kept = Set.of(shuffled[150_000..])
+  check(kept.all(visit => chain.times_learned(visit) == 1), "each of the others counts once")
+  check(chain == chain_of(visits.filter(visit => kept.has(visit)), settings), "they're in order")
+}
+
+fn main() {
+  [name] = Env.args() else panic("usage: long_jobs JOB")
+  var rng = random.new(1)
+  started = Clock.monotonic()
+  match name {
+    "forget_oldest" => forget_oldest(edit rng)
+    "forget_at_random" => forget_at_random(edit rng)
+    else => panic("there's no such job")
+  }
+
+  Console.print("{name} took {(Clock.monotonic() - started).ms()} ms")
+}
