@@ -1,11 +1,7 @@
 # Notes
 
 ## Open questions
-- Should an example that has left the window ever count again? The window's ticket doesn't mention
-  forgetting, but SPEC.md and rule 5 say that it restores the earlier counts. So for now it does: a
-  window of 2 that learns "ab", "ac" and "ad", and forgets "ad", goes by "ab" and "ac". The price is
-  that a chain with a window keeps every example until it's forgotten, so a window doesn't bound
-  its memory, and forgetting searches them.
+None.
 
 ## Rules that must always hold
 1. Every result has a length in my range, and an allowed symbol at each position that I chose. None
@@ -29,7 +25,10 @@
 10. No more examples count than the window has room for, and they're the latest ones.
 11. A chain with a window has the same evidence and odds as one without, which has learned only the
     examples that count.
-12. A larger window doesn't make each learning slower.
+12. A larger window doesn't give each learning more work to do. By the clock, it may take up to 3.5
+    times as long.
+13. Forgetting doesn't get slower as a chain holds more examples. On average it costs about what
+    learning does, whichever example I forget, and also when it's refused.
 
 ## Other rules
 - A sequence has to reach a restricted position. If the fifth symbol has to be an "a", then a
@@ -50,7 +49,8 @@
 - A sampler isn't affected by later changes to its chain or its demands.
 - The same calls and the same seed give the same draws. Chains with no window that got the same
   examples in another order are equal and have the same odds, but may turn a seed into other draws.
-  The two chains of rule 11 may also turn a seed into different draws.
+  The two chains of rule 11 may also turn a seed into different draws. With a window, so may
+  learning an example and then forgetting it, though that never changes the odds.
 - An allowed symbol that the chain has never seen is ignored, unless that leaves its position with
   none.
 - If `min_context` is more than `max_context`, contexts have at most `max_context` places and never

@@ -95,9 +95,9 @@ count. Samplers and demands that you've already made stay as they are.
 Forgetting still leaves the counts that you'd have had without the example, so it can bring back one
 that had left the window. You can also forget one that has left, and then it never comes back.
 
-**So a window doesn't bound a chain's memory.** The chain holds a copy of each learning until it's
-forgotten, which is about 90 bytes for a visit of 8 pages. To be rid of the old ones, have a new
-chain learn just the latest.
+**So a window doesn't bound a chain's memory.** The chain holds each learning until it's forgotten,
+which takes about 240 bytes for a visit of 8 pages. To be rid of the old ones, forget them. New
+learnings then reuse their memory.
 
 ## The memory limit
 Weighing keeps to a limit in bytes, which is 1,000,000,000 unless you give another:
@@ -164,9 +164,9 @@ bench/main.stet times a million symbols. On one core, learning them took 0.15 to
 sampler 0.01 to 1.1 s, and drawing a thousand sequences 0.4 to 100 ms, in at most 420 MB.
 
 With a window of any size, a learning counts one example and takes away at most one. bench/window.stet
-learns 200,000 visits of 8 pages in about 1 s, with a window of 100 or of 100,000. With a window,
-`forget` searches back from the newest example, so it's slower for old ones, and for a refusal.
-Forgetting the oldest of those visits took 2 ms.
+learns 200,000 visits of 8 pages in 1 to 2 s, with a window of 100 or of 100,000. Forgetting costs
+about what learning does, whichever example it is and however many the chain holds. It costs less
+for one that has left the window, and for a refusal.
 
 ## What's proved
 The proofs cover which sequences can be drawn, the counts, and the formulas for the probabilities.
@@ -235,5 +235,7 @@ or `must` lines rely on them.
   program's peak.
 - That demands take memory only in proportion to what you give them.
 - That learning is fast under a large window, which test/window.sh times.
+- That forgetting costs what "Cost" says. test/growth.sh counts how the work grows, in cases of many
+  shapes, and test/long_jobs.sh times large ones.
 - That a program can add the package and be released, with each of eight kinds of symbol.
 - Which reason a refusal gives, its text, the default settings and the default limit.

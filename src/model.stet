@@ -2,6 +2,7 @@
 
 part proofs/model
 
+import ./history { History }
 import ./probability { Probability, product_of }
 
 // A sequence is counted with a boundary on each side of it, so that how it starts and how it ends
@@ -26,9 +27,8 @@ pub data Settings {
 pub type Chain<Symbol: Key + Copy + Owned> {
   pub readonly settings: Settings,
 
-  // With a window, each learning that hasn't been undone, oldest first. Those that have left the
-  // window are kept, since forgetting a later one brings them back.
-  learnings: List<List<Symbol>>,
+  // With a window, each learning that hasn't been undone.
+  history: History<Symbol>?,
 
   // How many times each example counts. The counts alone can't show whether one does, since all of
   // its steps may have come from other examples.
@@ -46,12 +46,11 @@ pub type Chain<Symbol: Key + Copy + Owned> {
   claim every _, count in @counts { count > 0 }
 
   // The examples that count are just the latest ones that the window has room for.
+  claim @history?.window == @settings.window
   claim if @settings.window is some(window) {
     every example: List<Symbol> {
-      count_in(@examples, example) == latest(@learnings, window).count_of(example)
+      count_in(@examples, example) == latest(@held_in_order(), window).count_of(example)
     }
-  } else {
-    @learnings.is_empty()
   }
 
 // Two chains are equal if they have the same settings, examples and counts. With a window, they
@@ -72,7 +71,8 @@ pub fn Chain.new(settings: Settings = Settings {}) -> Chain<Symbol> {
   claim result.settings == settings and result.held_in_order().size == 0
   claim every example: List<Symbol> { result.times_learned(example) == 0 }
 
-  Chain { settings, learnings: [], examples: Map(), counts: Map() }
+  history = settings.window.map(window => History<Symbol>.new(window))
+  Chain { settings, history, examples: Map(), counts: Map() }
 }
 
 // Adds an example. One that's learned twice counts twice. If that overfills the window, the oldest
@@ -88,13 +88,12 @@ pub fn Chain.learn(edit self, example: [Symbol]) {
   }
 
   start_counting(edit @examples, edit @counts, example, @settings.max_context)
-  window = @settings.window else return
-  @learnings.push(example)
+  edit history = @history else return
+  history.add(example)
 
   // Adding the last one is a removal run backward. Saying so saves the prover a long search.
-  proof removal_moves_window(@learnings, window, @learnings.size - 1)
-  if @learnings.size > window {
-    leaving = @learnings[@learnings.size - 1 - window]
+  proof removal_moves_window(history.examples(), history.window, history.examples().size - 1)
+  if history.last_to_leave() is some(leaving) {
     stop_counting(edit @examples, edit @counts, leaving, @settings.max_context)
   }
 }
@@ -116,16 +115,16 @@ pub fn Chain.forget(edit self, example: [Symbol]) fails NotLearned {
     @held_in_order() == without_latest((old self).held_in_order(), example)
   }
 
-  if @settings.window is some(window) {
-    at = @learnings.find_last_where(held => held == example) else fail NotLearned {}
-    window_start = @learnings.size - window
-    proof removal_moves_window(@learnings, window, at)
-    @learnings.remove(at)
-    if at < window_start { return }
-    if window_start > 0 {
-      returning = @learnings[window_start - 1]
+  if edit @history is some(history) {
+    standing = history.standing_of(example)
+    if standing is :not_held { fail NotLearned {} }
+    proof removal_moves_window(history.examples(), history.window, history.latest_place(example))
+    if standing is :in_window and history.last_to_leave() is some(returning) {
       start_counting(edit @examples, edit @counts, returning, @settings.max_context)
     }
+
+    history.remove(example)
+    if standing is :left_window { return }
   } else if not @examples.has(example) {
     fail NotLearned {}
   }
@@ -350,11 +349,17 @@ fn runs_in<Item: Key + Copy + Owned>(tokens: [Item], max_context: Size) -> List<
 
 // Whether an example has been learned more often than forgotten, even if it has left the window.
 pub spec fn Chain.holds(self, example: [Symbol]) -> Bool {
-  if @settings.window is none { count_in(@examples, example) > 0 } else { @learnings.has(example) }
+  if @settings.window is none {
+    count_in(@examples, example) > 0
+  } else {
+    @held_in_order().has(example)
+  }
 }
 
 // The examples that a chain with a window holds, oldest first. One without keeps no order.
-pub spec fn Chain.held_in_order(self) -> [List<Symbol>] { @learnings }
+pub spec fn Chain.held_in_order(self) -> [List<Symbol>] {
+  if @history is some(history) { history.examples() } else { [] }
+}
 
 spec fn latest<Item: Exact>(items: [Item], room: Size) -> [Item] {
   items[max(items.size - room, 0)..]

@@ -1,5 +1,6 @@
 import chains { Chain, Demands, Evidence, NotLearned, Sampler, Settings }
 import random
+import sim
 import ./reference { chain_of, is_close }
 import ./runs { chance_of, results_of }
 
@@ -96,4 +97,16 @@ test "an example that was learned twice is forgotten one learning at a time, lat
   expect goes_by(chain, ["ac"])
   expect chain.forget(['a', 'b']) fails NotLearned {}
   expect chain == chain_of(["ac"], settings)
+}
+
+test "what a chain has forgotten takes no more of its memory" {
+  var chain = Chain<Int>.new(Settings { window: each(0, 3, 100) })
+  for page in 0..10 { chain.learn([page]) }
+  before = sim.bytes_allocated(() => { _ = copy chain })
+  for page in 10..1000 {
+    chain.forget([page - 10])
+    chain.learn([page])
+  }
+
+  expect sim.bytes_allocated(() => { _ = copy chain }) <= 2 * before
 }

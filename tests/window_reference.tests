@@ -1,6 +1,7 @@
 // Compares a chain that has a window with a plain list, whose latest examples are learned afresh.
 
 import chains { Chain, Demands, NotLearned, Sampler, Settings }
+import random
 import ./reference { Letter, Reference, Small, is_close, sequences_up_to }
 import ./runs { chance_of }
 
@@ -61,5 +62,35 @@ test "whatever is learned and forgotten, a chain has the odds of its latest exam
 
     examples = newest_first.first_items(window)
     expect_same_odds(chain, Reference { examples, max_context, min_evidence, min_context })
+  }
+}
+
+// Takes the steps, and returns the chain with the examples that it should hold, oldest first.
+fn chain_after(steps: [Step], window: Small) -> (Chain<Letter>, List<List<Letter>>) {
+  var chain = Chain<Letter>.new(Settings { window }), held = List<List<Letter>>()
+  for step in steps {
+    if step is :learn(example) {
+      chain.learn(example)
+      held.push(example)
+    } else if step is :forget(example) and held.find_last(example) is some(at) {
+      chain.forget(example)
+      held.remove(at)
+    }
+  }
+
+  (chain, held)
+}
+
+test "chains with a window are equal just when they hold the same examples in the same order" (
+  window: Small,
+  steps: List<Step>,
+  seed: u64,
+) {
+  var others = copy steps, rng = random.new(seed)
+  rng.shuffle(edit others)
+  (chain, held) = chain_after(steps, window)
+  for other_steps in [others, held.map(example => Step.learn(example)), steps.first_items(3)] {
+    (other, other_held) = chain_after(other_steps, window)
+    expect (chain == other) == (held == other_held)
   }
 }
