@@ -1,7 +1,7 @@
 // Does one long job, and checks its answers. Build it before you run it, so that it's optimized.
 // test/long_jobs.sh limits the time.
 
-import chains { Chain, Settings }
+import chains { Chain, Demands, Settings }
 import random { Rng }
 
 fn check(is_right: Bool, what: Str) {
@@ -49,6 +49,22 @@ fn forget_at_random(edit rng: Rng) {
   check(chain == chain_of(visits.filter(visit => kept.has(visit)), settings), "they're in order")
 }
 
+fn made_up_letters(length: Size, edit rng: Rng) -> List<Char> {
+  List.filled_by(length, _ => ['a', 'c', 'g', 't'][rng.below(4)])
+}
+
+fn look_for_copying(edit rng: Rng) {
+  examples = List.filled_by(1000, _ => made_up_letters(1000, edit rng))
+  var demands = Demands<Char>.new(0, Size.largest())
+  demands.limit_copying(chain_of(examples), 30)
+
+  piece = made_up_letters(30_000, edit rng)
+  last = examples[examples.size - 1]
+  check(demands.are_met_by(piece), "a new piece passes")
+  check(demands.are_met_by(piece + ['x'] + last.last_items(30)), "it may copy 30")
+  check(not demands.are_met_by(piece + ['x'] + last.last_items(31)), "it may not copy 31")
+}
+
 fn main() {
   [name] = Env.args() else panic("usage: long_jobs JOB")
   var rng = random.new(1)
@@ -56,6 +72,7 @@ fn main() {
   match name {
     "forget_oldest" => forget_oldest(edit rng)
     "forget_at_random" => forget_at_random(edit rng)
+    "look_for_copying" => look_for_copying(edit rng)
     else => panic("there's no such job")
   }
 

@@ -14,3 +14,4 @@ check() (
 
 check forget_oldest
 check forget_at_random
+check look_for_copying

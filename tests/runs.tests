@@ -161,3 +161,11 @@ test "the strictest of several copying limits holds" {
   for longest in limits { demands.limit_copying(chain_of(["abab"]), longest) }
   expect demands.are_met_by(['a', 'a']) and not demands.are_met_by(['b', 'a'])
 }
+
+test "each chain's examples are tested against their own copying limit" {
+  var demands = Demands<Char>.new(0, 9)
+  demands.limit_copying(chain_of(["abc"]), 1)
+  demands.limit_copying(chain_of(["wxyz"]), 3)
+  expect demands.are_met_by(each("acwxy", "xyzcba").char_list())
+  expect not demands.are_met_by(each("abwxy", "acwxyz").char_list())
+}
