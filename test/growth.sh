@@ -20,3 +20,4 @@ check() {
 }
 
 check forgetting 1000
+check checking_copies 1000

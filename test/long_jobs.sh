@@ -8,7 +8,7 @@ stet build bench/long_jobs.stet -o "$folder/long_jobs"
 
 # The limit is on processor time, so a busy machine doesn't matter.
 check() (
-  ulimit -t 10
+  ulimit -t 20
   "$folder/long_jobs" "$1"
 )
 

@@ -1,7 +1,7 @@
 // Jobs of any size, whose work has to grow in proportion to it. Each draws its shape from a seed.
 // test/growth.sh counts the work, and the tests here only check the answers.
 
-import chains { Chain, NotLearned, Settings }
+import chains { Chain, Demands, NotLearned, Settings }
 import random { Rng }
 
 fn one_of(choices: [Int], edit rng: Rng) -> Int { choices[rng.below(choices.size)] }
@@ -34,3 +34,35 @@ fn forgetting(seed: u64, size: Size) {
 }
 
 test "a chain that forgets all that it learned is like new" (seed: u64) { forgetting(seed, 40) }
+
+// Makes symbols from an alphabet, which come round again after a period.
+fn made_up(length: Size, alphabet: Int, period: Size, edit rng: Rng) -> List<Int> {
+  round = List.filled_by(period, _ => rng.below(alphabet))
+  List.filled_by(length, at => round[at % period])
+}
+
+// Tests a sequence against copying limits that it just keeps to, so that no search can stop early.
+// The examples are cut from the same stuff, and there may be few or many, with one limit or
+// several.
+fn checking_copies(seed: u64, size: Size) {
+  var rng = random.new(seed)
+  alphabet = one_of([1, 2, 4, size], edit rng)
+  period = one_of([2, 7, size], edit rng)
+  longest_piece = one_of([1, 30, size / 50, size / 2], edit rng)
+  do_limits_differ = rng.below(2) == 0
+
+  sequence = made_up(size, alphabet, period, edit rng)
+  var demands = Demands<Int>.new(0, Size.largest())
+  for number in 0..size / longest_piece {
+    longest = longest_piece - if do_limits_differ { number % longest_piece } else { 0 }
+    piece = sequence[number * longest_piece..].first_items(longest)
+    var source = Chain<Int>.new(Settings { max_context: 0 })
+    source.learn(piece + [-1 - number] + piece)
+    demands.limit_copying(source, longest)
+  }
+
+  expect demands.are_met_by(sequence)
+  expect not demands.are_met_by(sequence.first_items(longest_piece) + [-1])
+}
+
+test "a sequence may copy right up to each limit" (seed: u64) { checking_copies(seed, 100) }
