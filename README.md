@@ -155,7 +155,9 @@ ruled out. Only states that can be reached within the maximum length are made.
 | Requiring a run | **Each one can double them,** and add its own symbols, so many required runs are dear. | Requiring 10 different symbols took 0.03 s and 7 MB, and 15 took 2.4 s and 300 MB. The default limit refuses 17. |
 
 bench/runs.stet has those cases. `are_met_by` searches the sequence once for each barred or required
-run, and once for each symbol of the examples whose copying is limited.
+run. For copying, its time goes with the sequence's length plus the examples', whatever the limits.
+Testing 30,000 symbols against a million took 0.2 s. Meanwhile it holds an index of the sequence,
+which takes about 250 bytes a symbol.
 
 Keep `max_context` short, since a chain's memory grows with its square, and the memory limit doesn't
 cover that. With a huge one, one example of a thousand symbols took 1.6 GB.
@@ -235,7 +237,7 @@ or `must` lines rely on them.
   program's peak.
 - That demands take memory only in proportion to what you give them.
 - That learning is fast under a large window, which test/window.sh times.
-- That forgetting costs what "Cost" says. test/growth.sh counts how the work grows, in cases of many
-  shapes, and test/long_jobs.sh times large ones.
+- That forgetting and testing for copying cost what "Cost" says. test/growth.sh counts how the work
+  grows, in cases of many shapes, and test/long_jobs.sh times large ones.
 - That a program can add the package and be released, with each of eight kinds of symbol.
 - Which reason a refusal gives, its text, the default settings and the default limit.

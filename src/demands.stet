@@ -2,7 +2,11 @@
 // what it may have anywhere.
 
 import ./model { Chain }
+import ./run_index { RunIndex }
 import ./runs { copies_more_than, has_run, occurs_in, shares_less_too, shares_more_than }
+
+// A sequence this short, such as a name, is quicker to search again and again than to index.
+const longest_unindexed = 16
 
 // Both count from 0, so `:from_end(0)` is the last symbol, whatever the length.
 pub type Position = from_start(Size) | from_end(Size)
@@ -166,7 +170,21 @@ pub fn Demands.are_met_by(self, sequence: [Symbol]) -> Bool {
     and not @barred.any(run => has_run(sequence, run))
     and @required.all(run => has_run(sequence, run))
     and not @ruled_out.has(sequence)
-    and not @copy_limits.any((example, longest) => copies_more_than(sequence, example, longest))
+    and not @copies_too_much(sequence)
+}
+
+fn Demands.copies_too_much(self, sequence: [Symbol]) -> Bool {
+  claim result
+    == any example, longest in @copy_limits { shares_more_than(sequence, example, longest) }
+
+  if sequence.size <= longest_unindexed or @copy_limits.is_empty() {
+    return @copy_limits.any((example, longest) => copies_more_than(sequence, example, longest))
+  }
+
+  index = RunIndex.new(sequence)
+  @copy_limits.any((example, longest) => {
+    longest < sequence.size and index.copies_more_than(example, longest)
+  })
 }
 
 // Returns the least length from `min_length` up that has all of the restricted positions.

@@ -54,7 +54,7 @@ fn Rule.is_met_by(self, word: Str) -> Bool {
   }
 }
 
-fn longest_shared(word: Str, example: Str) -> Int {
+pub fn longest_shared(word: Str, example: Str) -> Int {
   var longest = 0
   for from in 0..word.size {
     for to in from..=word.size {
@@ -65,18 +65,19 @@ fn longest_shared(word: Str, example: Str) -> Int {
   longest
 }
 
+fn Rule.add_to(self, edit demands: Demands<Letter>) {
+  match self {
+    :bar(run) => demands.bar_run(run)
+    :demand(run) => demands.require_run(run)
+    :rule_out(sequence) => demands.rule_out(sequence)
+    :rule_out_examples(examples) => demands.rule_out_examples(chain_with(examples))
+    :limit_copying(examples, longest) => demands.limit_copying(chain_with(examples), longest)
+  }
+}
+
 pub fn demands_for(wishes: Wishes, rules: [Rule]) -> Demands<Letter> {
   var demands = wishes.demands()
-  for rule in rules {
-    match rule {
-      :bar(run) => demands.bar_run(run)
-      :demand(run) => demands.require_run(run)
-      :rule_out(sequence) => demands.rule_out(sequence)
-      :rule_out_examples(examples) => demands.rule_out_examples(chain_with(examples))
-      :limit_copying(examples, longest) => demands.limit_copying(chain_with(examples), longest)
-    }
-  }
-
+  for rule in rules { rule.add_to(edit demands) }
   demands
 }
 
@@ -127,6 +128,20 @@ test "the demands accept the same sequences as the plain version" (wishes: Wishe
   for sequence in sequences_up_to(5) {
     expect demands.are_met_by(sequence)
       == (wishes.are_met_by(sequence) and meets_all(sequence, rules))
+  }
+}
+
+test "long sequences keep to copying limits just when the plain version says so" (seed: u64) {
+  var rng = random.new(seed)
+  rules = List.filled_by(rng.below(4), _ => {
+    Rule.limit_copying(List.filled_by(2, _ => made_up_run(edit rng, 30)), 2 + rng.below(6))
+  })
+
+  var demands = Demands<Letter>.new(0, Size.largest())
+  for rule in rules { rule.add_to(edit demands) }
+  for _ in 0..5 {
+    sequence = made_up_run(edit rng, 40)
+    expect demands.are_met_by(sequence) == meets_all(sequence, rules)
   }
 }
 
