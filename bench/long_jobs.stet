@@ -1,7 +1,7 @@
 // Does one long job, and checks its answers. Build it before you run it, so that it's optimized.
 // test/long_jobs.sh limits the time.
 
-import chains { Chain, Demands, Settings }
+import chains { Chain, Demands, Evidence, Settings }
 import random { Rng }
 
 fn check(is_right: Bool, what: Str) {
@@ -65,6 +65,23 @@ fn look_for_copying(edit rng: Rng) {
   check(not demands.are_met_by(piece + ['x'] + last.last_items(31)), "it may not copy 31")
 }
 
+// Returns the context's size, the count and the total.
+fn numbers_in(evidence: Evidence) -> (Int, Int, Int) {
+  (evidence.context_size, evidence.count, evidence.total)
+}
+
+fn score_each_word() {
+  words = List.filled_by(200_000, at => "{at % 1000}")
+  chain = chain_of([words])
+  found = List.filled_by(words.size, at => numbers_in(chain.evidence(words[..at], words[at])))
+  check(
+    found[..4] == [(1, 1, 1), (1, 200, 200), (2, 200, 200), (3, 200, 200)],
+    "the start is right",
+  )
+  check(found[1000] == (3, 199, 200) and found[199_000] == (3, 199, 200), "each new round is right")
+  check(numbers_in(chain.evidence(words, none)) == (3, 1, 200), "the end is right")
+}
+
 fn main() {
   [name] = Env.args() else panic("usage: long_jobs JOB")
   var rng = random.new(1)
@@ -73,6 +90,7 @@ fn main() {
     "forget_oldest" => forget_oldest(edit rng)
     "forget_at_random" => forget_at_random(edit rng)
     "look_for_copying" => look_for_copying(edit rng)
+    "score_each_word" => score_each_word()
     else => panic("there's no such job")
   }
 

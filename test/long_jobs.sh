@@ -15,3 +15,4 @@ check() (
 check forget_oldest
 check forget_at_random
 check look_for_copying
+check score_each_word
