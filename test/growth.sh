@@ -21,3 +21,4 @@ check() {
 
 check forgetting 1000
 check checking_copies 1000
+check asking_for_evidence 1000

@@ -1,5 +1,6 @@
 import chains { Chain, Evidence, Settings }
 import random
+import sim
 import ./reference { Corpus, Reference, chain_of, is_close, sequences_up_to }
 
 test "the default settings are those that the README gives" {
@@ -71,4 +72,14 @@ test "every short sequence has the probability that the plain version gives it" 
 test "a chain can produce each of its own examples" (plain: Reference) {
   chain = plain.chain()
   expect plain.examples.all(example => not chain.probability(example).is_zero())
+}
+
+test "evidence takes no memory for the part of a beginning that no context reaches" (seed: u64) {
+  var rng = random.new(seed)
+  corpus = Corpus.made_up(edit rng, longest_context: 9)
+  chain = corpus.chain()
+  beginning = "{"z".repeat(1000)}{corpus.words[0]}".char_list()
+  reached = beginning.last_items(corpus.max_context)
+  expect sim.bytes_allocated(() => { _ = chain.evidence(beginning, 'a') })
+    <= sim.bytes_allocated(() => { _ = chain.evidence(reached, 'a') })
 }

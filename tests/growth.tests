@@ -66,3 +66,30 @@ fn checking_copies(seed: u64, size: Size) {
 }
 
 test "a sequence may copy right up to each limit" (seed: u64) { checking_copies(seed, 100) }
+
+// Asks for the evidence at each place of a sequence, and gives the whole beginning each time.
+fn asking_for_evidence(seed: u64, size: Size) {
+  var rng = random.new(seed)
+  var chain = Chain<Int>.new(Settings {
+    max_context: rng.below(7),
+    min_evidence: rng.below(4),
+    min_context: rng.below(9),
+  })
+
+  alphabet = one_of([1, 4, size], edit rng)
+  period = one_of([1, 7, size], edit rng)
+  sequence = made_up(size, alphabet, period, edit rng)
+  chain.learn(sequence)
+
+  var ln = 0.0
+  for at in 0..=size {
+    evidence = chain.evidence(sequence[..at], sequence.get(at))
+    ln += (F64(evidence.count) / F64(evidence.total)).ln()
+  }
+
+  expect ln.is_near(chain.probability(sequence).ln(), 1e-6)
+}
+
+test "the evidence at each place multiplies to a sequence's probability" (seed: u64) {
+  asking_for_evidence(seed, 40)
+}
