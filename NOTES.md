@@ -29,6 +29,7 @@ None.
     times as long.
 13. Forgetting doesn't get slower as a chain holds more examples. On average it costs about what
     learning does, whichever example I forget, and also when it's refused.
+14. A step's evidence costs no more for the part of a beginning that no context reaches.
 
 ## Other rules
 - A sequence has to reach a restricted position. If the fifth symbol has to be an "a", then a

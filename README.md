@@ -160,7 +160,8 @@ Testing 30,000 symbols against a million took 0.2 s. Meanwhile it holds an index
 which takes about 250 bytes a symbol.
 
 Keep `max_context` short, since a chain's memory grows with its square, and the memory limit doesn't
-cover that. With a huge one, one example of a thousand symbols took 1.6 GB.
+cover that. With a huge one, one example of a thousand symbols took 1.6 GB. `evidence` reads only the
+last `max_context` symbols of a beginning, so you can give it the whole of a long one.
 
 bench/main.stet times a million symbols. On one core, learning them took 0.15 to 0.4 s, making a
 sampler 0.01 to 1.1 s, and drawing a thousand sequences 0.4 to 100 ms, in at most 420 MB.
@@ -237,7 +238,7 @@ or `must` lines rely on them.
   program's peak.
 - That demands take memory only in proportion to what you give them.
 - That learning is fast under a large window, which test/window.sh times.
-- That forgetting and testing for copying cost what "Cost" says. test/growth.sh counts how the work
-  grows, in cases of many shapes, and test/long_jobs.sh times large ones.
+- That forgetting, evidence and testing for copying cost what "Cost" says. test/growth.sh counts how
+  the work grows, in cases of many shapes, and test/long_jobs.sh times large ones.
 - That a program can add the package and be released, with each of eight kinds of symbol.
 - Which reason a refusal gives, its text, the default settings and the default limit.

@@ -144,9 +144,13 @@ pub fn Chain.evidence(self, beginning: [Symbol], next: Symbol?) -> Evidence {
   claim @is_evidence(result, opened(beginning), token_for(next))
   claim result.count == @count_after(beginning, next)
 
-  var tokens = tokens_of(beginning)
+  // If this leaves anything out, no context reaches the boundary that's put before it.
+  recent = beginning.last_items(@settings.max_context)
+  proof recent_symbols_are_enough(self, beginning, recent)
+
+  var tokens = tokens_of(recent)
   if next is some(symbol) { tokens[tokens.size - 1] = :symbol(symbol) }
-  prove tokens == opened(beginning) + [token_for(next)]
+  prove tokens == opened(recent) + [token_for(next)]
   @evidence_for_last(tokens)
 }
 

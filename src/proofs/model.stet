@@ -80,6 +80,33 @@ proof fn removal_moves_window<Item: Key + Copy + Owned>(items: [Item], room: Siz
   }
 }
 
+// A context doesn't depend on the symbols that are further back than the longest one reaches.
+proof fn recent_symbols_are_enough<Symbol: Key + Copy + Owned>(
+  chain: Chain<Symbol>,
+  beginning: [Symbol],
+  recent: [Symbol],
+) {
+  require recent == latest(beginning, chain.settings.max_context)
+  claim chain.context_of(opened(recent)) == chain.context_of(opened(beginning))
+
+  if recent.size < beginning.size {
+    same_end_same_trust(chain, opened(recent), opened(beginning), chain.settings.max_context)
+  }
+}
+
+proof fn same_end_same_trust<Symbol: Key + Copy + Owned>(
+  chain: Chain<Symbol>,
+  a: [Token<Symbol>],
+  b: [Token<Symbol>],
+  limit: Int,
+) {
+  require 0 <= limit <= min(a.size, b.size) and a[a.size - limit..] == b[b.size - limit..]
+  claim a[a.size - chain.trusted_size(a, limit)..] == b[b.size - chain.trusted_size(b, limit)..]
+
+  prove chain.trusts_end(a, limit) == chain.trusts_end(b, limit)
+  if limit > 0 { same_end_same_trust(chain, a, b, limit - 1) }
+}
+
 // The next context depends only on this one and the next token, and not on the rest of the history.
 // That's what lets a context stand for a state.
 internal proof fn context_is_enough<Symbol: Key + Copy + Owned>(
