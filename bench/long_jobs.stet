@@ -1,7 +1,7 @@
 // Does one long job, and checks its answers. Build it before you run it, so that it's optimized.
 // test/long_jobs.sh limits the time.
 
-import chains { Chain, Demands, Evidence, Settings }
+import chains { Chain, Demands, Evidence, Sampler, Settings }
 import random { Rng }
 
 fn check(is_right: Bool, what: Str) {
@@ -82,6 +82,33 @@ fn score_each_word() {
   check(numbers_in(chain.evidence(words, none)) == (3, 1, 200), "the end is right")
 }
 
+// Returns the chance of a start and an ending as it prints, where 0, 1 and the end are as likely.
+fn chance_of_joining(start: [Int], ending: [Int], min_length: Size) -> Text {
+  var chain = Chain<Int>.new(Settings { max_context: 0 })
+  chain.learn([0, 1])
+
+  var demands = Demands<Int>.new(min_length, 200_100)
+  demands.start_with(start)
+  demands.end_with(ending)
+  "{Sampler.new(chain, demands).probability_of_demands()}"
+}
+
+fn join_zeros_to_ones() {
+  zeros = List.filled(100_000, 0)
+  ones = List.filled(100_000, 1)
+  check(chance_of_joining(zeros, ones, 0) == "5.6112e-95425", "they can't overlap")
+  check(chance_of_joining(zeros[1..] + [1], ones, 0) == "1.12224e-95424", "one place can overlap")
+}
+
+fn join_at_random(edit rng: Rng) {
+  start = List.filled_by(100_000, _ => rng.below(2))
+  ending = List.filled_by(100_000, _ => rng.below(2))
+  check(
+    chance_of_joining(start, ending, 0) == chance_of_joining(start, ending, 199_900),
+    "the short lengths add nothing",
+  )
+}
+
 fn main() {
   [name] = Env.args() else panic("usage: long_jobs JOB")
   var rng = random.new(1)
@@ -91,6 +118,8 @@ fn main() {
     "forget_at_random" => forget_at_random(edit rng)
     "look_for_copying" => look_for_copying(edit rng)
     "score_each_word" => score_each_word()
+    "join_zeros_to_ones" => join_zeros_to_ones()
+    "join_at_random" => join_at_random(edit rng)
     else => panic("there's no such job")
   }
 

@@ -16,3 +16,5 @@ check forget_oldest
 check forget_at_random
 check look_for_copying
 check score_each_word
+check join_zeros_to_ones
+check join_at_random

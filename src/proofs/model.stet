@@ -104,6 +104,7 @@ proof fn same_end_same_trust<Symbol: Key + Copy + Owned>(
   claim a[a.size - chain.trusted_size(a, limit)..] == b[b.size - chain.trusted_size(b, limit)..]
 
   prove chain.trusts_end(a, limit) == chain.trusts_end(b, limit)
+
   if limit > 0 { same_end_same_trust(chain, a, b, limit - 1) }
 }
 
