@@ -22,3 +22,4 @@ check() {
 check forgetting 1000
 check checking_copies 1000
 check asking_for_evidence 1000
+check joining 500

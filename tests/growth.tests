@@ -1,7 +1,7 @@
 // Jobs of any size, whose work has to grow in proportion to it. Each draws its shape from a seed.
 // test/growth.sh counts the work, and the tests here only check the answers.
 
-import chains { Chain, Demands, NotLearned, Settings }
+import chains { Chain, Demands, NotLearned, Position, Sampler, Settings }
 import random { Rng }
 
 fn one_of(choices: [Int], edit rng: Rng) -> Int { choices[rng.below(choices.size)] }
@@ -92,4 +92,39 @@ fn asking_for_evidence(seed: u64, size: Size) {
 
 test "the evidence at each place multiplies to a sequence's probability" (seed: u64) {
   asking_for_evidence(seed, 40)
+}
+
+// Weighs a start and an ending that clash at every overlap, with no minimum length. One of them may
+// have gaps, or be only its innermost few symbols, and the positions are fixed in any order.
+fn joining(seed: u64, size: Size) {
+  var rng = random.new(seed)
+  alphabet = one_of([2, 4], edit rng)
+  sparse_side = rng.below(2)
+  spacing = one_of([1, 3], edit rng)
+  outermost = one_of([0, size - 20, size - 1], edit rng)
+  order = rng.below(3)
+
+  // Each side's innermost symbol is its own, which is why no overlap agrees.
+  var fixed = List<(Position, Int)>()
+  for side in 0..2 {
+    for offset in 0..size {
+      if side == sparse_side and (offset < outermost or (size - 1 - offset) % spacing != 0) {
+        continue
+      }
+
+      position: Position = if side == 0 { :from_start(offset) } else { :from_end(offset) }
+      fixed.push((position, if offset == size - 1 { alphabet + side } else { rng.below(alphabet) }))
+    }
+  }
+
+  if order == 1 { fixed.reverse() }
+  if order == 2 { rng.shuffle(edit fixed) }
+  var chain = Chain<Int>.new(Settings { max_context: 0 }), demands = Demands<Int>.new(0, 2 * size)
+  chain.learn(List.filled_by(alphabet + 2, symbol => symbol))
+  for (position, symbol) in fixed { demands.restrict(position, [symbol]) }
+  expect Sampler.new(chain, demands).draw(edit rng).symbols.size == 2 * size
+}
+
+test "a start and an ending that clash at every overlap are joined end to end" (seed: u64) {
+  joining(seed, 40)
 }
