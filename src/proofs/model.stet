@@ -163,7 +163,8 @@ pub proof fn counts_add_up<Symbol: Key + Copy + Owned>(
   beginning: [Symbol],
   alphabet: [Symbol],
 ) {
-  require chain.is_alphabet(alphabet) and beginning.size + 2 <= Size.max_items()
+  require chain.is_alphabet(alphabet)
+  require min(beginning.size, chain.settings.max_context) + 2 <= Size.max_items()
   claim chain.count_after(beginning, none)
       + alphabet.sum(symbol => chain.count_after(beginning, symbol))
     == chain.times_seen(chain.context_of(opened(beginning)))
