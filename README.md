@@ -138,6 +138,11 @@ ending, unless the positions clash there. Fixed starts and endings nearly always
 positions don't. On the benchmark's melodies, a position 200 from each end needs 3.9 GB, which a
 minimum length of 402 would avoid.
 
+A clash is usually found at once, so a start and an ending of 100,000 random symbols each took 0.1 s
+with no minimum length. **If they nearly match at very many overlaps, it's slow,** since each overlap
+is compared up to its first clash. With zeros for both but a one at the start's last place, the time
+grows with the square of their length. A minimum length that keeps them apart avoids that.
+
 The maximum length can be `Size.largest()`, for "any". Weighing stops once more room would change no
 weight, which is typically after 35 times the examples' mean length. That's cheap for names, but a
 thousand melodies of a thousand notes need 3 GB, which the default limit refuses. So give a large
@@ -238,7 +243,8 @@ or `must` lines rely on them.
   program's peak.
 - That demands take memory only in proportion to what you give them.
 - That learning is fast under a large window, which test/window.sh times.
-- That forgetting, evidence and testing for copying cost what "Cost" says. test/growth.sh counts how
-  the work grows, in cases of many shapes, and test/long_jobs.sh times large ones.
+- That forgetting, evidence, testing for copying and finding clashes cost what "Cost" says.
+  test/growth.sh counts how the work grows, in cases of many shapes, and test/long_jobs.sh times
+  large ones.
 - That a program can add the package and be released, with each of eight kinds of symbol.
 - Which reason a refusal gives, its text, the default settings and the default limit.

@@ -190,22 +190,52 @@ fn Demands.copies_too_much(self, sequence: [Symbol]) -> Bool {
 // Returns the least length from `min_length` up that has all of the restricted positions.
 internal fn Demands.shortest(self) -> Int { max(@min_length, max(@start_reach, @end_reach)) }
 
+// The restricted positions that the other end's can reach at the shortest length, in rising order.
+internal data Overlap { from_start: List<Size>, from_end: List<Size> }
+
+internal fn Demands.overlap(self) -> Overlap {
+  var from_start = List<Size>(), from_end = List<Size>()
+  for position, _ in @allowed {
+    match position {
+      :from_start(before) => if before >= @shortest() - @end_reach { from_start.push(before) }
+      :from_end(after) => if after >= @shortest() - @start_reach { from_end.push(after) }
+    }
+  }
+
+  from_start.sort()
+  from_end.sort()
+  Overlap { from_start, from_end }
+}
+
 // Returns true if, at this length, a position from the start is also one from the end, and no
 // symbol is allowed by both.
-internal fn Demands.clash_at(self, length: Size) -> Bool {
+internal fn Demands.clash_at(self, length: Size, overlap: Overlap) -> Bool {
   claim if result {
     @exclude_length(length) and length < @start_reach + @end_reach
   }
 
-  for position, symbols in @allowed {
-    :from_start(before) = position else continue
-    after = Size.of(length - 1 - before) else continue
-    if @allowed.get(:from_end(after)) is some(others) and not symbols.has_any(others) {
-      return true
-    }
+  // A clash is among the positions that still overlap, from either end. So search the fewer.
+  from_start = those_from(overlap.from_start, length - @end_reach)
+  from_end = those_from(overlap.from_end, length - @start_reach)
+  if from_start.size <= from_end.size {
+    from_start.any(before => @clash_between(before, length - 1 - before))
+  } else {
+    from_end.any(after => @clash_between(length - 1 - after, after))
+  }
+}
+
+// Returns true if a place that has this many others before and after it is restricted from both
+// ends, and no symbol is allowed by both.
+fn Demands.clash_between(self, before: Int, after: Int) -> Bool {
+  claim if result {
+    @exclude_length(before + 1 + after) and before < @start_reach and after < @end_reach
   }
 
-  false
+  Size.of(before) is some(from_start)
+    and Size.of(after) is some(from_end)
+    and @allowed.get(:from_start(from_start)) is some(symbols)
+    and @allowed.get(:from_end(from_end)) is some(others)
+    and not symbols.has_any(others)
 }
 
 // Says which of these symbols may stand at a place that has this many others before and after it.
@@ -239,6 +269,10 @@ internal fn Demands.position_without(self, symbols: [Symbol]) -> Position? {
   }
 
   none
+}
+
+fn those_from(rising: [Size], least: Int) -> [Size] {
+  rising[rising.partition_point(number => number < least)..]
 }
 
 fn narrowed<Symbol: Key + Copy + Owned>(

@@ -140,6 +140,7 @@ fn Endings.new<Symbol: Key + Copy + Owned>(
   shortest = demands.shortest()
   last_distinct = (demands.start_reach + demands.end_reach).clamp(shortest, demands.max_length)
   budget.spend(last_distinct + 1 - shortest, bytes_per_ending)
+  overlap = demands.overlap()
   var by_length = List<Ending>()
   for length in shortest..last_distinct + 1 {
     invariant by_length.size == length - shortest
@@ -148,9 +149,8 @@ fn Endings.new<Symbol: Key + Copy + Owned>(
     invariant by_length.sum(ending => bytes_in(ending))
       <= by_length.size * ending_bytes(graph, demands)
 
-    by_length.push(
-      if demands.clash_at(length) { [] } else { weigh_ending(graph, demands, length, edit budget) }
-    )
+    do_clash = demands.clash_at(length, overlap)
+    by_length.push(if do_clash { [] } else { weigh_ending(graph, demands, length, edit budget) })
   }
 
   prove every length in last_distinct + 1..demands.max_length + 1 {

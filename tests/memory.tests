@@ -101,6 +101,21 @@ test "whatever the lengths and positions, weighing holds at most twice the limit
   }
 }
 
+test "two far positions are refused at once, however many places lie between them" {
+  far = 1 << 40
+  var demands = Demands<Char>.new(0, far + 2)
+  demands.restrict(:from_start(far), ['a'])
+  demands.restrict(:from_end(far), ['b'])
+  expect Sampler.new(aab(), demands) fails :too_large
+}
+
+test "a long start and a long ending take less than a copy of the demands to refuse" {
+  var demands = Demands<Char>.new(0, each(2000, 2001, 4000))
+  demands.start_with("a".repeat(2000).char_list())
+  demands.end_with("b".repeat(2000).char_list())
+  expect bytes_asked_for(aab(), demands, 100) <= sim.bytes_allocated(() => { _ = copy demands })
+}
+
 test "the refusals that need no weighing don't look at runs, and still come first" {
   limit = each(0, 1_000_000_000)
   var huge = Demands<Char>.new(1 << 40, 1 << 40), backward = Demands<Char>.new(5, 4)
