@@ -63,11 +63,44 @@ demo/main.stet invents names, a tune and click paths. Build it with
 
 You can make any number of each demand, in any order, and they all hold together. If those on runs,
 ruled-out sequences and copying leave nothing, the reason is `:no_sequence`, since `:no_length` and
-`:no_symbol` look only at lengths and positions. To get no result twice, rule out each one that you
-draw, and make a new sampler.
+`:no_symbol` look only at lengths and positions.
 
 A `Probability` can be printed, and has `to_float()`, `ln()` and `is_zero()`. It's never rounded to
 zero, so a long sequence can report 8.1e-2000.
+
+## No result twice
+Draw from one sampler, and skip the repeats. That gave 6,000 names in 0.02 s.
+
+Skipping slows down as your results use up the probability. If their `probability` adds up to p, a
+new one takes 1 / (1 - p) draws on average. **So it takes too long if the rest are very unlikely, and
+never finishes if you want more results than there are.** Then rule out those that you have, and make
+a new sampler. The odds are the same either way, and it fails with `:no_sequence` when none are left.
+But it weighs everything again, and doing that for each of 6,000 names took 85 s. So skip first, and
+rule out only after many repeats in a row:
+
+```stet
+import local/chains { Chain, Demands, Sampler }
+import random { Rng }
+
+// Returns this many different names, or all of them if there are fewer.
+fn different_names(
+  chain: Chain<Char>,
+  take demands: Demands<Char>,
+  count: Size,
+  edit rng: Rng,
+) -> Set<List<Char>> {
+  var sampler = Sampler.new(chain, demands), names = Set<List<Char>>(), repeats = 0
+  while names.size < count {
+    repeats = if names.add(sampler.draw(edit rng).symbols) { 0 } else { repeats + 1 }
+    if repeats == 1000 {
+      for name in names { demands.rule_out(name) }
+      sampler = Sampler.new(chain, demands) catch :no_sequence { break }
+    }
+  }
+
+  names
+}
+```
 
 ## The model
 Each step, including the first symbol and the end, is chosen in proportion to how often it followed
@@ -246,5 +279,6 @@ or `must` lines rely on them.
 - That forgetting, evidence, testing for copying and finding clashes cost what "Cost" says.
   test/growth.sh counts how the work grows, in cases of many shapes, and test/long_jobs.sh times
   large ones.
+- That `different_names` above is quick, and finishes when the names run out or the rest are unlikely.
 - That a program can add the package and be released, with each of eight kinds of symbol.
 - Which reason a refusal gives, its text, the default settings and the default limit.
