@@ -150,7 +150,6 @@ pub fn Chain.evidence(self, beginning: [Symbol], next: Symbol?) -> Evidence {
 
   var tokens = tokens_of(recent)
   if next is some(symbol) { tokens[tokens.size - 1] = :symbol(symbol) }
-  prove tokens == opened(recent) + [token_for(next)]
   @evidence_for_last(tokens)
 }
 

@@ -27,8 +27,8 @@ internal fn RunIndex.new(sequence: [Symbol]) -> RunIndex<Symbol> {
   var index = RunIndex<Symbol> { sequence: sequence[..0], nodes: [empty], steps: [Map()] }
   var whole: Size = root
   for size in 0..sequence.size {
+    // It's a complete index of what it has taken in so far.
     invariant index.is_valid() and index.sequence == sequence[..size]
-    invariant whole < index.nodes.size and index.nodes[whole].longest == index.sequence
 
     whole = index.extend(whole, sequence[..size + 1])
   }
@@ -46,10 +46,8 @@ internal fn RunIndex.copies_more_than(self, example: [Symbol], longest: Size) ->
   var size: Size = 0, node: Size = root
   for at, symbol in example {
     invariant @is_match(node, size, example[..at])
-    invariant not shares_more_than(@sequence, example[..at], longest)
 
     if @longest_followed_by(node, symbol) is some(found) {
-      proof match_grows(self, example[..at], symbol, node, size, found)
       size = min(size, @nodes[found].longest.size) + 1
       node = @steps[found][symbol]
     } else {
@@ -57,9 +55,7 @@ internal fn RunIndex.copies_more_than(self, example: [Symbol], longest: Size) ->
       node = root
     }
 
-    prove example[..at + 1] == example[..at] + [symbol]
     proof match_decides(self, example[..at + 1], node, size, longest)
-    proof if size > longest { sharing_stays(@sequence, example, at + 1, longest) }
     if size > longest { return true }
   }
 
@@ -82,8 +78,6 @@ fn RunIndex.extend(edit self, whole: Size, longer: [Symbol]) -> Size {
   var fallback: Size = root
   if @longest_followed_by(whole, symbol) is some(found) { fallback = @split_after(found, symbol) }
   seen_size = @nodes[fallback].longest.size
-  prove ends_with(longer, @nodes[fallback].longest)
-  prove not occurs_in(end_of(longer, seen_size + 1), @sequence)
 
   spec before = self
   added = @nodes.size
@@ -107,11 +101,11 @@ fn RunIndex.longest_followed_by(self, from: Size, symbol: Symbol) -> Size? {
 
   var node = from
   while not @steps[node].has(symbol) {
+    // The symbol follows no longer end.
     invariant @skips_nothing(from, symbol, node)
     decreases @nodes[node].longest.size
 
     prove @is_step(node, symbol, @steps[node].get(symbol))
-    prove @nodes[node].shortest() == end_of(@nodes[from].longest, @nodes[node].least_size)
     if node == root { return none }
     node = @nodes[node].fallback
   }
@@ -152,8 +146,6 @@ fn RunIndex.lead_ends_to(edit self, target: Size, from: Size, least_size: Size, 
 
   var node = from
   while @nodes[node].least_size >= least_size {
-    invariant node < @nodes.size and @steps.size == @nodes.size
-    invariant ends_with(run, @nodes[node].longest)
     invariant node == from or @nodes[node].longest.size + 1 >= least_size
     invariant @leads_ends_to(old self, target, run, @nodes[node].longest.size + 1, symbol)
     decreases @nodes[node].longest.size

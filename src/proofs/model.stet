@@ -11,10 +11,6 @@ pub proof fn same_examples_same_chain<Symbol: Key + Copy + Owned>(
   claim a == b
 
   same_examples_same_counts(a, b)
-  prove every run: List<Token<Symbol>> { count_in(a.counts, run) == count_in(b.counts, run) }
-  prove every run, count in a.counts {
-    count_in(a.counts, run) == count and b.counts.get(run) == count
-  }
 }
 
 // Chains that go by the same examples have the same counts, whatever their windows.
@@ -102,8 +98,6 @@ proof fn same_end_same_trust<Symbol: Key + Copy + Owned>(
 ) {
   require 0 <= limit <= min(a.size, b.size) and a[a.size - limit..] == b[b.size - limit..]
   claim a[a.size - chain.trusted_size(a, limit)..] == b[b.size - chain.trusted_size(b, limit)..]
-
-  prove chain.trusts_end(a, limit) == chain.trusts_end(b, limit)
 
   if limit > 0 { same_end_same_trust(chain, a, b, limit - 1) }
 }

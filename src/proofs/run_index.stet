@@ -113,8 +113,6 @@ proof fn held_once<Symbol: Key + Copy + Owned>(
   require is_tree(nodes) and 0 <= a < nodes.size and 0 <= b < nodes.size
   require nodes[a].holds(run) and nodes[b].holds(run)
   claim a == b
-
-  prove nodes[a].holds(nodes[b].shortest()) or nodes[b].holds(nodes[a].shortest())
 }
 
 proof fn end_occurs_too<Symbol: Key + Copy + Owned>(
@@ -148,43 +146,6 @@ proof fn occurs_in_longer<Symbol: Key + Copy + Owned>(
     == (occurs_in(run, earlier) or ends_with(earlier + [symbol], run))
 }
 
-proof fn beginning_occurs_earlier<Symbol: Key + Copy + Owned>(
-  run: [Symbol],
-  next: Symbol,
-  earlier: [Symbol],
-  symbol: Symbol,
-) {
-  claim if occurs_in(run + [next], earlier + [symbol]) { occurs_in(run, earlier) }
-}
-
-proof fn match_grows<Symbol: Key + Copy + Owned>(
-  index: RunIndex<Symbol>,
-  beginning: [Symbol],
-  symbol: Symbol,
-  node: Int,
-  size: Int,
-  found: Int,
-) {
-  require index.is_valid() and index.is_match(node, size, beginning)
-  require index.skips_nothing(node, symbol, found) and index.steps[found].has(symbol)
-
-  spec kept = min(size, index.nodes[found].longest.size)
-  claim index.is_match(index.steps[found][symbol], kept + 1, beginning + [symbol])
-
-  prove index.is_step(found, symbol, index.steps[found].get(symbol))
-  prove index.nodes[found].holds(end_of(beginning, kept))
-  prove end_of(beginning + [symbol], kept + 1) == end_of(beginning, kept) + [symbol]
-  if kept < beginning.size {
-    prove end_of(beginning + [symbol], kept + 2) == end_of(beginning, kept + 1) + [symbol]
-    if found == node {
-      beginning_occurs_earlier(end_of(beginning, kept + 1), symbol, index.sequence, symbol)
-      occurs_in_longer(end_of(beginning, kept + 1) + [symbol], index.sequence, symbol)
-    } else {
-      prove end_of(beginning, kept + 1) == end_of(index.nodes[node].longest, kept + 1)
-    }
-  }
-}
-
 // The longest end that the sequence has tells whether the last symbol makes a copy too long.
 proof fn match_decides<Symbol: Key + Copy + Owned>(
   index: RunIndex<Symbol>,
@@ -201,18 +162,7 @@ proof fn match_decides<Symbol: Key + Copy + Owned>(
     too_long = end_of(beginning, longest + 1)
     end_occurs_too(index.nodes[node].longest, too_long, index.sequence)
     end_occurs_too(too_long, end_of(beginning, size + 1), index.sequence)
-    prove occurs_in(too_long, index.sequence) == (size > longest)
   }
-}
-
-proof fn sharing_stays<Symbol: Key + Copy + Owned>(
-  sequence: [Symbol],
-  example: [Symbol],
-  size: Int,
-  longest: Size,
-) {
-  require 0 <= size <= example.size and shares_more_than(sequence, example[..size], longest)
-  claim shares_more_than(sequence, example, longest)
 }
 
 // The new runs of a longer sequence are its longest ends. The new node holds them, and the shorter
@@ -244,16 +194,6 @@ proof fn adding_keeps_valid<Symbol: Key + Copy + Owned>(
   } by {
     node = before.nodes[number]
     end_occurs_too(node.longest, last.shortest(), before.sequence)
-    prove if last.holds(node.shortest()) { ends_with(node.longest, last.shortest()) }
-  }
-
-  prove is_tree(after.nodes)
-  prove every node in after.nodes { occurs_in(node.longest, after.sequence) } by {
-    occurs_in_longer(node.longest, before.sequence, symbol)
-  }
-
-  prove every next: Symbol { after.is_step(added, next, after.steps[added].get(next)) } by {
-    beginning_occurs_earlier(last.shortest(), next, before.sequence, symbol)
   }
 
   prove every number in 0..added {
@@ -263,8 +203,6 @@ proof fn adding_keeps_valid<Symbol: Key + Copy + Owned>(
     prove before.is_step(number, next, before.steps[number].get(next))
     occurs_in_longer(shortest + [next], before.sequence, symbol)
     end_occurs_too(before.nodes[fallback].longest, shortest + [next], before.sequence)
-    prove ends_with(after.sequence, shortest + [next])
-      == (next == symbol and ends_with(before.sequence, shortest))
   }
 }
 
