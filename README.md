@@ -72,11 +72,11 @@ zero, so a long sequence can report 8.1e-2000.
 Draw from one sampler, and skip the repeats. That gave 6,000 names in 0.02 s.
 
 Skipping slows down as your results use up the probability. If their `probability` adds up to p, a
-new one takes 1 / (1 - p) draws on average. **So it takes too long if the rest are very unlikely, and
-never finishes if you want more results than there are.** Then rule out those that you have, and make
-a new sampler. The odds are the same either way, and it fails with `:no_sequence` when none are left.
-But it weighs everything again, and doing that for each of 6,000 names took 85 s. So skip first, and
-rule out only after many repeats in a row:
+new one takes 1 / (1 - p) draws on average. **So it takes too long if the rest are very unlikely,
+and never finishes if you want more results than there are.** Then rule out those that you have, and
+make a new sampler. The odds are the same either way, and it fails with `:no_sequence` when none are
+left. But it weighs everything again, and doing that for each of 6,000 names took 85 s. So skip
+first, and rule out only after many repeats in a row:
 
 ```stet
 import local/chains { Chain, Demands, Sampler }
@@ -172,9 +172,9 @@ positions don't. On the benchmark's melodies, a position 200 from each end needs
 minimum length of 402 would avoid.
 
 A clash is usually found at once, so a start and an ending of 100,000 random symbols each took 0.1 s
-with no minimum length. **If they nearly match at very many overlaps, it's slow,** since each overlap
-is compared up to its first clash. With zeros for both but a one at the start's last place, the time
-grows with the square of their length. A minimum length that keeps them apart avoids that.
+with no minimum length. **If they nearly match at very many overlaps, it's slow,** since each
+overlap is compared up to its first clash. With zeros for both but a one at the start's last place,
+the time grows with the square of their length. A minimum length that keeps them apart avoids that.
 
 The maximum length can be `Size.largest()`, for "any". Weighing stops once more room would change no
 weight, which is typically after 35 times the examples' mean length. That's cheap for names, but a
@@ -198,8 +198,8 @@ Testing 30,000 symbols against a million took 0.2 s. Meanwhile it holds an index
 which takes about 250 bytes a symbol.
 
 Keep `max_context` short, since a chain's memory grows with its square, and the memory limit doesn't
-cover that. With a huge one, one example of a thousand symbols took 1.6 GB. `evidence` reads only the
-last `max_context` symbols of a beginning, so you can give it the whole of a long one.
+cover that. With a huge one, one example of a thousand symbols took 1.6 GB. `evidence` reads only
+the last `max_context` symbols of a beginning, so you can give it the whole of a long one.
 
 bench/main.stet times a million symbols. On one core, learning them took 0.15 to 0.4 s, making a
 sampler 0.01 to 1.1 s, and drawing a thousand sequences 0.4 to 100 ms, in at most 420 MB.
@@ -279,6 +279,6 @@ or `must` lines rely on them.
 - That forgetting, evidence, testing for copying and finding clashes cost what "Cost" says.
   test/growth.sh counts how the work grows, in cases of many shapes, and test/long_jobs.sh times
   large ones.
-- That `different_names` above is quick, and finishes when the names run out or the rest are unlikely.
+- That `different_names` is quick, and finishes when the names run out or the rest are unlikely.
 - That a program can add the package and be released, with each of eight kinds of symbol.
 - Which reason a refusal gives, its text, the default settings and the default limit.

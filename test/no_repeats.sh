@@ -11,7 +11,8 @@ stet new user tool empty
 cd user
 stet add "$package" local/chains
 
-sed -n '/^## No result twice$/,/^```$/p' "$package/README.md" | sed '1,/^```stet$/d; $d' > src/main.stet
+sed -n '/^## No result twice$/,/^```$/p' "$package/README.md" |
+  sed '1,/^```stet$/d; $d' > src/main.stet
 cat >> src/main.stet <<'STET'
 
 fn made_up_name(edit rng: Rng) -> List<Char> {
