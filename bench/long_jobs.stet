@@ -3,18 +3,10 @@
 
 import chains { Chain, Demands, Evidence, Sampler, Settings }
 import random { Rng }
+import ../tests/learning { learned }
 
 fn check(is_right: Bool, what: Str) {
   if not is_right { panic("it isn't so that {what}") }
-}
-
-fn chain_of<Symbol: Key + Copy + Owned>(
-  examples: [List<Symbol>],
-  settings: Settings = Settings {},
-) -> Chain<Symbol> {
-  var chain = Chain<Symbol>.new(settings)
-  for example in examples { chain.learn(example) }
-  chain
 }
 
 // Makes 200,000 different visits of 8 pages from 20.
@@ -27,26 +19,26 @@ fn made_up_visits(edit rng: Rng) -> List<List<Int>> {
 fn forget_oldest(edit rng: Rng) {
   visits = made_up_visits(edit rng)
   settings = Settings { window: 1000 }
-  var chain = chain_of(visits, settings)
+  var chain = learned(visits, settings)
   for visit in visits[..100_000] { chain.forget(visit) }
   for visit in visits[..100_000] {
     chain.forget(visit) catch _ { continue }
     panic("a visit was forgotten twice")
   }
 
-  check(chain == chain_of(visits[100_000..], settings), "just the latest visits are left")
+  check(chain == learned(visits[100_000..], settings), "just the latest visits are left")
 }
 
 fn forget_at_random(edit rng: Rng) {
   visits = made_up_visits(edit rng)
   settings = Settings { window: 100_000 }
-  var chain = chain_of(visits, settings), shuffled = copy visits
+  var chain = learned(visits, settings), shuffled = copy visits
   rng.shuffle(edit shuffled)
   for visit in shuffled[..150_000] { chain.forget(visit) }
 
   kept = Set.of(shuffled[150_000..])
   check(kept.all(visit => chain.times_learned(visit) == 1), "each of the others counts once")
-  check(chain == chain_of(visits.filter(visit => kept.has(visit)), settings), "they're in order")
+  check(chain == learned(visits.filter(visit => kept.has(visit)), settings), "they're in order")
 }
 
 fn made_up_letters(length: Size, edit rng: Rng) -> List<Char> {
@@ -56,7 +48,7 @@ fn made_up_letters(length: Size, edit rng: Rng) -> List<Char> {
 fn look_for_copying(edit rng: Rng) {
   examples = List.filled_by(1000, _ => made_up_letters(1000, edit rng))
   var demands = Demands<Char>.new(0, Size.largest())
-  demands.limit_copying(chain_of(examples), 30)
+  demands.limit_copying(learned(examples), 30)
 
   piece = made_up_letters(30_000, edit rng)
   last = examples[examples.size - 1]
@@ -72,7 +64,7 @@ fn numbers_in(evidence: Evidence) -> (Int, Int, Int) {
 
 fn score_each_word() {
   words = List.filled_by(200_000, at => "{at % 1000}")
-  chain = chain_of([words])
+  chain = learned([words])
   found = List.filled_by(words.size, at => numbers_in(chain.evidence(words[..at], words[at])))
   check(
     found[..4] == [(1, 1, 1), (1, 200, 200), (2, 200, 200), (3, 200, 200)],

@@ -1,7 +1,6 @@
 import chains { Draw }
 import system { FakeLog, FakeStdout }
-import ../tests/reference { is_close }
-import ../tests/runs { results_of }
+import ../tests/helpers { is_close, results_of }
 
 test "the demo prints results that meet its demands, and reports the one that's impossible" {
   var stdout = FakeStdout.new()

@@ -1,4 +1,6 @@
-import ../tests/reference { Letter, Reference, chain_of, is_close, sequences_up_to }
+import ../tests/helpers { is_close }
+import ../tests/reference { Letter, Reference, sequences_up_to }
+import ../tests/samples { chain_of }
 import ./model { Settings }
 
 fn probability_along(graph: Graph<Letter>, sequence: [Letter]) -> F64 {

@@ -1,11 +1,6 @@
-// With only three, generated examples often overlap.
-type Letter = a | b | c
-
-fn chain_of(words: [Str], settings: Settings = Settings {}) -> Chain<Char> {
-  var chain = Chain<Char>.new(settings)
-  for word in words { chain.learn(word.char_list()) }
-  chain
-}
+import ../tests/learning { learned }
+import ../tests/reference { Letter }
+import ../tests/samples { chain_of }
 
 // In a run, "|" is a boundary.
 fn seen(chain: Chain<Char>, run: Str) -> Int {
@@ -71,7 +66,5 @@ test "a chain equals one that only learned the examples that remain" (
     }
   }
 
-  var fresh = Chain<Letter>.new(settings)
-  for example in held { fresh.learn(example) }
-  expect chain == fresh
+  expect chain == learned(held, settings)
 }

@@ -1,6 +1,6 @@
 import random
 import ../tests/long_reference { long_case }
-import ../tests/reference { chain_of }
+import ../tests/samples { chain_of }
 import ./model { Settings }
 
 test "a roll that rounding leaves past every share goes to the last edge that's allowed" {

@@ -1,7 +1,8 @@
 import random
 import sim
 import ../tests/long_reference { Pattern, long_case }
-import ../tests/reference { Letter, Wishes, chain_of, sequences_up_to }
+import ../tests/reference { Letter, Wishes, sequences_up_to }
+import ../tests/samples { chain_of }
 import ./model { Chain, Settings }
 
 test "joining a long start to a long ending weighs one ending, even with no minimum length" {

@@ -1,7 +1,9 @@
 import chains { Chain, Evidence, Settings }
 import random
 import sim
-import ./reference { Corpus, Reference, chain_of, is_close, sequences_up_to }
+import ./helpers { is_close }
+import ./reference { Corpus, Reference, sequences_up_to }
+import ./samples { chain_of }
 
 test "the default settings are those that the README gives" {
   expect Settings {} == Settings { max_context: 3, min_evidence: 2, min_context: 1 }

@@ -1,55 +1,13 @@
 import chains { Chain, Demands, Sampler, Settings }
-import math
 import random
+import ./helpers { check_draws_among, is_close }
+import ./learning { learned }
 import ./long_reference { long_case }
-import ./reference { Letter, Reference, Wish, Wishes, chain_of, is_close }
+import ./reference { Letter, Reference, Wish, Wishes }
+import ./samples { chain_of, tangled }
 
 fn check_draws(plain: Reference, wishes: Wishes, draws: Int) -> Int {
   check_draws_among(plain.valid_sequences(wishes), plain.chain(), wishes.demands(), draws)
-}
-
-// Expects that only valid sequences are drawn, each with the probability that the plain version
-// gives it, and about that often. Returns how many sequences are valid.
-pub fn check_draws_among(
-  valid: Map<List<Letter>, F64>,
-  chain: Chain<Letter>,
-  demands: Demands<Letter>,
-  draws: Int,
-) -> Int {
-  total = math.sum(valid.values())
-  sampler = Sampler.new(chain, demands) catch _ {
-    expect valid.is_empty()
-    return 0
-  }
-
-  var rng = random.new(1), tally = Map<List<Letter>, Int>()
-  for _ in 0..draws {
-    draw = sampler.draw(edit rng)
-    expect valid.has(draw.symbols)
-    expect is_close(draw.model_probability.to_float(), valid[draw.symbols])
-    expect is_close(draw.probability.to_float(), valid[draw.symbols] / total)
-    tally.increment(draw.symbols)
-  }
-
-  // A fair tally is this far out less than once in a billion times.
-  for sequence, probability in valid {
-    expected = F64(draws) * probability / total
-    expect F64(tally.get(sequence) else 0).is_near(expected, 6.0 * expected.sqrt() + 6.0)
-  }
-
-  valid.size
-}
-
-// This one has loops, and both thin and well-seen contexts.
-pub fn tangled() -> Reference {
-  examples: List<List<Letter>> = [
-    [],
-    [:a, :b, :a, :c],
-    [:a, :a, :b],
-    [:c, :b, :b, :a, :b],
-    [:b, :c, :c, :a],
-  ]
-  Reference { examples, max_context: 2, min_evidence: 3, min_context: 1 }
 }
 
 test "draws follow the plain version, whatever the examples" (plain: Reference, wishes: Wishes) {
@@ -163,9 +121,8 @@ test "by default, a result starts, ends and pairs its symbols only as some examp
   examples: List<List<Letter>>,
 ) {
   if examples.is_empty() { return }
-  var chain = Chain<Letter>.new(), rng = random.new(1)
-  for example in examples { chain.learn(example) }
-  sampler = Sampler.new(chain, Demands<Letter>.new(0, examples[0].size + 5))
+  var rng = random.new(1)
+  sampler = Sampler.new(learned(examples), Demands<Letter>.new(0, examples[0].size + 5))
   for _ in 0..20 {
     drawn = sampler.draw(edit rng).symbols
     expect examples.any(example => example.first() == drawn.first())

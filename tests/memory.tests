@@ -1,9 +1,9 @@
 import chains { Chain, Demands, Position, Sampler, Settings }
 import random { Rng }
 import sim
-import ./drawing { tangled }
-import ./reference { Corpus, chain_of }
-import ./runs_reference { any_of_six, demands_for, made_up_rules }
+import ./reference { Corpus }
+import ./runs_reference { demands_for, made_up_rules }
+import ./samples { any_of_six, chain_of, tangled }
 
 // After each "a" comes another or a "b", so this has one sequence of every length from 2 up.
 fn aab() -> Chain<Char> { chain_of(["aab"], Settings { max_context: 1 }) }

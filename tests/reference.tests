@@ -3,6 +3,7 @@
 
 import chains { Chain, Demands, Position, Settings }
 import random { Rng }
+import ./learning { learned }
 
 // The model, for words of lowercase letters. Here "^" stands for a start, and "$" for an end.
 pub data Corpus { words: List<Text>, max_context: Size, min_evidence: Size, min_context: Size }
@@ -27,7 +28,7 @@ pub fn Corpus.made_up(edit rng: Rng, longest_context: Size) -> Corpus {
 
 // Returns the real chain for the same words and settings.
 pub fn Corpus.chain(self) -> Chain<Char> {
-  chain_of(@words.map(word => word[..]), Settings {
+  learned(@words.map(word => word.char_list()), Settings {
     max_context: @max_context,
     min_evidence: @min_evidence,
     min_context: @min_context,
@@ -82,14 +83,11 @@ pub data Reference {
 
 // Returns the real chain for the same examples and settings.
 pub fn Reference.chain(self) -> Chain<Letter> {
-  var chain = Chain<Letter>.new(Settings {
+  learned(@examples, Settings {
     max_context: @max_context,
     min_evidence: @min_evidence,
     min_context: @min_context,
   })
-
-  for example in @examples { chain.learn(example) }
-  chain
 }
 
 pub fn Reference.probability(self, sequence: [Letter]) -> F64 {
@@ -154,15 +152,4 @@ pub fn sequences_up_to(length: Int) -> List<List<Letter>> {
   }
 
   all
-}
-
-// The tolerance is relative, so only 0 is close to 0.
-pub fn is_close(actual: F64, expected: F64) -> Bool {
-  (actual - expected).abs() <= expected * 1e-12
-}
-
-pub fn chain_of(words: [Str], settings: Settings = Settings {}) -> Chain<Char> {
-  var chain = Chain<Char>.new(settings)
-  for word in words { chain.learn(word.char_list()) }
-  chain
 }

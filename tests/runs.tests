@@ -1,29 +1,7 @@
-import chains { Chain, Demands, Sampler, Settings }
+import chains { Demands, Sampler, Settings }
 import random
-import ./reference { chain_of, is_close }
-
-// At every step, "a", "b" and the end are equally likely.
-fn even() -> Chain<Char> { chain_of(["ab"], Settings { max_context: 0 }) }
-
-pub fn chance_of<Symbol: Key + Copy + Owned>(
-  chain: Chain<Symbol>,
-  demands: Demands<Symbol>,
-) -> F64 {
-  Sampler.new(chain, demands).probability_of_demands().to_float()
-}
-
-// Returns each word that comes up in many draws, with its probability, in alphabetical order.
-pub fn results_of(chain: Chain<Char>, demands: Demands<Char>) -> List<Text> {
-  sampler = Sampler.new(chain, demands)
-  var rng = random.new(1), results = Set<Text>()
-  for _ in 0..2000 {
-    draw = sampler.draw(edit rng)
-    expect draw.model_probability == chain.probability(draw.symbols)
-    results.add("{draw.symbols.map(letter => "{letter}").join("")} {draw.probability}")
-  }
-
-  results.keys().sorted()
-}
+import ./helpers { chance_of, is_close, results_of }
+import ./samples { chain_of, even }
 
 test "a sequence that's ruled out isn't drawn, but longer ones that contain it are" {
   var demands = Demands<Char>.new(0, 2)

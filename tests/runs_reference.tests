@@ -1,11 +1,13 @@
 // Compares the demands on runs with a plain version, which lists every sequence and searches its
 // text.
 
-import chains { Chain, Demands, Sampler }
+import chains { Demands, Sampler }
 import math
 import random { Rng }
-import ./drawing { check_draws_among, tangled }
-import ./reference { Letter, Reference, Wishes, is_close, sequences_up_to, spelled }
+import ./helpers { check_draws_among, is_close }
+import ./learning { learned }
+import ./reference { Letter, Reference, Wishes, sequences_up_to, spelled }
+import ./samples { any_of_six, tangled }
 
 pub type Rule =
   | bar(List<Letter>)
@@ -36,12 +38,6 @@ pub fn made_up_rules(edit rng: Rng) -> List<Rule> {
   List.filled_by(rng.below(6), _ => made_up_rule(edit rng))
 }
 
-fn chain_with(examples: [List<Letter>]) -> Chain<Letter> {
-  var chain = Chain<Letter>.new()
-  for example in examples { chain.learn(example) }
-  chain
-}
-
 fn Rule.is_met_by(self, word: Str) -> Bool {
   match self {
     :bar(run) => not word.contains(spelled(run))
@@ -70,8 +66,8 @@ fn Rule.add_to(self, edit demands: Demands<Letter>) {
     :bar(run) => demands.bar_run(run)
     :demand(run) => demands.require_run(run)
     :rule_out(sequence) => demands.rule_out(sequence)
-    :rule_out_examples(examples) => demands.rule_out_examples(chain_with(examples))
-    :limit_copying(examples, longest) => demands.limit_copying(chain_with(examples), longest)
+    :rule_out_examples(examples) => demands.rule_out_examples(learned(examples))
+    :limit_copying(examples, longest) => demands.limit_copying(learned(examples), longest)
   }
 }
 
@@ -106,8 +102,6 @@ fn check_rules(plain: Reference, wishes: Wishes, seed: u64) {
     }
   }
 }
-
-pub const any_of_six = Wishes { min_length: 2, extra_length: 4, list: [] }
 
 test "draws and refusals follow the plain version, whatever the examples and the positions" (
   plain: Reference,

@@ -1,7 +1,9 @@
 import chains { Demands, Impossible, Position, Sampler, Settings }
 import math
 import random
-import ./reference { Corpus, Reference, Wishes, chain_of, is_close }
+import ./helpers { is_close }
+import ./reference { Corpus, Reference, Wishes }
+import ./samples { chain_of }
 
 test "demands are refused just when nothing meets them, and otherwise weigh what their sequences do" (
   plain: Reference,

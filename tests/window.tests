@@ -1,8 +1,8 @@
 import chains { Chain, Demands, Evidence, NotLearned, Sampler, Settings }
 import random
 import sim
-import ./reference { chain_of, is_close }
-import ./runs { chance_of, results_of }
+import ./helpers { chance_of, is_close, results_of }
+import ./samples { chain_of }
 
 // Whether each of these words is learned once, and they share all of the probability evenly.
 fn goes_by(chain: Chain<Char>, words: [Str]) -> Bool {

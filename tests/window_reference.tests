@@ -2,8 +2,8 @@
 
 import chains { Chain, Demands, NotLearned, Sampler, Settings }
 import random
-import ./reference { Letter, Reference, Small, is_close, sequences_up_to }
-import ./runs { chance_of }
+import ./helpers { chance_of, is_close }
+import ./reference { Letter, Reference, Small, sequences_up_to }
 
 // With so few, the same example is often learned again or forgotten.
 type Example = List<Letter> where it.size <= 2
