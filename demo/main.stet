@@ -3,26 +3,9 @@
 
 import chains { Chain, Demands, Sampler, Settings }
 import random { Rng }
+import ./examples { Page, chain_of_tunes, chain_of_visits, names }
 
 const seed = 1
-
-const names = """
-  adriana alessia amalia amelia anastasia antonia ariadne aurelia beatrice camilla carolina
-  cassandra cecilia celeste claudia cordelia cornelia daniela delia eleanor elena eliana emilia
-  fiona flavia gabriela helena isabella isadora juliana lavinia leonora liliana lorena lucia lucinda
-  madeline magdalena marcela margaret mariana marina matilda melania melinda melissa miranda mirella
-  natalia nerissa octavia olivia ophelia paloma rosalind sabrina selena serena silvia sofia
-  tatiana theodora valentina valeria veronica victoria viviana
-  """
-
-const tunes: List<Text> = [
-  "C C G G A A G F F E E D D C",
-  "E D C D E E E D D D E G G E D C D E E E E D D E D C",
-  "E E F G G F E D C C D E D C C",
-  "C D E C C D E C E F G E F G G A G F E C",
-]
-
-type Page = home | search | product | cart | checkout | help
 
 fn invent_names(edit rng: Rng) {
   var chain = Chain<Char>.new(Settings { max_context: 2, min_evidence: 3 })
@@ -43,12 +26,6 @@ fn invent_names(edit rng: Rng) {
   }
 }
 
-fn chain_of_tunes() -> Chain<Text> {
-  var chain = Chain<Text>.new()
-  for tune in tunes { chain.learn(tune.words().map(note => copy note)) }
-  chain
-}
-
 fn compose_tune(edit rng: Rng) {
   chain = chain_of_tunes()
   var demands = Demands<Text>.new(16, 16)
@@ -60,14 +37,6 @@ fn compose_tune(edit rng: Rng) {
     "A tune of 16 notes that's on G halfway, ends on D and C, and copies at most 6 in a row:"
   )
   Console.print("  {draw.symbols.join(" ")}")
-}
-
-fn chain_of_visits() -> Chain<Page> {
-  var chain = Chain<Page>.new(Settings { max_context: 1 })
-  chain.learn([:home, :search, :product, :search, :product, :cart, :checkout])
-  chain.learn([:home, :help])
-  chain.learn([:home, :product, :cart, :help, :home])
-  chain
 }
 
 fn find_paths(edit rng: Rng) {

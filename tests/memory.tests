@@ -1,9 +1,9 @@
-import chains { Chain, Demands, Position, Sampler, Settings }
+import chains { Chain, Demands, Draw, Position, Sampler, Settings }
 import random { Rng }
 import sim
 import ./reference { Corpus }
 import ./runs_reference { demands_for, made_up_rules }
-import ./samples { any_of_six, chain_of, tangled }
+import ./samples { any_of_six, chain_of, chain_of_names, tangled }
 
 // After each "a" comes another or a "b", so this has one sequence of every length from 2 up.
 fn aab() -> Chain<Char> { chain_of(["aab"], Settings { max_context: 1 }) }
@@ -192,4 +192,50 @@ test "what one required run has freed doesn't count against the next" {
   chain.learn(example)
   for at in 0..99 { demands.require_run(example[at..at + 2]) }
   expect Sampler.new(chain, demands, memory_limit: 250_000).draw(edit rng).symbols == example
+}
+
+fn hundred_draws(sampler: Sampler<Char>) -> List<Draw<Char>> {
+  var rng = random.new(1)
+  List.filled_by(100, _ => sampler.draw(edit rng))
+}
+
+test "names of any length take only the memory that they really need" {
+  demands = Demands<Char>.new(0, Size.largest())
+  expect Sampler.new(chain_of_names(), demands, memory_limit: 10_000_000) succeeds
+  expect Sampler.new(chain_of_names(), demands, memory_limit: 100_000) fails :too_large
+}
+
+test "new names of any length are still cheap, with runs barred and required" {
+  chain = chain_of_names()
+  var demands = Demands<Char>.new(0, Size.largest())
+  demands.rule_out_examples(chain)
+  demands.limit_copying(chain, 5)
+  demands.bar_run("ss".char_list())
+  demands.require_run("el".char_list())
+  sampler = Sampler.new(chain, demands, memory_limit: 10_000_000)
+  for draw in hundred_draws(sampler) { expect demands.are_met_by(draw.symbols) }
+}
+
+test "a small limit doesn't change which names are drawn" {
+  demands = Demands<Char>.new(5, 9)
+  sampler = Sampler.new(chain_of_names(), demands, memory_limit: 100_000)
+  draws = hundred_draws(sampler)
+  expect "{sampler.probability_of_demands()}" == "0.65362"
+  expect draws == hundred_draws(Sampler.new(chain_of_names(), demands))
+
+  // These were recorded from the version that had no limit.
+  expect draws[..3].map(draw => draw.symbols)
+    == ["marina", "gdelinda", "amalia"].map(name => name.char_list())
+  expect draws[..3].map(draw => "{draw.probability}") == ["0.0152233", "9.51456e-05", "0.000487926"]
+}
+
+test "the default limit allows a name of 100,000 letters, but not of a million" {
+  set_time_limit(120s)
+  chain = chain_of_names()
+  long = Demands<Char>.new(100_000, 100_000)
+  expect "{Sampler.new(chain, long).probability_of_demands()}" == "1.55931e-15663"
+  expect Sampler.new(chain, long, memory_limit: 100_000_000) fails :too_large
+  for length in [1_000_000, 1_000_000_000_000] {
+    expect Sampler.new(chain, Demands<Char>.new(length, length)) fails :too_large
+  }
 }

@@ -1,7 +1,8 @@
 import chains { Demands, Sampler, Settings }
 import random
+import ../demo/examples { Page, chain_of_tunes, chain_of_visits }
 import ./helpers { chance_of, is_close, results_of }
-import ./samples { chain_of, even }
+import ./samples { chain_of, chain_of_names, even }
 
 test "a sequence that's ruled out isn't drawn, but longer ones that contain it are" {
   var demands = Demands<Char>.new(0, 2)
@@ -146,4 +147,86 @@ test "each chain's examples are tested against their own copying limit" {
   demands.limit_copying(chain_of(["wxyz"]), 3)
   expect demands.are_met_by(each("acwxy", "xyzcba").char_list())
   expect not demands.are_met_by(each("abwxy", "acwxyz").char_list())
+}
+
+test "about one name in six is an example, unless those are ruled out" {
+  var demands = Demands<Char>.new(5, 9)
+  demands.rule_out_examples(chain_of_names())
+  expect "{Sampler.new(chain_of_names(), demands).probability_of_demands()}" == "0.551961"
+}
+
+test "ruling out each name that's drawn gives every new name once, and then a refusal" {
+  chain = chain_of_names()
+  var demands = Demands<Char>.new(5, 7), rng = random.new(each(0..3)), drawn = List<List<Char>>()
+  demands.start_with(['m'])
+  demands.end_with("ina".char_list())
+  demands.rule_out_examples(chain)
+  expect "{Sampler.new(chain, demands).probability_of_demands()}" == "0.00275375"
+  expect results_of(chain, demands) == [
+    "madrina 0.135501", "magdina 0.0074044", "marcina 0.150556", "matrina 0.0967861",
+    "melina 0.609753",
+  ]
+
+  for _ in 0..5 {
+    name = Sampler.new(chain, demands).draw(edit rng).symbols
+    demands.rule_out(name)
+    drawn.push(name)
+  }
+
+  expect drawn.sorted()
+    == ["madrina", "magdina", "marcina", "matrina", "melina"].map(name => name.char_list())
+  expect Sampler.new(chain, demands) fails :no_sequence
+}
+
+test "barred and required runs hold together with the examples that are ruled out" {
+  var demands = Demands<Char>.new(5, 9)
+  demands.rule_out_examples(chain_of_names())
+  demands.bar_run("ss".char_list())
+  demands.bar_run("mar".char_list())
+  demands.require_run("el".char_list())
+  expect "{Sampler.new(chain_of_names(), demands).probability_of_demands()}" == "0.158786"
+}
+
+fn visits_to_checkout() -> Demands<Page> {
+  var demands = Demands<Page>.new(1, 7)
+  demands.end_with([:checkout])
+  demands
+}
+
+test "a visit can be made to pass through the search page, and not go back to it" {
+  var demands = visits_to_checkout(), rng = random.new(1), visits = Map<List<Page>, F64>()
+  demands.require_run([:search])
+  demands.bar_run([:product, :search])
+  sampler = Sampler.new(chain_of_visits(), demands)
+  expect is_close(sampler.probability_of_demands().to_float(), 3.0 / 32.0)
+
+  for _ in 0..200 {
+    draw = sampler.draw(edit rng)
+    visits[draw.symbols] = draw.probability.to_float()
+  }
+
+  direct: List<Page> = [:home, :search, :product, :cart, :checkout]
+  expect visits.size == 2 and is_close(visits[direct], 8.0 / 9.0)
+  expect is_close(visits[[Page.home, Page.help] + direct], 1.0 / 9.0)
+}
+
+test "no visit comes to the checkout without the cart" {
+  var demands = visits_to_checkout()
+  demands.bar_run([:cart])
+  expect Sampler.new(chain_of_visits(), demands) fails :no_sequence
+}
+
+fn chance_of_tune(longest_copy: Size?) -> Text {
+  var demands = Demands<Text>.new(16, 16)
+  demands.restrict(:from_start(7), ["G"])
+  demands.end_with(["D", "C"])
+  if longest_copy is some(longest) { demands.limit_copying(chain_of_tunes(), longest) }
+  "{Sampler.new(chain_of_tunes(), demands).probability_of_demands()}"
+}
+
+test "the less that a tune may copy, the less likely it is, until none is left" {
+  expect chance_of_tune(none) == "0.00100698" and chance_of_tune(Size.largest()) == "0.00100698"
+  expect chance_of_tune(6) == "0.000355149"
+  expect chance_of_tune(4) == "4.68363e-06"
+  expect chance_of_tune(3) fails :no_sequence
 }

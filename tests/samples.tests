@@ -1,6 +1,7 @@
 // Chains and demands that the tests of several subjects share.
 
 import chains { Chain, Settings }
+import ../demo/examples { names }
 import ./learning { learned }
 import ./reference { Letter, Reference, Wishes }
 
@@ -26,3 +27,8 @@ pub fn tangled() -> Reference {
 
 // Lengths from 2 to 6, with no position restricted.
 pub const any_of_six = Wishes { min_length: 2, extra_length: 4, list: [] }
+
+// The demo's 67 names.
+pub fn chain_of_names(window: Size? = none) -> Chain<Char> {
+  chain_of(names.words().list(), Settings { window })
+}

@@ -2,7 +2,7 @@ import chains { Chain, Demands, Evidence, NotLearned, Sampler, Settings }
 import random
 import sim
 import ./helpers { chance_of, is_close, results_of }
-import ./samples { chain_of }
+import ./samples { chain_of, chain_of_names }
 
 // Whether each of these words is learned once, and they share all of the probability evenly.
 fn goes_by(chain: Chain<Char>, words: [Str]) -> Bool {
@@ -109,4 +109,16 @@ test "what a chain has forgotten takes no more of its memory" {
   }
 
   expect sim.bytes_allocated(() => { _ = copy chain }) <= 2 * before
+}
+
+fn chance_of_name(window: Size?) -> Text {
+  "{Sampler.new(chain_of_names(window), Demands<Char>.new(5, 9)).probability_of_demands()}"
+}
+
+test "a window changes the odds only if it's too small for all of the names" {
+  expect chance_of_name(20) == "0.518498"
+  expect chain_of_names(20).times_learned("miranda".char_list()) == 0
+  expect chain_of_names(20).times_learned("mirella".char_list()) == 1
+  expect chance_of_name(67) == "0.65362" and chance_of_name(Size.largest()) == "0.65362"
+  expect chance_of_name(none) == "0.65362"
 }
