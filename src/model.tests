@@ -1,6 +1,6 @@
 import ../tests/learning { learned }
-import ../tests/reference { Letter }
 import ../tests/samples { chain_of }
+import ../tests/steps { Replay, Step, replayed }
 
 // In a run, "|" is a boundary.
 fn seen(chain: Chain<Char>, run: Str) -> Int {
@@ -37,34 +37,10 @@ test "a refusal to forget says why" {
   expect "{NotLearned {}}" == "the chain doesn't have that example"
 }
 
-type Step = learn(List<Letter>) | forget(List<Letter>) | forget_held(u8)
-
-fn forget_in_both(edit chain: Chain<Letter>, edit held: List<List<Letter>>, example: [Letter]) {
-  chain.forget(example)
-  held.remove(held.find_last_where(other => other == example) else panic("it's held"))
-}
-
 test "a chain equals one that only learned the examples that remain" (
   settings: Settings,
   steps: List<Step>,
 ) {
-  var chain = Chain<Letter>.new(settings), held = List<List<Letter>>()
-  for step in steps {
-    match step {
-      :learn(example) => {
-        chain.learn(example)
-        held.push(example)
-      }
-      :forget(example) => if held.has(example) {
-        forget_in_both(edit chain, edit held, example)
-      } else {
-        expect chain.forget(example) fails NotLearned {}
-      }
-      :forget_held(pick) => if not held.is_empty() {
-        forget_in_both(edit chain, edit held, held[Int(pick) % held.size])
-      }
-    }
-  }
-
+  Replay { chain, held } = replayed(steps, settings)
   expect chain == learned(held, settings)
 }

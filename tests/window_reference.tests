@@ -1,13 +1,10 @@
 // Compares a chain that has a window with a plain list, whose latest examples are learned afresh.
 
-import chains { Chain, Demands, NotLearned, Sampler, Settings }
+import chains { Chain, Demands, Sampler, Settings }
 import random
 import ./helpers { chance_of, is_close }
 import ./reference { Letter, Reference, Small, sequences_up_to }
-
-// With so few, the same example is often learned again or forgotten.
-type Example = List<Letter> where it.size <= 2
-type Step = learn(Example) | forget(Example) | forget_held(u8)
+import ./steps { Replay, ShortStep, Step, replayed }
 
 fn expect_same_odds(chain: Chain<Letter>, reference: Reference) {
   plain = reference.chain()
@@ -39,58 +36,28 @@ test "whatever is learned and forgotten, a chain has the odds of its latest exam
   max_context: Small,
   min_evidence: Small,
   min_context: Small,
-  steps: List<Step>,
+  steps: List<ShortStep>,
 ) {
-  var chain = Chain<Letter>.new(Settings { max_context, min_evidence, min_context, window })
-  var newest_first = List<List<Letter>>()
+  settings = Settings { max_context, min_evidence, min_context, window }
+  var replay = Replay { chain: Chain<Letter>.new(settings) }
   for step in steps {
-    example: List<Letter> = match step {
-      :learn(given) | :forget(given) => given
-      :forget_held(_) if newest_first.is_empty() => []
-      :forget_held(pick) => newest_first[Int(pick) % newest_first.size]
-    }
-
-    if step is :learn(_) {
-      chain.learn(example)
-      newest_first.insert(0, example)
-    } else if newest_first.find(example) is some(at) {
-      chain.forget(example)
-      newest_first.remove(at)
-    } else {
-      expect chain.forget(example) fails NotLearned {}
-    }
-
-    examples = newest_first.first_items(window)
-    expect_same_odds(chain, Reference { examples, max_context, min_evidence, min_context })
+    replay.follow(step)
+    examples = replay.held.last_items(window).reversed()
+    expect_same_odds(replay.chain, Reference { examples, max_context, min_evidence, min_context })
   }
-}
-
-// Takes the steps, and returns the chain with the examples that it should hold, oldest first.
-fn chain_after(steps: [Step], window: Small) -> (Chain<Letter>, List<List<Letter>>) {
-  var chain = Chain<Letter>.new(Settings { window }), held = List<List<Letter>>()
-  for step in steps {
-    if step is :learn(example) {
-      chain.learn(example)
-      held.push(example)
-    } else if step is :forget(example) and held.find_last(example) is some(at) {
-      chain.forget(example)
-      held.remove(at)
-    }
-  }
-
-  (chain, held)
 }
 
 test "chains with a window are equal just when they hold the same examples in the same order" (
   window: Small,
-  steps: List<Step>,
+  steps: List<ShortStep>,
   seed: u64,
 ) {
   var others = copy steps, rng = random.new(seed)
   rng.shuffle(edit others)
-  (chain, held) = chain_after(steps, window)
-  for other_steps in [others, held.map(example => Step.learn(example)), steps.first_items(3)] {
-    (other, other_held) = chain_after(other_steps, window)
-    expect (chain == other) == (held == other_held)
+  Replay { chain, held } = replayed(steps, Settings { window })
+  learnings: List<ShortStep> = held.map(example => :learn(example))
+  for other_steps in [others, learnings, steps.first_items(3)] {
+    other = replayed(other_steps, Settings { window })
+    expect (chain == other.chain) == (held == other.held)
   }
 }
