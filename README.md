@@ -204,7 +204,7 @@ the last `max_context` symbols of a beginning, so you can give it the whole of a
 bench/main.stet times a million symbols. On one core, learning them took 0.15 to 0.4 s, making a
 sampler 0.01 to 1.1 s, and drawing a thousand sequences 0.4 to 100 ms, in at most 420 MB.
 
-With a window of any size, a learning counts one example and takes away at most one. bench/window.stet
+With a window of any size, a learning counts one example and takes away at most one. bench/long_jobs.stet
 learns 200,000 visits of 8 pages in 1 to 2 s, with a window of 100 or of 100,000. Forgetting costs
 about what learning does, whichever example it is and however many the chain holds. It costs less
 for one that has left the window, and for a refusal.
@@ -275,7 +275,7 @@ or `must` lines rely on them.
   it builds and frees again. The tests measure what's allocated, and test/memory.sh measures a built
   program's peak.
 - That demands take memory only in proportion to what you give them.
-- That learning is fast under a large window, which test/window.sh times.
+- That learning is fast under a large window, which test/long_jobs.sh times.
 - That forgetting, evidence, testing for copying and finding clashes cost what "Cost" says.
   test/growth.sh counts how the work grows, in cases of many shapes, and test/long_jobs.sh times
   large ones.

@@ -16,6 +16,20 @@ fn made_up_visits(edit rng: Rng) -> List<List<Int>> {
   visits.keys()
 }
 
+fn learn_under_windows(edit rng: Rng) {
+  visits = made_up_visits(edit rng)
+  for window in [100, 10_000, 100_000, Size.largest()] {
+    started = Clock.monotonic()
+    chain = learned(visits, Settings { window })
+    Console.print("{(Clock.monotonic() - started).ms()} ms with a window of {window}")
+
+    plain = learned(visits.last_items(window))
+    for visit in visits.first_items(1000) + visits.last_items(1000) {
+      check(chain.probability(visit) == plain.probability(visit), "the odds are the latest visits'")
+    }
+  }
+}
+
 fn forget_oldest(edit rng: Rng) {
   visits = made_up_visits(edit rng)
   settings = Settings { window: 1000 }
@@ -106,6 +120,7 @@ fn main() {
   var rng = random.new(1)
   started = Clock.monotonic()
   match name {
+    "learn_under_windows" => learn_under_windows(edit rng)
     "forget_oldest" => forget_oldest(edit rng)
     "forget_at_random" => forget_at_random(edit rng)
     "look_for_copying" => look_for_copying(edit rng)

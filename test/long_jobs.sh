@@ -12,6 +12,7 @@ check() (
   "$folder/long_jobs" "$1"
 )
 
+check learn_under_windows
 check forget_oldest
 check forget_at_random
 check look_for_copying
