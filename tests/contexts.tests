@@ -85,3 +85,14 @@ test "evidence takes no memory for the part of a beginning that no context reach
   expect sim.bytes_allocated(() => { _ = chain.evidence(beginning, 'a') })
     <= sim.bytes_allocated(() => { _ = chain.evidence(reached, 'a') })
 }
+
+test "a context never gives way if the shortest one is longer than the longest" {
+  settings = Settings { max_context: 2, min_evidence: 9, min_context: 5 }
+  strict = chain_of(["xab", "yac"], settings)
+  expect strict.evidence(['x', 'a'], 'b') == Evidence { context_size: 2, count: 1, total: 1 }
+  expect strict.probability("xac".char_list()).is_zero()
+
+  loose = chain_of(["xab", "yac"], Settings { ..settings, min_context: 1 })
+  expect loose.evidence(['x', 'a'], 'b') == Evidence { context_size: 1, count: 1, total: 2 }
+  expect loose.probability("xac".char_list()).to_float() == 0.25
+}

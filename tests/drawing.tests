@@ -1,6 +1,6 @@
 import chains { Chain, Demands, Sampler, Settings }
 import random
-import ./helpers { check_draws_among, is_close }
+import ./helpers { chance_of, check_draws_among, is_close, results_of }
 import ./learning { learned }
 import ./long_reference { long_case }
 import ./reference { Letter, Reference, Wish, Wishes }
@@ -150,4 +150,15 @@ test "choices are still fair where every weight is too small for a float" {
   var rng = random.new(1), xs = 0
   for _ in 0..1000 { xs += Int(sampler.draw(edit rng).symbols[0] == 'x') }
   expect 700 < xs < 800
+}
+
+test "an empty start and ending allow the empty sequence, but a restricted position doesn't" {
+  chain = chain_of(["", "ab"])
+  var demands = Demands<Char>.new(0, 2)
+  demands.start_with([])
+  demands.end_with([])
+  expect chance_of(chain, demands) == 1.0 and results_of(chain, demands) == [" 0.5", "ab 0.5"]
+
+  demands.restrict(:from_start(0), ['a', 'z'])
+  expect chance_of(chain, demands) == 0.5 and results_of(chain, demands) == ["ab 1"]
 }

@@ -1,9 +1,10 @@
 import chains { Chain, Demands, Draw, Position, Sampler, Settings }
 import random { Rng }
 import sim
+import ./helpers { chance_of, is_close, results_of }
 import ./reference { Corpus }
 import ./runs_reference { demands_for, made_up_rules }
-import ./samples { any_of_six, chain_of, chain_of_names, tangled }
+import ./samples { any_of_six, chain_of, chain_of_names, even, tangled }
 
 // After each "a" comes another or a "b", so this has one sequence of every length from 2 up.
 fn aab() -> Chain<Char> { chain_of(["aab"], Settings { max_context: 1 }) }
@@ -238,4 +239,27 @@ test "the default limit allows a name of 100,000 letters, but not of a million" 
   for length in [1_000_000, 1_000_000_000_000] {
     expect Sampler.new(chain, Demands<Char>.new(length, length)) fails :too_large
   }
+}
+
+test "a start and an ending that clash at some lengths need just the limit that was recorded" {
+  var demands = Demands<Char>.new(0, 6)
+  demands.start_with("aba".char_list())
+  demands.end_with("aba".char_list())
+  expect is_close(chance_of(even(), demands), 31.0 / 2187.0)
+  expect results_of(even(), demands) == ["aba 0.870968", "abaaba 0.0322581", "ababa 0.0967742"]
+  expect Sampler.new(even(), demands, memory_limit: 2122) succeeds
+  expect Sampler.new(even(), demands, memory_limit: 2121) fails :too_large
+}
+
+test "barring, requiring and ruling out together need just the limit that was recorded" {
+  var demands = Demands<Char>.new(0, 4)
+  demands.bar_run(['a', 'a'])
+  demands.require_run(['a', 'b'])
+  demands.require_run(['b', 'a'])
+  demands.rule_out("aba".char_list())
+  expect is_close(chance_of(even(), demands), 8.0 / 243.0)
+  expect results_of(even(), demands)
+    == ["abab 0.125", "abba 0.125", "bab 0.375", "baba 0.125", "babb 0.125", "bbab 0.125"]
+  expect Sampler.new(even(), demands, memory_limit: 4320) succeeds
+  expect Sampler.new(even(), demands, memory_limit: 4319) fails :too_large
 }

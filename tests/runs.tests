@@ -230,3 +230,32 @@ test "the less that a tune may copy, the less likely it is, until none is left" 
   expect chance_of_tune(4) == "4.68363e-06"
   expect chance_of_tune(3) fails :no_sequence
 }
+
+test "a copying limit is exact for sequences on both sides of the length that's indexed" {
+  var demands = Demands<Char>.new(0, 99)
+  demands.limit_copying(chain_of(["a".repeat(20)]), 15)
+  run = "a".repeat(15)
+  for word in ["{run}b", "b{run}b"] { expect demands.are_met_by(word.char_list()) }
+  for word in ["{run}a", "{run}ab"] { expect not demands.are_met_by(word.char_list()) }
+}
+
+test "the README's first example has just five names to draw from" {
+  chain = chain_of(["amelia", "marina", "melina", "selena", "valeria", "emilia"], Settings {
+    max_context: 2,
+  })
+
+  var demands = Demands<Char>.new(5, 8)
+  demands.restrict(:from_start(0), ['m', 's'])
+  demands.end_with(['i', 'a'])
+  demands.rule_out_examples(chain)
+  demands.limit_copying(chain, 5)
+  demands.require_run(['e', 'l'])
+  demands.bar_run(['m', 'a'])
+  expect is_close(chance_of(chain, demands), 179.0 / 1296.0)
+
+  // These are 18, 96, 9, 48 and 8 in 179.
+  expect results_of(chain, demands) == [
+    "meleria 0.100559", "melia 0.536313", "seleria 0.0502793", "selia 0.268156",
+    "semelia 0.0446927",
+  ]
+}

@@ -122,3 +122,17 @@ test "a window changes the odds only if it's too small for all of the names" {
   expect chance_of_name(67) == "0.65362" and chance_of_name(Size.largest()) == "0.65362"
   expect chance_of_name(none) == "0.65362"
 }
+
+test "an example that comes back isn't ruled out until the examples are ruled out again" {
+  var chain = chain_of(["ab", "ac", "ad"], Settings { window: 2 })
+  var demands = Demands<Char>.new(0, 5)
+  demands.end_with(['b'])
+  demands.rule_out_examples(chain)
+  expect Sampler.new(chain, demands) fails :no_symbol(:from_end(0))
+
+  chain.forget(['a', 'd'])
+  expect chance_of(chain, demands) == 0.5 and results_of(chain, demands) == ["ab 1"]
+
+  demands.rule_out_examples(chain)
+  expect Sampler.new(chain, demands) fails :no_sequence
+}

@@ -4,7 +4,7 @@ import chains { Chain, Demands, Sampler, Settings }
 import random
 import ./helpers { chance_of, is_close }
 import ./reference { Letter, Reference, Small, sequences_up_to }
-import ./steps { Replay, ShortStep, Step, replayed }
+import ./steps { Replay, ShortStep, replayed }
 
 fn expect_same_odds(chain: Chain<Letter>, reference: Reference) {
   plain = reference.chain()
