@@ -71,7 +71,7 @@ pub fn Graph.new(chain: Chain<Symbol>) -> Graph<Symbol> {
       identical(graph.probability_of(sequence), chain.probability_of(sequence))
     }
   } by {
-    keeps_probabilities(graph, chain, contexts.keys(), sequence)
+    probability_is_the_chains(graph, chain, contexts.keys(), sequence)
   }
 
   graph

@@ -4,6 +4,7 @@ part proofs/model
 
 import ./history { History }
 import ./probability { Probability, product_of }
+import ./runs { end_of, ends_with }
 
 // A sequence is counted with a boundary on each side of it, so that how it starts and how it ends
 // are learned in the same way as its other steps.
@@ -49,7 +50,7 @@ pub type Chain<Symbol: Key + Copy + Owned> {
   claim @history?.window == @settings.window
   claim if @settings.window is some(window) {
     every example: List<Symbol> {
-      count_in(@examples, example) == latest(@held_in_order(), window).count_of(example)
+      count_in(@examples, example) == end_of(@held_in_order(), window).count_of(example)
     }
   }
 
@@ -181,15 +182,15 @@ fn Chain.evidence_for_last(self, tokens: [Token<Symbol>]) -> Evidence {
   Evidence { context_size: context.size, count: @count(run), total: @count(context) }
 }
 
-// Returns the longest end of a history that's trusted to decide the next step.
-internal fn Chain.context_after(self, history: [Token<Symbol>]) -> [Token<Symbol>] {
-  from history
-  claim result == @context_of(history)
+// Returns the longest end of the tokens so far that's trusted to decide the next step.
+internal fn Chain.context_after(self, so_far: [Token<Symbol>]) -> [Token<Symbol>] {
+  from so_far
+  claim result == @context_of(so_far)
 
-  var size = min(history.size, @settings.max_context)
-  while size > 0 and not @trusts(history.last_items(size)) { size -= 1 }
+  var size = min(so_far.size, @settings.max_context)
+  while size > 0 and not @trusts(so_far.last_items(size)) { size -= 1 }
 
-  history.last_items(size)
+  so_far.last_items(size)
 }
 
 fn Chain.trusts(self, context: [Token<Symbol>]) -> Bool {
@@ -333,15 +334,15 @@ fn runs_in<Item: Key + Copy + Owned>(tokens: [Item], max_context: Size) -> List<
 
   var runs = List<[Item]>()
   for last in 1..tokens.size {
-    history = tokens[..last + 1]
+    so_far = tokens[..last + 1]
     for size in 0..min(max_context, last) + 2 {
       invariant every run: List<Item> {
         runs.count_of(run)
           == sightings(tokens[..last], run, max_context)
-            + Int(run.size < size and is_end_of(history, run))
+            + Int(run.size < size and ends_with(so_far, run))
       }
 
-      runs.push(history.last_items(size))
+      runs.push(so_far.last_items(size))
     }
   }
 
@@ -362,10 +363,6 @@ pub spec fn Chain.holds(self, example: [Symbol]) -> Bool {
 // The examples that a chain with a window holds, oldest first. One without keeps no order.
 pub spec fn Chain.held_in_order(self) -> [List<Symbol>] {
   if @history is some(history) { history.examples() } else { [] }
-}
-
-spec fn latest<Item: Exact>(items: [Item], room: Size) -> [Item] {
-  items[max(items.size - room, 0)..]
 }
 
 spec fn without_latest<Item: Exact>(items: [Item], item: Item) -> [Item] {
@@ -394,9 +391,9 @@ pub spec fn Chain.probability_of(self, sequence: [Symbol]) -> Probability {
 internal spec fn Chain.probability_of_steps(self, tokens: [Token<Symbol>]) -> Probability {
   if tokens.size <= 1 { return Probability.one() }
 
-  history = tokens[..tokens.size - 1]
-  step = @probability_of_step(@context_of(history), tokens[tokens.size - 1])
-  product_of(@probability_of_steps(history), step)
+  so_far = tokens[..tokens.size - 1]
+  step = @probability_of_step(@context_of(so_far), tokens[tokens.size - 1])
+  product_of(@probability_of_steps(so_far), step)
 }
 
 internal spec fn Chain.probability_of_step(
@@ -411,10 +408,10 @@ internal spec fn Chain.probability_of_step(
 internal spec fn Chain.is_evidence(
   self,
   evidence: Evidence,
-  history: [Token<Symbol>],
+  so_far: [Token<Symbol>],
   next: Token<Symbol>,
 ) -> Bool {
-  context = @context_of(history)
+  context = @context_of(so_far)
   evidence.context_size == context.size
     and evidence.count == @times_seen(context + [next])
     and evidence.total == @times_seen(context)
@@ -438,23 +435,23 @@ internal spec fn Chain.seen_runs(self) -> [List<Token<Symbol>>] { @counts.keys()
 
 internal spec fn Chain.has_seen(self, run: [Token<Symbol>]) -> Bool { count_in(@counts, run) > 0 }
 
-internal spec fn Chain.context_of(self, history: [Token<Symbol>]) -> [Token<Symbol>] {
-  history[history.size - @trusted_size(history, min(history.size, @settings.max_context))..]
+internal spec fn Chain.context_of(self, so_far: [Token<Symbol>]) -> [Token<Symbol>] {
+  so_far[so_far.size - @trusted_size(so_far, min(so_far.size, @settings.max_context))..]
 }
 
-// The size of the longest end of a history that's trusted, and has at most `limit` tokens.
-spec fn Chain.trusted_size(self, history: [Token<Symbol>], limit: Int) -> Int {
-  require 0 <= limit <= history.size
-  claim 0 <= result <= limit and @trusts_end(history, result)
-  claim every size in result + 1..limit + 1 { not @trusts_end(history, size) }
+// The size of the longest end of the tokens so far that's trusted, up to `limit`.
+spec fn Chain.trusted_size(self, so_far: [Token<Symbol>], limit: Int) -> Int {
+  require 0 <= limit <= so_far.size
+  claim 0 <= result <= limit and @trusts_end(so_far, result)
+  claim every size in result + 1..limit + 1 { not @trusts_end(so_far, size) }
 
-  if @trusts_end(history, limit) { limit } else { @trusted_size(history, limit - 1) }
+  if @trusts_end(so_far, limit) { limit } else { @trusted_size(so_far, limit - 1) }
 }
 
-spec fn Chain.trusts_end(self, history: [Token<Symbol>], size: Int) -> Bool {
+spec fn Chain.trusts_end(self, so_far: [Token<Symbol>], size: Int) -> Bool {
   size <= @settings.min_context
-    or (size <= history.size
-      and count_in(@counts, history[history.size - size..]) >= @settings.min_evidence)
+    or (size <= so_far.size
+      and count_in(@counts, so_far[so_far.size - size..]) >= @settings.min_evidence)
 }
 
 // Chain's claims about its counts, for the helpers that are given just its fields.
@@ -489,16 +486,12 @@ internal spec fn token_for<Symbol: Key + Copy + Owned>(next: Symbol?) -> Token<S
   if next is some(symbol) { :symbol(symbol) } else { :boundary }
 }
 
-spec fn is_end_of<Item: Exact>(whole: [Item], part: [Item]) -> Bool {
-  part.size <= whole.size and whole[whole.size - part.size..] == part
-}
-
 // How many of these tokens, apart from the first, end a run that's short enough to be counted.
 spec fn sightings<Item: Exact>(tokens: [Item], run: [Item], max_context: Int) -> Int {
   claim result >= 0
 
   if tokens.size <= 1 or run.size > max_context + 1 { return 0 }
-  sightings(tokens[..tokens.size - 1], run, max_context) + Int(is_end_of(tokens, run))
+  sightings(tokens[..tokens.size - 1], run, max_context) + Int(ends_with(tokens, run))
 }
 
 spec fn sightings_in_all<Symbol: Key + Copy + Owned>(

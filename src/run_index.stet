@@ -3,7 +3,7 @@
 
 part proofs/run_index
 
-import ./runs { ends_with, occurs_in, shares_more_than }
+import ./runs { end_of, ends_with, occurs_in, shares_more_than }
 
 // This node holds just the empty run.
 const root = 0

@@ -39,8 +39,13 @@ pub spec fn shares_more_than<Symbol: Key + Copy + Owned>(
   any at in 0..example.size - longest { occurs_in(example[at..at + longest + 1], sequence) }
 }
 
-pub spec fn ends_with<Symbol: Key + Copy + Owned>(sequence: [Symbol], run: [Symbol]) -> Bool {
-  run.size <= sequence.size and sequence[sequence.size - run.size..] == run
+pub spec fn ends_with<Item: Exact>(items: [Item], run: [Item]) -> Bool {
+  run.size <= items.size and items[items.size - run.size..] == run
+}
+
+// The last `size` items, or all of them if there are fewer.
+pub spec fn end_of<Item: Exact>(items: [Item], size: Int) -> [Item] {
+  items[items.size - size.clamp(0, items.size)..]
 }
 
 // A stricter limit on copying covers a looser one.

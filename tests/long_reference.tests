@@ -46,11 +46,11 @@ pub fn Pattern.probability(self, corpus: Corpus) -> F64 {
     var beginnings = Map.of_pairs([(copy "^", 1.0)])
     for at in 0..=length {
       var longer = Map<Text, F64>()
-      for history, probability in beginnings {
-        followers = known.get_or_insert_by(history, () => corpus.followers(corpus.context(history)))
+      for so_far, probability in beginnings {
+        followers = known.get_or_insert_by(so_far, () => corpus.followers(corpus.context(so_far)))
         for next in followers {
           if not @allows(next, at, length) { continue }
-          whole = "{history}{Char(next)}"
+          whole = "{so_far}{Char(next)}"
           recent = ends.get_or_insert_by(whole, () => telling_end(corpus, whole))
           longer.get_or_insert(recent, 0.0) += probability / F64(followers.size)
         }
@@ -66,8 +66,8 @@ pub fn Pattern.probability(self, corpus: Corpus) -> F64 {
 }
 
 // Drops what's further back than a step may look, and what no word has, since that's no evidence.
-fn telling_end(corpus: Corpus, history: Str) -> Text {
-  var end = history.last_bytes(corpus.max_context)
+fn telling_end(corpus: Corpus, so_far: Str) -> Text {
+  var end = so_far.last_bytes(corpus.max_context)
   while not corpus.words.any(word => "^{word}".contains(end)) { end = end[1..] }
   end
 }

@@ -35,9 +35,9 @@ pub fn Corpus.chain(self) -> Chain<Char> {
   })
 }
 
-// Returns the context that decides the step after a history.
-pub fn Corpus.context(self, history: Str) -> Text {
-  var context = history.last_bytes(@max_context)
+// Returns the context that decides the step after the text so far.
+pub fn Corpus.context(self, so_far: Str) -> Text {
+  var context = so_far.last_bytes(@max_context)
   while context.size > @min_context and @followers(context).size < @min_evidence {
     context = context[1..]
   }

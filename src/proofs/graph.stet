@@ -57,17 +57,17 @@ proof fn produces_what_is_permitted<Symbol: Key + Copy + Owned>(
 
 proof fn one_more_token<Symbol: Key + Copy + Owned>(
   chain: Chain<Symbol>,
-  history: [Token<Symbol>],
+  so_far: [Token<Symbol>],
   next: Token<Symbol>,
 ) {
-  require history.size > 0
-  claim chain.permits_steps(history + [next])
-    == (chain.permits_steps(history) and chain.has_seen(chain.context_of(history) + [next]))
+  require so_far.size > 0
+  claim chain.permits_steps(so_far + [next])
+    == (chain.permits_steps(so_far) and chain.has_seen(chain.context_of(so_far) + [next]))
   claim identical(
-    chain.probability_of_steps(history + [next]),
+    chain.probability_of_steps(so_far + [next]),
     product_of(
-      chain.probability_of_steps(history),
-      chain.probability_of_step(chain.context_of(history), next),
+      chain.probability_of_steps(so_far),
+      chain.probability_of_step(chain.context_of(so_far), next),
     ),
   )
 }
@@ -122,7 +122,7 @@ proof fn paths_follow_contexts<Symbol: Key + Copy + Owned>(
   }
 }
 
-proof fn keeps_probabilities<Symbol: Key + Copy + Owned>(
+proof fn probability_is_the_chains<Symbol: Key + Copy + Owned>(
   graph: Graph<Symbol>,
   chain: Chain<Symbol>,
   contexts: [[Token<Symbol>]],

@@ -60,19 +60,19 @@ proof fn removal_moves_window<Item: Key + Copy + Owned>(items: [Item], room: Siz
   require 0 <= at < items.size
 
   spec start = items.size - room
-  claim if at < start { latest(items.without(at), room) == latest(items, room) }
+  claim if at < start { end_of(items.without(at), room) == end_of(items, room) }
   claim if at >= start {
     every item: Item {
-      latest(items.without(at), room).count_of(item)
-        == latest(items, room).count_of(item)
+      end_of(items.without(at), room).count_of(item)
+        == end_of(items, room).count_of(item)
           - Int(items[at] == item)
           + Int(start > 0 and items[start - 1] == item)
     }
   }
 
   if at >= start and start > 0 {
-    prove latest(items.without(at), room)
-      == [items[start - 1]] + latest(items, room).without(at - start)
+    prove end_of(items.without(at), room)
+      == [items[start - 1]] + end_of(items, room).without(at - start)
   }
 }
 
@@ -82,7 +82,7 @@ proof fn recent_symbols_are_enough<Symbol: Key + Copy + Owned>(
   beginning: [Symbol],
   recent: [Symbol],
 ) {
-  require recent == latest(beginning, chain.settings.max_context)
+  require recent == end_of(beginning, chain.settings.max_context)
   claim chain.context_of(opened(recent)) == chain.context_of(opened(beginning))
 
   if recent.size < beginning.size {
@@ -102,20 +102,20 @@ proof fn same_end_same_trust<Symbol: Key + Copy + Owned>(
   if limit > 0 { same_end_same_trust(chain, a, b, limit - 1) }
 }
 
-// The next context depends only on this one and the next token, and not on the rest of the history.
+// The next context depends only on this one and the next token, and not on the earlier tokens.
 // That's what lets a context stand for a state.
 internal proof fn context_is_enough<Symbol: Key + Copy + Owned>(
   chain: Chain<Symbol>,
-  history: [Token<Symbol>],
+  so_far: [Token<Symbol>],
   next: Token<Symbol>,
 ) {
-  claim chain.context_of(history + [next]) == chain.context_of(chain.context_of(history) + [next])
+  claim chain.context_of(so_far + [next]) == chain.context_of(chain.context_of(so_far) + [next])
 
-  long = history + [next]
+  long = so_far + [next]
   size = chain.context_of(long).size
   if size > 0 {
-    extending_is_rarer(chain, history[history.size - (size - 1)..], next)
-    prove chain.trusts_end(history, size - 1)
+    extending_is_rarer(chain, so_far[so_far.size - (size - 1)..], next)
+    prove chain.trusts_end(so_far, size - 1)
   }
 }
 
@@ -142,8 +142,8 @@ proof fn extending_is_rarer<Symbol: Key + Copy + Owned>(
 proof fn extending_is_rarer_in<Item: Exact>(tokens: [Item], run: [Item], next: Item, limit: Int) {
   require tokens.size > 0
   claim if run.size <= limit {
-    sightings(tokens, run + [next], limit) + Int(is_end_of(tokens, run))
-      <= sightings(tokens, run, limit) + Int(is_end_of(tokens[..1], run))
+    sightings(tokens, run + [next], limit) + Int(ends_with(tokens, run))
+      <= sightings(tokens, run, limit) + Int(ends_with(tokens[..1], run))
   }
 
   if tokens.size > 1 {
@@ -210,7 +210,7 @@ proof fn counts_add_up_in_example<Symbol: Key + Copy + Owned>(
   followers_add_up_in(tokens, context, alphabet, limit)
 
   // An example has a boundary at each end, so that lemma's two exceptions cancel out.
-  prove is_end_of(tokens, context) == is_end_of(tokens[..1], context)
+  prove ends_with(tokens, context) == ends_with(tokens[..1], context)
   sum_scaled(
     alphabet,
     example.value,
@@ -234,14 +234,14 @@ proof fn followers_add_up_in<Symbol: Key + Copy + Owned>(
 
   claim sightings(tokens, context + [Token<Symbol>.boundary], limit)
       + alphabet.sum(symbol => sightings(tokens, context + [Token<Symbol>.symbol(symbol)], limit))
-      + Int(is_end_of(tokens, context))
-    == sightings(tokens, context, limit) + Int(is_end_of(tokens[..1], context))
+      + Int(ends_with(tokens, context))
+    == sightings(tokens, context, limit) + Int(ends_with(tokens[..1], context))
 
   if tokens.size > 1 {
     earlier = tokens[..tokens.size - 1]
     followers_add_up_in(earlier, context, alphabet, limit)
 
-    if is_end_of(earlier, context)
+    if ends_with(earlier, context)
         and tokens[tokens.size - 1] is :symbol(last)
         and alphabet.find(last) is some(at) {
       sum_differs_at(

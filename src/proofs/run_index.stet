@@ -45,10 +45,6 @@ spec fn Node.shortest<Symbol: Key + Copy + Owned>(self) -> [Symbol] {
   end_of(@longest, @least_size)
 }
 
-spec fn end_of<Item: Exact>(items: [Item], size: Int) -> [Item] {
-  items[items.size - size.clamp(0, items.size)..]
-}
-
 // Whether the node holds a beginning's end of this size, and the sequence has no longer one.
 spec fn RunIndex.is_match(self, node: Int, size: Int, beginning: [Symbol]) -> Bool {
   0 <= node < @nodes.size
