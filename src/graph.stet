@@ -3,8 +3,9 @@
 
 part proofs/graph
 
-import ./model { Chain, Token, context_is_enough, framed, opened }
+import ./model { Chain, context_is_enough }
 import ./probability { Probability, product_of }
+import ./tokens { Token, framed, opened }
 
 pub const start = 0
 

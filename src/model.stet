@@ -5,10 +5,7 @@ part proofs/model
 import ./history { History }
 import ./probability { Probability, product_of }
 import ./runs { end_of, ends_with }
-
-// A sequence is counted with a boundary on each side of it, so that how it starts and how it ends
-// are learned in the same way as its other steps.
-pub type Token<Symbol> = boundary | symbol(Symbol)
+import ./tokens { Token, framed, opened, token_for, tokens_of, tokens_through }
 
 pub data Settings {
   // How far back a step may look. The start of a sequence takes up one place in a context.
@@ -149,9 +146,7 @@ pub fn Chain.evidence(self, beginning: [Symbol], next: Symbol?) -> Evidence {
   recent = beginning.last_items(@settings.max_context)
   proof recent_symbols_are_enough(self, beginning, recent)
 
-  var tokens = tokens_of(recent)
-  if next is some(symbol) { tokens[tokens.size - 1] = :symbol(symbol) }
-  @evidence_for_last(tokens)
+  @evidence_for_last(tokens_through(recent, next))
 }
 
 // Returns the probability that the model, with no demands, produces exactly this sequence.
@@ -318,15 +313,6 @@ fn count_down<Item: Key + Copy + Owned>(edit counts: Map<List<Item>, Int>, runs:
   }
 }
 
-fn tokens_of<Symbol: Key + Copy + Owned>(sequence: [Symbol]) -> List<Token<Symbol>> {
-  claim result == framed(sequence)
-
-  var tokens: List<Token<Symbol>> = [:boundary]
-  for symbol in sequence { tokens.push(:symbol(symbol)) }
-  tokens.push(:boundary)
-  tokens
-}
-
 // Returns the runs that end at each token but the first, since the start doesn't follow anything.
 fn runs_in<Item: Key + Copy + Owned>(tokens: [Item], max_context: Size) -> List<[Item]> {
   require not tokens.is_empty()
@@ -469,21 +455,6 @@ spec fn are_counts_of<Symbol: Key + Copy + Owned>(
 
 spec fn count_in<Item: Key + Copy + Owned>(counts: Map<List<Item>, Int>, run: [Item]) -> Int {
   if run.size > Size.max_items() { 0 } else { counts.get(run) else 0 }
-}
-
-internal spec fn framed<Symbol: Key + Copy + Owned>(sequence: [Symbol]) -> [Token<Symbol>] {
-  [Token<Symbol>.boundary]
-    + sequence.map(symbol => Token<Symbol>.symbol(symbol))
-    + [Token<Symbol>.boundary]
-}
-
-// The tokens of a sequence that has begun, and hasn't ended yet.
-internal spec fn opened<Symbol: Key + Copy + Owned>(beginning: [Symbol]) -> [Token<Symbol>] {
-  [Token<Symbol>.boundary] + beginning.map(symbol => Token<Symbol>.symbol(symbol))
-}
-
-internal spec fn token_for<Symbol: Key + Copy + Owned>(next: Symbol?) -> Token<Symbol> {
-  if next is some(symbol) { :symbol(symbol) } else { :boundary }
 }
 
 // How many of these tokens, apart from the first, end a run that's short enough to be counted.
