@@ -126,7 +126,7 @@ pub fn Demands.rule_out_examples(edit self, chain: Chain<Symbol>) {
     @hold_for(sequence) == ((old self).hold_for(sequence) and chain.times_learned(sequence) == 0)
   }
 
-  for example, _ in chain.examples { @rule_out(example) }
+  for example, _ in chain.counts.examples { @rule_out(example) }
 }
 
 // Demands that a sequence share no run of more than `longest` symbols with any one of the examples
@@ -134,11 +134,12 @@ pub fn Demands.rule_out_examples(edit self, chain: Chain<Symbol>) {
 pub fn Demands.limit_copying(edit self, chain: Chain<Symbol>, longest: Size) {
   claim every sequence: List<Symbol> {
     @hold_for(sequence)
-      == ((old self).hold_for(sequence)
-        and every example, _ in chain.examples { not shares_more_than(sequence, example, longest) })
+      == ((old self).hold_for(sequence) and every example, _ in chain.counts.examples {
+        not shares_more_than(sequence, example, longest)
+      })
   }
 
-  for example, _ in chain.examples { @limit_copying_of(example, longest) }
+  for example, _ in chain.counts.examples { @limit_copying_of(example, longest) }
 }
 
 fn Demands.limit_copying_of(edit self, example: [Symbol], longest: Size) {

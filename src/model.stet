@@ -1,7 +1,8 @@
-// Counts what follows each short context in a set of examples, and decides which context to trust.
+// Learns and forgets examples, and decides which context to trust for each step.
 
 part proofs/model
 
+import ./counts { Counts, count_in, sightings }
 import ./history { History }
 import ./probability { Probability, product_of }
 import ./runs { end_of, ends_with }
@@ -28,26 +29,16 @@ pub type Chain<Symbol: Key + Copy + Owned> {
   // With a window, each learning that hasn't been undone.
   history: History<Symbol>?,
 
-  // How many times each example counts. The counts alone can't show whether one does, since all of
-  // its steps may have come from other examples.
-  internal readonly examples: Map<List<Symbol>, Int>,
-
-  // How many times each run of tokens was seen. A run is a context and the token that followed it.
-  // The empty run is counted at every step, and no count is 0.
-  counts: Map<List<Token<Symbol>>, Int>,
+  // The examples that count now, and their steps.
+  internal readonly counts: Counts<Symbol>,
 }
-  // The counts depend only on the examples that count now, and not on what came and went.
-  claim every run: List<Token<Symbol>> {
-    count_in(@counts, run) == sightings_in_all(@examples, run, @settings.max_context)
-  }
-  claim every _, times in @examples { times > 0 }
-  claim every _, count in @counts { count > 0 }
+  claim @counts.max_context == @settings.max_context
 
   // The examples that count are just the latest ones that the window has room for.
   claim @history?.window == @settings.window
   claim if @settings.window is some(window) {
     every example: List<Symbol> {
-      count_in(@examples, example) == end_of(@held_in_order(), window).count_of(example)
+      count_in(@counts.examples, example) == end_of(@held_in_order(), window).count_of(example)
     }
   }
 
@@ -70,7 +61,7 @@ pub fn Chain.new(settings: Settings = Settings {}) -> Chain<Symbol> {
   claim every example: List<Symbol> { result.times_learned(example) == 0 }
 
   history = settings.window.map(window => History<Symbol>.new(window))
-  Chain { settings, history, examples: Map(), counts: Map() }
+  Chain { settings, history, counts: Counts.new(settings.max_context) }
 }
 
 // Adds an example. One that's learned twice counts twice. If that overfills the window, the oldest
@@ -85,21 +76,19 @@ pub fn Chain.learn(edit self, example: [Symbol]) {
     @held_in_order() == (old self).held_in_order() + [example]
   }
 
-  start_counting(edit @examples, edit @counts, example, @settings.max_context)
+  @counts.add(example)
   edit history = @history else return
   history.add(example)
 
   // Adding the last one is a removal run backward. Saying so saves the prover a long search.
   proof removal_moves_window(history.examples(), history.window, history.examples().size - 1)
-  if history.last_to_leave() is some(leaving) {
-    stop_counting(edit @examples, edit @counts, leaving, @settings.max_context)
-  }
+  if history.last_to_leave() is some(leaving) { @counts.remove(leaving) }
 }
 
 // Undoes the latest call of `learn` with this example, even if it has left the window. If that
 // makes room in the window, the last example to have left counts again.
 pub fn Chain.forget(edit self, example: [Symbol]) fails NotLearned {
-  claim never panics except [count_up]  // Bringing an example back adds to 64-bit counts.
+  claim never panics except [counts.count_up]  // Bringing an example back adds to 64-bit counts.
   claim fails == not (old self).holds(example)
   claim if fails { identical(self, old self) }
   claim @settings == old @settings
@@ -118,23 +107,23 @@ pub fn Chain.forget(edit self, example: [Symbol]) fails NotLearned {
     if standing is :not_held { fail NotLearned {} }
     proof removal_moves_window(history.examples(), history.window, history.latest_place(example))
     if standing is :in_window and history.last_to_leave() is some(returning) {
-      start_counting(edit @examples, edit @counts, returning, @settings.max_context)
+      @counts.add(returning)
     }
 
     history.remove(example)
     if standing is :left_window { return }
-  } else if not @examples.has(example) {
+  } else if not @counts.examples.has(example) {
     fail NotLearned {}
   }
 
-  stop_counting(edit @examples, edit @counts, example, @settings.max_context)
+  @counts.remove(example)
 }
 
 // Returns how many of an example's learnings count, which leaves out those that were forgotten or
 // have left the window.
-pub fn Chain.times_learned(self, example: [Symbol]) -> Int { @examples.get(example) else 0 }
+pub fn Chain.times_learned(self, example: [Symbol]) -> Int { @counts.examples.get(example) else 0 }
 
-pub fn Chain.is_empty(self) -> Bool { @examples.is_empty() }
+pub fn Chain.is_empty(self) -> Bool { @counts.examples.is_empty() }
 
 // Returns the evidence that a sequence with this beginning goes on with `next`, or ends there if
 // `next` is none.
@@ -196,9 +185,9 @@ fn Chain.trusts(self, context: [Token<Symbol>]) -> Bool {
 // That holds for the start too: a lone boundary is counted at each end, and there are as many
 // starts.
 internal fn Chain.count(self, run: [Token<Symbol>]) -> Int {
-  claim result == count_in(@counts, run) and (result != 0) == @has_seen(run)
+  claim result == count_in(@counts.runs, run) and (result != 0) == @has_seen(run)
 
-  @counts.get(run) else 0
+  @counts.runs.get(run) else 0
 }
 
 // Returns each context, with the runs that carry it one token further.
@@ -217,7 +206,7 @@ internal fn Chain.runs_by_context(self) -> Map<[Token<Symbol>], List<[Token<Symb
   }
 
   var groups = Map<[Token<Symbol>], List<[Token<Symbol>]>>()
-  for run, _ in @counts {
+  for run, _ in @counts.runs {
     invariant every context, runs in groups {
       every done in runs {
         @has_seen(done) and done.size > 0 and done[..done.size - 1] == context
@@ -228,7 +217,7 @@ internal fn Chain.runs_by_context(self) -> Map<[Token<Symbol>], List<[Token<Symb
       runs.all_distinct(done => done) and every done in runs { not _rest.has(done) }
     }
 
-    invariant every done, _ in @counts {
+    invariant every done, _ in @counts.runs {
       if done.size > 0 and not _rest.has(done) {
         groups.get(done[..done.size - 1]) is some(runs) and runs.has(done)
       }
@@ -240,107 +229,12 @@ internal fn Chain.runs_by_context(self) -> Map<[Token<Symbol>], List<[Token<Symb
   groups
 }
 
-fn start_counting<Symbol: Key + Copy + Owned>(
-  edit examples: Map<List<Symbol>, Int>,
-  edit counts: Map<List<Token<Symbol>>, Int>,
-  example: [Symbol],
-  max_context: Size,
-) {
-  proved require are_counts_of(counts, examples, max_context)
-  claim are_counts_of(counts, examples, max_context)
-  claim every other: List<Symbol> {
-    count_in(examples, other) == count_in(old examples, other) + Int(other == example)
-  }
-
-  examples.get_or_insert(example, 0) += 1
-  tokens = tokens_of(example)
-  count_up(edit counts, runs_in(tokens, max_context))
-}
-
-fn stop_counting<Symbol: Key + Copy + Owned>(
-  edit examples: Map<List<Symbol>, Int>,
-  edit counts: Map<List<Token<Symbol>>, Int>,
-  example: [Symbol],
-  max_context: Size,
-) {
-  proved require are_counts_of(counts, examples, max_context) and count_in(examples, example) > 0
-  claim are_counts_of(counts, examples, max_context)
-  claim every other: List<Symbol> {
-    count_in(examples, other) == count_in(old examples, other) - Int(other == example)
-  }
-
-  edit times = examples.get(example) else panic("only an example that counts is taken away")
-  times -= 1
-  if times == 0 { examples.swap_remove(example) }
-
-  tokens = tokens_of(example)
-  count_down(edit counts, runs_in(tokens, max_context))
-}
-
-fn count_up<Item: Key + Copy + Owned>(edit counts: Map<List<Item>, Int>, runs: [[Item]]) {
-  proved require every _, count in counts { count > 0 }
-  claim every _, count in counts { count > 0 }
-  claim every run: List<Item> {
-    count_in(counts, run) == count_in(old counts, run) + runs.count_of(run)
-  }
-
-  for at, seen in runs {
-    invariant every _, count in counts { count > 0 }
-    invariant every run: List<Item> {
-      count_in(counts, run) == count_in(old counts, run) + runs[..at].count_of(run)
-    }
-
-    counts.get_or_insert(seen, 0) += 1
-  }
-}
-
-fn count_down<Item: Key + Copy + Owned>(edit counts: Map<List<Item>, Int>, runs: [[Item]]) {
-  proved require every run: List<Item> { count_in(counts, run) >= runs.count_of(run) }
-  proved require every _, count in counts { count > 0 }
-  claim every _, count in counts { count > 0 }
-  claim every run: List<Item> {
-    count_in(counts, run) == count_in(old counts, run) - runs.count_of(run)
-  }
-
-  for at, seen in runs {
-    invariant every run: List<Item> {
-      count_in(counts, run) == count_in(old counts, run) - runs[..at].count_of(run)
-    }
-
-    edit count = counts.get(seen) else panic("only what was counted is taken away")
-    count -= 1
-    if count == 0 { counts.swap_remove(seen) }
-  }
-}
-
-// Returns the runs that end at each token but the first, since the start doesn't follow anything.
-fn runs_in<Item: Key + Copy + Owned>(tokens: [Item], max_context: Size) -> List<[Item]> {
-  require not tokens.is_empty()
-  claim every run: List<Item> { result.count_of(run) == sightings(tokens, run, max_context) }
-
-  var runs = List<[Item]>()
-  for last in 1..tokens.size {
-    so_far = tokens[..last + 1]
-    for size in 0..min(max_context, last) + 2 {
-      invariant every run: List<Item> {
-        runs.count_of(run)
-          == sightings(tokens[..last], run, max_context)
-            + Int(run.size < size and ends_with(so_far, run))
-      }
-
-      runs.push(so_far.last_items(size))
-    }
-  }
-
-  runs
-}
-
 // The claims above are written in terms of these definitions, which are never compiled.
 
 // Whether an example has been learned more often than forgotten, even if it has left the window.
 pub spec fn Chain.holds(self, example: [Symbol]) -> Bool {
   if @settings.window is none {
-    count_in(@examples, example) > 0
+    count_in(@counts.examples, example) > 0
   } else {
     @held_in_order().has(example)
   }
@@ -410,16 +304,18 @@ pub spec fn Chain.count_after(self, beginning: [Symbol], next: Symbol?) -> Int {
 
 // Whether these symbols are all different, and include each one that the examples have.
 pub spec fn Chain.is_alphabet(self, symbols: [Symbol]) -> Bool {
-  symbols.all_distinct(symbol => symbol) and every example, _ in @examples {
+  symbols.all_distinct(symbol => symbol) and every example, _ in @counts.examples {
     every symbol in example { symbols.has(symbol) }
   }
 }
 
-internal spec fn Chain.times_seen(self, run: [Token<Symbol>]) -> Int { count_in(@counts, run) }
+internal spec fn Chain.times_seen(self, run: [Token<Symbol>]) -> Int { count_in(@counts.runs, run) }
 
-internal spec fn Chain.seen_runs(self) -> [List<Token<Symbol>>] { @counts.keys() }
+internal spec fn Chain.seen_runs(self) -> [List<Token<Symbol>>] { @counts.runs.keys() }
 
-internal spec fn Chain.has_seen(self, run: [Token<Symbol>]) -> Bool { count_in(@counts, run) > 0 }
+internal spec fn Chain.has_seen(self, run: [Token<Symbol>]) -> Bool {
+  count_in(@counts.runs, run) > 0
+}
 
 internal spec fn Chain.context_of(self, so_far: [Token<Symbol>]) -> [Token<Symbol>] {
   so_far[so_far.size - @trusted_size(so_far, min(so_far.size, @settings.max_context))..]
@@ -437,39 +333,5 @@ spec fn Chain.trusted_size(self, so_far: [Token<Symbol>], limit: Int) -> Int {
 spec fn Chain.trusts_end(self, so_far: [Token<Symbol>], size: Int) -> Bool {
   size <= @settings.min_context
     or (size <= so_far.size
-      and count_in(@counts, so_far[so_far.size - size..]) >= @settings.min_evidence)
-}
-
-// Chain's claims about its counts, for the helpers that are given just its fields.
-spec fn are_counts_of<Symbol: Key + Copy + Owned>(
-  counts: Map<List<Token<Symbol>>, Int>,
-  examples: Map<List<Symbol>, Int>,
-  max_context: Int,
-) -> Bool {
-  (every _, times in examples { times > 0 })
-    and (every _, count in counts { count > 0 })
-    and every run: List<Token<Symbol>> {
-      count_in(counts, run) == sightings_in_all(examples, run, max_context)
-    }
-}
-
-spec fn count_in<Item: Key + Copy + Owned>(counts: Map<List<Item>, Int>, run: [Item]) -> Int {
-  if run.size > Size.max_items() { 0 } else { counts.get(run) else 0 }
-}
-
-// How many of these tokens, apart from the first, end a run that's short enough to be counted.
-spec fn sightings<Item: Exact>(tokens: [Item], run: [Item], max_context: Int) -> Int {
-  claim result >= 0
-
-  if tokens.size <= 1 or run.size > max_context + 1 { return 0 }
-  sightings(tokens[..tokens.size - 1], run, max_context) + Int(ends_with(tokens, run))
-}
-
-spec fn sightings_in_all<Symbol: Key + Copy + Owned>(
-  examples: Map<List<Symbol>, Int>,
-  run: [Token<Symbol>],
-  max_context: Int,
-) -> Int {
-  examples.entry_list()
-    .sum(example => example.value * sightings(framed(example.key), run, max_context))
+      and count_in(@counts.runs, so_far[so_far.size - size..]) >= @settings.min_evidence)
 }

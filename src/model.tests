@@ -6,7 +6,7 @@ import ../tests/steps { Replay, Step, replayed }
 fn seen(chain: Chain<Char>, run: Str) -> Int {
   tokens: List<Token<Char>> =
     run.char_list().map(c => if c == '|' { :boundary } else { :symbol(c) })
-  chain.counts.get(tokens) else 0
+  chain.counts.runs.get(tokens) else 0
 }
 
 test "it counts what follows each context, including the start and the end" {

@@ -20,7 +20,7 @@ proof fn same_examples_same_counts<Symbol: Key + Copy + Owned>(a: Chain<Symbol>,
   claim a.is_empty() == b.is_empty()
   claim every run: List<Token<Symbol>> { a.times_seen(run) == b.times_seen(run) }
 
-  permutation_of_equal_maps(a.examples, b.examples)
+  permutation_of_equal_maps(a.counts.examples, b.counts.examples)
 }
 
 // So they also choose the same contexts, and give each sequence the same probability.
@@ -124,10 +124,10 @@ proof fn extending_is_rarer<Symbol: Key + Copy + Owned>(
   run: [Token<Symbol>],
   next: Token<Symbol>,
 ) {
-  claim count_in(chain.counts, run + [next]) <= count_in(chain.counts, run)
+  claim count_in(chain.counts.runs, run + [next]) <= count_in(chain.counts.runs, run)
 
   limit = chain.settings.max_context
-  examples = chain.examples.entry_list()
+  examples = chain.counts.examples.entry_list()
   if run.size < Size.max_items() {
     prove every example in examples {
       example.value * sightings(framed(example.key), run + [next], limit)
@@ -165,7 +165,7 @@ pub proof fn counts_add_up<Symbol: Key + Copy + Owned>(
 
   context = chain.context_of(opened(beginning))
   limit = chain.settings.max_context
-  examples = chain.examples.entry_list()
+  examples = chain.counts.examples.entry_list()
   prove every example in examples {
     example.value * sightings(framed(example.key), context + [Token<Symbol>.boundary], limit)
         + alphabet.sum(symbol => share_of_count(example, context, symbol, limit))
