@@ -4,9 +4,6 @@
 
 import ./line { Line, outside }
 
-// What has become of an example's latest learning.
-pub type Standing = not_held | in_window | left_window
-
 // `previous` is the slot of the same example's learning before this one, or else `outside`.
 data Learning<Symbol: Owned> { example: List<Symbol>, previous: Size, has_left: Bool }
 
@@ -81,19 +78,21 @@ internal fn History.add(edit self, example: [Symbol]) {
   prove @examples() == (old self).examples() + [example]
 }
 
-// Removes an example's latest learning.
-internal fn History.remove(edit self, example: [Symbol]) {
+// Removes an example's latest learning, and says whether that was in the window.
+internal fn History.remove(edit self, example: [Symbol]) -> Bool {
   proved require @examples().has(example)
+  claim result == ((old self).latest_place(example) >= (old self).examples().size - @window)
   claim @window == old @window
   claim @examples() == (old self).examples().without((old self).latest_place(example))
 
   spec at = @latest_place(example)
   slot = @latest_slot(example)
   previous = @learnings[slot].previous
+  is_in_window = not @learnings[slot].has_left
   if previous == outside { @latest.swap_remove(example) } else { @latest[example] = previous }
 
   // Unless an older one goes, the last one out is either removed or let back in.
-  if @last_out != outside and (slot == @last_out or not @learnings[slot].has_left) {
+  if @last_out != outside and (slot == @last_out or is_in_window) {
     @learnings[@last_out].has_left = false
     @last_out = @line.older(@last_out)
   }
@@ -112,15 +111,14 @@ internal fn History.remove(edit self, example: [Symbol]) {
     before = last_place(@examples(), other, place)
     before + Int(before >= at) == last_place((old self).examples(), other, place + Int(place >= at))
   }
+
+  is_in_window
 }
 
-internal fn History.standing_of(self, example: [Symbol]) -> Standing {
-  claim (result is :not_held) == not @examples().has(example)
-  claim (result is :left_window) == (0 <= @latest_place(example) < @examples().size - @window)
+internal fn History.has(self, example: [Symbol]) -> Bool {
+  claim result == @examples().has(example)
 
-  slot = @latest_slot(example)
-  if slot == outside { return :not_held }
-  if @learnings[slot].has_left { :left_window } else { :in_window }
+  @latest_slot(example) != outside
 }
 
 // Returns the newest example that has left the window, if any has.
@@ -132,6 +130,18 @@ internal fn History.last_to_leave(self) -> [Symbol]? {
   }
 
   if @last_out == outside { none } else { @learnings[@last_out].example }
+}
+
+// Returns the oldest example in the window, if the window is full.
+internal fn History.next_to_leave(self) -> [Symbol]? {
+  proved require @window > 0
+  claim if result is some(example) {
+    @examples().size >= @window and example == @examples()[@examples().size - @window]
+  } else {
+    @examples().size < @window
+  }
+
+  if @line.size < @window { none } else { @learnings[@line.newer(@last_out)].example }
 }
 
 fn History.latest_slot(self, example: [Symbol]) -> Size { @latest.get(example) else outside }

@@ -7,6 +7,7 @@ import ./history { History }
 import ./probability { Probability, product_of }
 import ./runs { end_of, ends_with }
 import ./tokens { Token, framed, opened, token_for, tokens_of, tokens_through }
+import ./window { counts_just_the_window, forget_under_window, learn_under_window, without_latest }
 
 pub data Settings {
   // How far back a step may look. The start of a sequence takes up one place in a context.
@@ -32,15 +33,8 @@ pub type Chain<Symbol: Key + Copy + Owned> {
   // The examples that count now, and their steps.
   internal readonly counts: Counts<Symbol>,
 }
-  claim @counts.max_context == @settings.max_context
-
-  // The examples that count are just the latest ones that the window has room for.
-  claim @history?.window == @settings.window
-  claim if @settings.window is some(window) {
-    every example: List<Symbol> {
-      count_in(@counts.examples, example) == end_of(@held_in_order(), window).count_of(example)
-    }
-  }
+  claim @counts.max_context == @settings.max_context and @history?.window == @settings.window
+  claim if @history is some(history) { counts_just_the_window(@counts, history) }
 
 // Two chains are equal if they have the same settings, examples and counts. With a window, they
 // also need the same learnings in the same order, since those decide what will count later.
@@ -68,21 +62,19 @@ pub fn Chain.new(settings: Settings = Settings {}) -> Chain<Symbol> {
 // one there stops counting.
 pub fn Chain.learn(edit self, example: [Symbol]) {
   claim @settings == old @settings
-  claim if @settings.window is none {
+  claim if @has_window() {
+    @held_in_order() == (old self).held_in_order() + [example]
+  } else {
     every other: List<Symbol> {
       @times_learned(other) == (old self).times_learned(other) + Int(other == example)
     }
-  } else {
-    @held_in_order() == (old self).held_in_order() + [example]
   }
 
-  @counts.add(example)
-  edit history = @history else return
-  history.add(example)
-
-  // Adding the last one is a removal run backward. Saying so saves the prover a long search.
-  proof removal_moves_window(history.examples(), history.window, history.examples().size - 1)
-  if history.last_to_leave() is some(leaving) { @counts.remove(leaving) }
+  if edit @history is some(history) {
+    learn_under_window(edit history, edit @counts, example)
+  } else {
+    @counts.add(example)
+  }
 }
 
 // Undoes the latest call of `learn` with this example, even if it has left the window. If that
@@ -92,31 +84,28 @@ pub fn Chain.forget(edit self, example: [Symbol]) fails NotLearned {
   claim fails == not (old self).holds(example)
   claim if fails { identical(self, old self) }
   claim @settings == old @settings
-  claim if succeeds and @settings.window is none {
+  claim if succeeds and @has_window() {
+    @held_in_order() == without_latest((old self).held_in_order(), example)
+  }
+
+  claim if succeeds and not @has_window() {
     every other: List<Symbol> {
       @times_learned(other) == (old self).times_learned(other) - Int(other == example)
     }
   }
 
-  claim if succeeds and @settings.window is not none {
-    @held_in_order() == without_latest((old self).held_in_order(), example)
-  }
-
+  if not @can_forget(example) { fail NotLearned {} }
   if edit @history is some(history) {
-    standing = history.standing_of(example)
-    if standing is :not_held { fail NotLearned {} }
-    proof removal_moves_window(history.examples(), history.window, history.latest_place(example))
-    if standing is :in_window and history.last_to_leave() is some(returning) {
-      @counts.add(returning)
-    }
-
-    history.remove(example)
-    if standing is :left_window { return }
-  } else if not @counts.examples.has(example) {
-    fail NotLearned {}
+    forget_under_window(edit history, edit @counts, example)
+  } else {
+    @counts.remove(example)
   }
+}
 
-  @counts.remove(example)
+fn Chain.can_forget(self, example: [Symbol]) -> Bool {
+  claim result == @holds(example)
+
+  if @history is some(history) { history.has(example) } else { @counts.examples.has(example) }
 }
 
 // Returns how many of an example's learnings count, which leaves out those that were forgotten or
@@ -231,23 +220,21 @@ internal fn Chain.runs_by_context(self) -> Map<[Token<Symbol>], List<[Token<Symb
 
 // The claims above are written in terms of these definitions, which are never compiled.
 
+// A chain keeps a history just when its settings have a window.
+pub spec fn Chain.has_window(self) -> Bool { @history is not none }
+
 // Whether an example has been learned more often than forgotten, even if it has left the window.
 pub spec fn Chain.holds(self, example: [Symbol]) -> Bool {
-  if @settings.window is none {
-    count_in(@counts.examples, example) > 0
-  } else {
+  if @has_window() {
     @held_in_order().has(example)
+  } else {
+    count_in(@counts.examples, example) > 0
   }
 }
 
 // The examples that a chain with a window holds, oldest first. One without keeps no order.
 pub spec fn Chain.held_in_order(self) -> [List<Symbol>] {
   if @history is some(history) { history.examples() } else { [] }
-}
-
-spec fn without_latest<Item: Exact>(items: [Item], item: Item) -> [Item] {
-  at = items.find_last_where(other => other == item) else return items
-  items.without(at)
 }
 
 // Whether the model can produce a sequence: its start, each of its steps and its end.
