@@ -14,7 +14,7 @@ pub type Position = from_start(Size) | from_end(Size)
 pub type Demands<Symbol: Key + Copy + Owned> {
   pub readonly min_length: Size,
   pub readonly max_length: Size,
-  allowed: Map<Position, Set<Symbol>>,
+  internal readonly allowed: Map<Position, Set<Symbol>>,
 
   // How many symbols at each end of a sequence it takes to cover the restricted positions.
   internal readonly start_reach: Int = 0,
@@ -54,7 +54,7 @@ pub fn Demands.restrict(edit self, position: Position, symbols: [Symbol]) {
         and symbols.has(symbol))
   }
 
-  @allowed[position] = narrowed(@allowed.get(position), symbols)
+  @allowed[position] = still_allowed(@allowed.get(position), symbols)
   match position {
     :from_start(before) => @start_reach = max(@start_reach, before + 1)
     :from_end(after) => @end_reach = max(@end_reach, after + 1)
@@ -191,54 +191,6 @@ fn Demands.copies_too_much(self, sequence: [Symbol]) -> Bool {
 // Returns the least length from `min_length` up that has all of the restricted positions.
 internal fn Demands.shortest(self) -> Int { max(@min_length, max(@start_reach, @end_reach)) }
 
-// The restricted positions that the other end's can reach at the shortest length, in rising order.
-internal data Overlap { from_start: List<Size>, from_end: List<Size> }
-
-internal fn Demands.overlap(self) -> Overlap {
-  var from_start = List<Size>(), from_end = List<Size>()
-  for position, _ in @allowed {
-    match position {
-      :from_start(before) => if before >= @shortest() - @end_reach { from_start.push(before) }
-      :from_end(after) => if after >= @shortest() - @start_reach { from_end.push(after) }
-    }
-  }
-
-  from_start.sort()
-  from_end.sort()
-  Overlap { from_start, from_end }
-}
-
-// Returns true if, at this length, a position from the start is also one from the end, and no
-// symbol is allowed by both.
-internal fn Demands.clash_at(self, length: Size, overlap: Overlap) -> Bool {
-  claim if result {
-    @exclude_length(length) and length < @start_reach + @end_reach
-  }
-
-  // A clash is among the positions that still overlap, from either end. So search the fewer.
-  from_start = those_from(overlap.from_start, length - @end_reach)
-  from_end = those_from(overlap.from_end, length - @start_reach)
-  if from_start.size <= from_end.size {
-    from_start.any(before => @clash_between(before, length - 1 - before))
-  } else {
-    from_end.any(after => @clash_between(length - 1 - after, after))
-  }
-}
-
-// Returns true if a place that has this many others before and after it is restricted from both
-// ends, and no symbol is allowed by both.
-fn Demands.clash_between(self, before: Int, after: Int) -> Bool {
-  claim if result {
-    @exclude_length(before + 1 + after) and before < @start_reach and after < @end_reach
-  }
-
-  Size.of(before) is some(from_start)
-    and Size.of(after) is some(from_end)
-    and @allowed.get(:from_start(from_start)) is some(symbols)
-    and @allowed.get(:from_end(from_end)) is some(others)
-    and not symbols.has_any(others)
-}
-
 // Says which of these symbols may stand at a place that has this many others before and after it.
 internal fn Demands.allowed_among(
   self,
@@ -272,11 +224,8 @@ internal fn Demands.position_without(self, symbols: [Symbol]) -> Position? {
   none
 }
 
-fn those_from(rising: [Size], least: Int) -> [Size] {
-  rising[rising.partition_point(number => number < least)..]
-}
-
-fn narrowed<Symbol: Key + Copy + Owned>(
+// Returns those of the symbols that a position's earlier restriction allows too, if it has one.
+fn still_allowed<Symbol: Key + Copy + Owned>(
   earlier: read Set<Symbol>?,
   symbols: [Symbol],
 ) -> Set<Symbol> {
@@ -308,15 +257,18 @@ pub spec fn Demands.hold_for(self, sequence: [Symbol]) -> Bool {
 
 // Whether a sequence meets the demands that aren't on its length or its positions.
 internal spec fn Demands.runs_hold_for(self, sequence: [Symbol]) -> Bool {
-  not @bar(sequence)
+  not has_barred_or_copied_run(sequence, self)
     and (every run in @required { occurs_in(run, sequence) })
     and every unwanted in @ruled_out { sequence != unwanted }
 }
 
 // Whether a sequence has a run that's barred, or that's too long a copy.
-internal spec fn Demands.bar(self, sequence: [Symbol]) -> Bool {
-  (any run in @barred { occurs_in(run, sequence) })
-    or any example, longest in @copy_limits { shares_more_than(sequence, example, longest) }
+internal spec fn has_barred_or_copied_run<Symbol: Key + Copy + Owned>(
+  sequence: [Symbol],
+  demands: Demands<Symbol>,
+) -> Bool {
+  (any run in demands.barred { occurs_in(run, sequence) })
+    or any example, longest in demands.copy_limits { shares_more_than(sequence, example, longest) }
 }
 
 // Whether there are any demands but those on the length and the positions.

@@ -1,4 +1,3 @@
-import random
 import ../tests/reference { Wishes, sequences_up_to }
 
 fn meets(demands: Demands<Char>, word: Str) -> Bool { demands.are_met_by(word.char_list()) }
@@ -33,22 +32,5 @@ test "demands accept the same sequences as the plain version" (wishes: Wishes) {
   demands = wishes.demands()
   for sequence in sequences_up_to(5) {
     expect demands.are_met_by(sequence) == wishes.are_met_by(sequence)
-  }
-}
-
-test "positions clash at just the lengths where some place allows nothing" (seed: u64) {
-  var rng = random.new(seed), demands = Demands<Int>.new(rng.below(40), 70)
-  for _ in 0..rng.below(40) {
-    offset = rng.below(30)
-    position: Position = if rng.below(3) == 0 { :from_start(offset) } else { :from_end(offset) }
-    if not demands.allowed.has(position) {
-      demands.restrict(position, [rng.below(3), rng.below(3)])
-    }
-  }
-
-  overlap = demands.overlap()
-  for length in demands.shortest()..=70 {
-    places = List.filled_by(length, at => demands.allowed_among([0, 1, 2], at, length - 1 - at))
-    expect demands.clash_at(length, overlap) == places.any(allowed => not allowed.has(true))
   }
 }

@@ -8,7 +8,7 @@
 part proofs/narrowing, proofs/narrowing_bytes
 
 import ./budget { Budget, OverBudget }
-import ./demands { Demands }
+import ./demands { Demands, has_barred_or_copied_run }
 import ./graph { Edge, Graph, State, start }
 import ./matcher {
   Matcher, Progress, link_bytes, progress_decides, settled_is_final, step_keeps_track,
@@ -68,7 +68,7 @@ pub fn narrow<Symbol: Key + Copy + Owned>(
       if sequence.size <= demands.max_length {
         graph.produces(sequence)
           == ((old graph).produces(sequence)
-            and not demands.bar(sequence)
+            and not has_barred_or_copied_run(sequence, demands)
             and every done in 0..at { occurs_in(demands.required.keys()[done], sequence) })
       }
     }
@@ -103,7 +103,9 @@ fn barred_runs<Symbol: Key + Copy + Owned>(
   edit budget: Budget,
 ) -> Trie<Symbol> {
   claim if succeeds {
-    every sequence: List<Symbol> { result.has_run_of(sequence) == demands.bar(sequence) }
+    every sequence: List<Symbol> {
+      result.has_run_of(sequence) == has_barred_or_copied_run(sequence, demands)
+    }
   }
 
   claim if succeeds { result.nodes.size <= barred_size(demands) + 1 }

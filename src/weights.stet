@@ -9,6 +9,7 @@
 import ./budget { Budget, OverBudget }
 import ./demands { Demands }
 import ./graph { Edge, Graph, start }
+import ./overlap { Overlap }
 import ./probability { Probability, product_of, sum_of }
 
 // What memory is counted as. These are fixed, so that every machine refuses the same demands. A
@@ -140,7 +141,7 @@ fn Endings.new<Symbol: Key + Copy + Owned>(
   shortest = demands.shortest()
   last_distinct = (demands.start_reach + demands.end_reach).clamp(shortest, demands.max_length)
   budget.spend(last_distinct + 1 - shortest, bytes_per_ending)
-  overlap = demands.overlap()
+  overlap = Overlap.new(demands)
   var by_length = List<Ending>()
   for length in shortest..last_distinct + 1 {
     invariant by_length.size == length - shortest
@@ -149,7 +150,7 @@ fn Endings.new<Symbol: Key + Copy + Owned>(
     invariant by_length.sum(ending => bytes_in(ending))
       <= by_length.size * ending_bytes(graph, demands)
 
-    do_clash = demands.clash_at(length, overlap)
+    do_clash = overlap.clashes_at(length)
     by_length.push(if do_clash { [] } else { weigh_ending(graph, demands, length, edit budget) })
   }
 
