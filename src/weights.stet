@@ -6,6 +6,8 @@
 // so all lengths share one layer of weights for each place. The length is settled when the ending
 // begins.
 
+part proofs/weights, proofs/weights_bytes
+
 import ./budget { Budget, OverBudget }
 import ./demands { Demands }
 import ./graph { Edge, Graph, start }
@@ -360,8 +362,7 @@ fn weigh_body_place<Symbol: Key + Copy + Owned>(
   Layer { allowed, weights }
 }
 
-// The claims are written in terms of these definitions, which are never compiled. They say which
-// weights are zero, and that each is the sum over all the ways to go on from its place and state.
+// The claims are written in terms of these definitions, which are never compiled.
 
 pub spec fn Weights.are_for<Symbol: Key + Copy + Owned>(
   self,
@@ -369,20 +370,6 @@ pub spec fn Weights.are_for<Symbol: Key + Copy + Owned>(
   demands: Demands<Symbol>,
 ) -> Bool {
   @endings.are_for(graph, demands) and @body.is_for(graph, demands, @endings)
-}
-
-pub spec fn Body.is_for<Symbol: Key + Copy + Owned>(
-  self,
-  graph: Graph<Symbol>,
-  demands: Demands<Symbol>,
-  endings: Endings,
-) -> Bool {
-  @size == demands.max_length - demands.end_reach + 1
-    and @size > 0
-    and is_dead_end(graph, @layer(@size))
-    and every place in 0..@size {
-      is_body_layer(graph, demands, endings, place, @layer(place), @layer(place + 1))
-    }
 }
 
 pub spec fn Body.layer(self, place: Int) -> Layer {
@@ -393,43 +380,11 @@ pub spec fn Body.layer(self, place: Int) -> Layer {
   }
 }
 
-pub spec fn Endings.are_for<Symbol: Key + Copy + Owned>(
-  self,
-  graph: Graph<Symbol>,
-  demands: Demands<Symbol>,
-) -> Bool {
-  @size == demands.end_reach
-    and @shortest == demands.shortest()
-    and @shortest <= demands.max_length
-    and @by_length.size - 1 <= max(0, demands.start_reach + demands.end_reach - @shortest)
-    and every length in @shortest..demands.max_length + 1 {
-      is_ending_or_ruled_out(graph, demands, length, @layers(length))
-    }
-}
-
-pub spec fn Endings.layers(self, length: Int) -> [Layer] {
-  @by_length[max(0, min(length - @shortest, @by_length.size - 1))]
-}
-
-pub spec fn Endings.can_begin(self, place: Int, state: Int) -> Bool {
-  place + @size >= @shortest
-    and @layers(place + @size).get(@size) is some(first)
-    and first.has_weight(state)
-}
-
-pub spec fn Layer.has_weight(self, state: Int) -> Bool {
-  0 <= state < @weights.size and not @weights[state].is_zero()
-}
-
 pub spec fn is_open(edge: Edge, allowed: [Bool], next: Layer) -> Bool {
   edge.symbol < allowed.size
     and allowed[edge.symbol]
     and not edge.probability.is_zero()
     and next.has_weight(edge.target)
-}
-
-pub spec fn has_open(edges: [Edge], allowed: [Bool], next: Layer) -> Bool {
-  any edge in edges { is_open(edge, allowed, next) }
 }
 
 pub spec fn Endings.weight_of_beginning(self, place: Int, state: Int) -> Probability {
@@ -446,137 +401,8 @@ pub spec fn weight_of_edge(edge: Edge, allowed: [Bool], next: Layer) -> Probabil
   }
 }
 
-pub spec fn weight_of_edges(edges: [Edge], allowed: [Bool], next: Layer) -> Probability {
-  last = edges.last() else return Probability.zero()
-  sum_of(
-    weight_of_edges(edges[..edges.size - 1], allowed, next),
-    weight_of_edge(last, allowed, next),
-  )
-}
-
-pub spec fn is_place<Symbol: Key + Copy + Owned>(
-  graph: Graph<Symbol>,
-  demands: Demands<Symbol>,
-  before: Int,
-  after: Int,
-  layer: Layer,
-) -> Bool {
-  layer.weights.size == graph.states.size
-    and layer.allowed.size == graph.symbols.size
-    and every i, symbol in graph.symbols {
-      layer.allowed[i] == demands.allow_at(symbol, before, after)
-    }
-}
-
-pub spec fn is_body_layer<Symbol: Key + Copy + Owned>(
-  graph: Graph<Symbol>,
-  demands: Demands<Symbol>,
-  endings: Endings,
-  place: Int,
-  layer: Layer,
-  next: Layer,
-) -> Bool {
-  is_place(graph, demands, place, demands.end_reach, layer)
-    and every number, state in graph.states {
-      layer.has_weight(number)
-        == (endings.can_begin(place, number) or has_open(state.edges, layer.allowed, next))
-    }
-    and has_body_sums(graph, endings, place, layer, next)
-}
-
-pub spec fn has_body_sums<Symbol: Key + Copy + Owned>(
-  graph: Graph<Symbol>,
-  endings: Endings,
-  place: Int,
-  layer: Layer,
-  next: Layer,
-) -> Bool {
-  opaque
-  layer.weights.size == graph.states.size and every number, state in graph.states {
-    identical(
-      layer.weights[number],
-      sum_of(
-        endings.weight_of_beginning(place, number),
-        weight_of_edges(state.edges, layer.allowed, next),
-      ),
-    )
-  }
-}
-
-pub spec fn is_dead_end<Symbol: Key + Copy + Owned>(graph: Graph<Symbol>, layer: Layer) -> Bool {
-  layer.weights.size == graph.states.size and every weight in layer.weights { weight.is_zero() }
-}
-
-pub spec fn is_ending<Symbol: Key + Copy + Owned>(
-  graph: Graph<Symbol>,
-  demands: Demands<Symbol>,
-  length: Int,
-  layers: [Layer],
-) -> Bool {
-  layers.size > 0
-    and layers.size == demands.end_reach + 1
-    and is_stop(graph, layers[0])
-    and every after in 0..demands.end_reach {
-      is_ending_layer(graph, demands, length, after, layers[after + 1], layers[after])
-    }
-}
-
-pub spec fn is_ending_or_ruled_out<Symbol: Key + Copy + Owned>(
-  graph: Graph<Symbol>,
-  demands: Demands<Symbol>,
-  length: Int,
-  layers: [Layer],
-) -> Bool {
-  if layers.size == 0 {
-    demands.exclude_length(length)
-  } else {
-    is_ending(graph, demands, length, layers)
-  }
-}
-
-pub spec fn is_ending_layer<Symbol: Key + Copy + Owned>(
-  graph: Graph<Symbol>,
-  demands: Demands<Symbol>,
-  length: Int,
-  after: Int,
-  layer: Layer,
-  next: Layer,
-) -> Bool {
-  is_place(graph, demands, length - 1 - after, after, layer)
-    and every number, state in graph.states {
-      layer.has_weight(number) == has_open(state.edges, layer.allowed, next)
-    }
-    and has_ending_sums(graph, layer, next)
-}
-
-pub spec fn has_ending_sums<Symbol: Key + Copy + Owned>(
-  graph: Graph<Symbol>,
-  layer: Layer,
-  next: Layer,
-) -> Bool {
-  opaque
-  layer.weights.size == graph.states.size and every number, state in graph.states {
-    identical(layer.weights[number], weight_of_edges(state.edges, layer.allowed, next))
-  }
-}
-
-pub spec fn is_stop<Symbol: Key + Copy + Owned>(graph: Graph<Symbol>, layer: Layer) -> Bool {
-  layer.weights.size == graph.states.size
-    and every number, state in graph.states { identical(layer.weights[number], state.end) }
-}
-
 // The count of the memory that's kept, which goes by the lists themselves.
 pub spec fn Weights.bytes(self) -> Int { @endings.bytes() + @body.bytes() }
-
-spec fn Body.bytes(self) -> Int { bytes_in(@early) + bytes_in(@late) }
-
-spec fn Endings.bytes(self) -> Int {
-  @by_length.size * bytes_per_ending + @by_length.sum(ending => bytes_in(ending))
-}
-
-spec fn bytes_in(layers: [Layer]) -> Int {
-  layers.sum(layer => bytes_per_layer + bytes_per_weight * layer.weights.size + layer.allowed.size)
-}
 
 // What the count comes to if no positions clash, and weighing doesn't stop early.
 pub spec fn most_bytes<Symbol: Key + Copy + Owned>(
@@ -584,90 +410,4 @@ pub spec fn most_bytes<Symbol: Key + Copy + Owned>(
   demands: Demands<Symbol>,
 ) -> Int {
   most_endings_bytes(graph, demands) + most_body_bytes(graph, demands)
-}
-
-spec fn most_body_bytes<Symbol: Key + Copy + Owned>(
-  graph: Graph<Symbol>,
-  demands: Demands<Symbol>,
-) -> Int {
-  bytes_for_steps(graph, demands.max_length - demands.end_reach + 1)
-}
-
-spec fn most_endings_bytes<Symbol: Key + Copy + Owned>(
-  graph: Graph<Symbol>,
-  demands: Demands<Symbol>,
-) -> Int {
-  overlapping =
-    min(demands.start_reach + demands.end_reach, demands.max_length) - demands.shortest()
-  (max(overlapping, 0) + 1) * (bytes_per_ending + ending_bytes(graph, demands))
-}
-
-spec fn ending_bytes<Symbol: Key + Copy + Owned>(
-  graph: Graph<Symbol>,
-  demands: Demands<Symbol>,
-) -> Int {
-  bytes_for_steps(graph, demands.end_reach)
-}
-
-// The count of a layer for each step, and one to end on.
-spec fn bytes_for_steps<Symbol: Key + Copy + Owned>(graph: Graph<Symbol>, steps: Int) -> Int {
-  steps * layer_bytes(graph.states.size, graph.symbols.size) + layer_bytes(graph.states.size, 0)
-}
-
-// Once an ending lies beyond the positions that are counted from the start, moving it further out
-// changes nothing.
-proof fn ending_is_shared<Symbol: Key + Copy + Owned>(
-  graph: Graph<Symbol>,
-  demands: Demands<Symbol>,
-  length: Int,
-  greater: Int,
-  layers: [Layer],
-) {
-  require demands.start_reach + demands.end_reach <= length <= greater
-  require is_ending(graph, demands, length, layers)
-  claim is_ending(graph, demands, greater, layers)
-}
-
-// A late layer that repeats the one after it is right for every late place before it too.
-proof fn layer_is_shared<Symbol: Key + Copy + Owned>(
-  graph: Graph<Symbol>,
-  demands: Demands<Symbol>,
-  endings: Endings,
-  place: Int,
-  earlier: Int,
-  layer: Layer,
-  next: Layer,
-) {
-  require endings.are_for(graph, demands)
-  require max(demands.start_reach, demands.shortest() - endings.size) <= earlier <= place
-  require is_body_layer(graph, demands, endings, place, layer, next)
-  require identical(layer.weights, next.weights)
-  claim is_body_layer(graph, demands, endings, earlier, layer, layer)
-}
-
-// The worst case grows no faster than the number of states.
-pub proof fn most_bytes_scale<Symbol: Key + Copy + Owned>(
-  graph: Graph<Symbol>,
-  larger: Graph<Symbol>,
-  demands: Demands<Symbol>,
-  factor: Int,
-) {
-  require demands.shortest() <= demands.max_length and factor >= 1
-  require larger.symbols.size == graph.symbols.size
-    and larger.states.size <= graph.states.size * factor
-  claim most_bytes(larger, demands) <= most_bytes(graph, demands) * factor
-
-  steps_scale(graph, larger, demands.end_reach, factor)
-}
-
-proof fn steps_scale<Symbol: Key + Copy + Owned>(
-  graph: Graph<Symbol>,
-  larger: Graph<Symbol>,
-  steps: Int,
-  factor: Int,
-) {
-  require steps >= 0 and factor >= 1
-  require larger.symbols.size == graph.symbols.size
-    and larger.states.size <= graph.states.size * factor
-  claim bytes_for_steps(larger, steps) <= bytes_for_steps(graph, steps) * factor
 }
