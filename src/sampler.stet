@@ -9,7 +9,7 @@ import ./model { Chain }
 import ./narrowing { is_narrowed, most_growth, most_narrowing_bytes, narrow, narrowing_bytes }
 import ./probability { Probability, product_of, quotient_of }
 import ./weights {
-  Layer, Weights, has_open, is_body_layer, is_ending, is_ending_or_ruled_out, is_open, most_bytes,
+  Layer, Weights, has_open, is_body_layer, is_ending, is_ending_or_clash, is_open, most_bytes,
   most_bytes_scale, weight_through,
 }
 
@@ -163,7 +163,7 @@ pub fn Sampler.draw(self, edit rng: Rng) -> Draw<Symbol> {
   }
 
   length = walk.symbols.size + @weights.endings.size
-  ending = @weights.endings.for_length(length)
+  ending = @weights.endings.for_length(length).layers
   prove is_ending(@graph, @demands, length, ending)
   for after in reverse 0..@weights.endings.size {
     invariant walk.symbols.size == length - after and ending[after].has_weight(walk.state)
@@ -210,7 +210,7 @@ fn Sampler.next_in_body(self, place: Size, state: Size, roll: F64) -> Edge? {
 
   spec length = place + @weights.endings.size
   prove if length >= @demands.shortest() {
-    is_ending_or_ruled_out(@graph, @demands, length, @weights.endings.layers(length))
+    is_ending_or_clash(@graph, @demands, length, @weights.endings.ending(length))
   }
 
   here = @weights.body.at(place)

@@ -50,7 +50,7 @@ fn check_odds(sampler: Sampler<Char>, edit rng: Rng) {
     state = edge.target
   }
 
-  ending = sampler.weights.endings.for_length(draw.symbols.size)
+  ending = sampler.weights.endings.for_length(draw.symbols.size).layers
   for left in reverse 1..ending.size {
     edge = measure(
       edit ln,

@@ -30,9 +30,16 @@ pub data Layer {
   weights: List<Probability>,
 }
 
-// An ending's layers, by how many symbols are left. The first has the weights of stopping. It has
-// none if the positions from the two ends clash at its length.
-pub type Ending = List<Layer>
+// How the sequences of one length end, or else a clash, if the positions from the two ends leave no
+// sequence of that length. A variant would take more memory than `bytes_per_ending` allows for.
+pub type Ending {
+  // By how many symbols are left. The first has the weights of stopping. A clash has none.
+  pub readonly layers: List<Layer>,
+}
+
+fn Ending.clash() -> Ending { Ending { layers: [] } }
+
+pub fn Ending.is_clash(self) -> Bool { @layers.is_empty() }
 
 pub type Endings {
   pub readonly size: Int,
@@ -147,25 +154,28 @@ fn Endings.new<Symbol: Key + Copy + Owned>(
   var by_length = List<Ending>()
   for length in shortest..last_distinct + 1 {
     invariant by_length.size == length - shortest
-    invariant budget.left() + by_length.sum(ending => bytes_in(ending))
+    invariant budget.left() + by_length.sum(ending => bytes_in(ending.layers))
       == (old budget).left() - (last_distinct + 1 - shortest) * bytes_per_ending
-    invariant by_length.sum(ending => bytes_in(ending))
+    invariant by_length.sum(ending => bytes_in(ending.layers))
       <= by_length.size * ending_bytes(graph, demands)
 
-    do_clash = overlap.clashes_at(length)
-    by_length.push(if do_clash { [] } else { weigh_ending(graph, demands, length, edit budget) })
+    if overlap.clashes_at(length) {
+      by_length.push(Ending.clash())
+    } else {
+      by_length.push(Ending { layers: weigh_ending(graph, demands, length, edit budget) })
+    }
   }
 
   prove every length in last_distinct + 1..demands.max_length + 1 {
-    is_ending(graph, demands, length, by_length[by_length.size - 1])
+    is_ending(graph, demands, length, by_length[by_length.size - 1].layers)
   } by {
-    ending_is_shared(graph, demands, last_distinct, length, by_length[by_length.size - 1])
+    ending_is_shared(graph, demands, last_distinct, length, by_length[by_length.size - 1].layers)
   }
 
   Endings { size: demands.end_reach, shortest, by_length }
 }
 
-pub fn Endings.for_length(self, length: Int) -> [Layer] {
+pub fn Endings.for_length(self, length: Int) -> read Ending {
   require length >= @shortest
 
   @by_length[min(length - @shortest, @by_length.size - 1)]
@@ -177,8 +187,8 @@ pub fn Endings.weight_at(self, place: Int, state: Int) -> Probability {
   claim identical(result, @weight_of_beginning(place, state))
 
   length = place + @size
-  if length < @shortest or @for_length(length).is_empty() { return Probability.zero() }
-  @for_length(length)[@size].weights[state]
+  if length < @shortest or @for_length(length).is_clash() { return Probability.zero() }
+  @for_length(length).layers[@size].weights[state]
 }
 
 // Returns the probability of taking an edge and then going on to meet the demands.
@@ -217,7 +227,7 @@ fn weigh_ending<Symbol: Key + Copy + Owned>(
   demands: Demands<Symbol>,
   length: Int,
   edit budget: Budget,
-) -> Ending {
+) -> List<Layer> {
   proved require demands.end_reach <= length <= demands.max_length
   claim if succeeds { is_ending(graph, demands, length, result) }
   claim if succeeds { bytes_in(result) == ending_bytes(graph, demands) }
@@ -345,12 +355,7 @@ fn weigh_body_place<Symbol: Key + Copy + Owned>(
   claim never panics except [probability.add_scales]
 
   prove if place + endings.size >= demands.shortest() {
-    is_ending_or_ruled_out(
-      graph,
-      demands,
-      place + endings.size,
-      endings.layers(place + endings.size),
-    )
+    is_ending_or_clash(graph, demands, place + endings.size, endings.ending(place + endings.size))
   }
 
   allowed = demands.allowed_among(graph.symbols, place, demands.end_reach)
@@ -389,7 +394,7 @@ pub spec fn is_open(edge: Edge, allowed: [Bool], next: Layer) -> Bool {
 
 pub spec fn Endings.weight_of_beginning(self, place: Int, state: Int) -> Probability {
   if place + @size < @shortest { return Probability.zero() }
-  first = @layers(place + @size).get(@size) else return Probability.zero()
+  first = @ending(place + @size).layers.get(@size) else return Probability.zero()
   first.weights.get(state) else Probability.zero()
 }
 

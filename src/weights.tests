@@ -11,7 +11,7 @@ test "joining a long start to a long ending weighs one ending, even with no mini
   demands.end_with("cd".repeat(100).char_list())
   graph = Graph.new(chain_of(["ababcdcd"], Settings { max_context: 1 }))
   expect Weights.new(graph, demands, Budget.new(Size.largest())).endings.by_length
-      .sum(ending => ending.size)
+      .sum(ending => ending.layers.size)
     == 201
 }
 
@@ -26,7 +26,7 @@ test "an ending is weighed just for the lengths at which the positions agree" (w
   endings = Weights.new(Graph.new(chain), demands, Budget.new(Size.largest())).endings
   valid = sequences_up_to(demands.max_length).filter(sequence => wishes.are_met_by(sequence))
   for length in demands.shortest()..=demands.max_length {
-    expect endings.for_length(length).is_empty()
+    expect endings.for_length(length).is_clash()
       == not valid.any(sequence => sequence.size == length)
   }
 }
@@ -42,7 +42,7 @@ test "a position that allows many symbols doesn't take weighing past its limit" 
 // Returns the count as README.md gives it.
 fn counted_bytes(weights: Weights) -> Int {
   endings = weights.endings.by_length
-  layers = weights.body.early + weights.body.late + endings.flatten()
+  layers = weights.body.early + weights.body.late + endings.flat_map(ending => ending.layers)
   48 * endings.size + layers.sum(layer => 96 + 16 * layer.weights.size + layer.allowed.size)
 }
 

@@ -42,11 +42,11 @@ proof fn ending_passes_weight_back<Symbol: Key + Copy + Owned>(
 ) {
   require weights.are_for(graph, demands), demands.hold_for(sequence)
   require demands.shortest() <= sequence.size and 0 <= after <= demands.end_reach
-  require is_ending(graph, demands, sequence.size, weights.endings.layers(sequence.size))
+  require is_ending(graph, demands, sequence.size, weights.endings.ending(sequence.size).layers)
   decreases demands.end_reach - after
   claim every state in 0..graph.states.size {
     if graph.leads_to(sequence[..sequence.size - after], state)
-        and weights.endings.layers(sequence.size)[after].has_weight(state) {
+        and weights.endings.ending(sequence.size).layers[after].has_weight(state) {
       weights.body.layer(0).has_weight(start)
     }
   }

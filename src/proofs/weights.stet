@@ -27,17 +27,17 @@ pub spec fn Endings.are_for<Symbol: Key + Copy + Owned>(
     and @shortest <= demands.max_length
     and @by_length.size - 1 <= max(0, demands.start_reach + demands.end_reach - @shortest)
     and every length in @shortest..demands.max_length + 1 {
-      is_ending_or_ruled_out(graph, demands, length, @layers(length))
+      is_ending_or_clash(graph, demands, length, @ending(length))
     }
 }
 
-pub spec fn Endings.layers(self, length: Int) -> [Layer] {
+pub spec fn Endings.ending(self, length: Int) -> Ending {
   @by_length[max(0, min(length - @shortest, @by_length.size - 1))]
 }
 
 pub spec fn Endings.can_begin(self, place: Int, state: Int) -> Bool {
   place + @size >= @shortest
-    and @layers(place + @size).get(@size) is some(first)
+    and @ending(place + @size).layers.get(@size) is some(first)
     and first.has_weight(state)
 }
 
@@ -124,16 +124,16 @@ pub spec fn is_ending<Symbol: Key + Copy + Owned>(
     }
 }
 
-pub spec fn is_ending_or_ruled_out<Symbol: Key + Copy + Owned>(
+pub spec fn is_ending_or_clash<Symbol: Key + Copy + Owned>(
   graph: Graph<Symbol>,
   demands: Demands<Symbol>,
   length: Int,
-  layers: [Layer],
+  ending: Ending,
 ) -> Bool {
-  if layers.size == 0 {
+  if ending.is_clash() {
     demands.exclude_length(length)
   } else {
-    is_ending(graph, demands, length, layers)
+    is_ending(graph, demands, length, ending.layers)
   }
 }
 

@@ -5,7 +5,7 @@ part of weights
 spec fn Body.bytes(self) -> Int { bytes_in(@early) + bytes_in(@late) }
 
 spec fn Endings.bytes(self) -> Int {
-  @by_length.size * bytes_per_ending + @by_length.sum(ending => bytes_in(ending))
+  @by_length.size * bytes_per_ending + @by_length.sum(ending => bytes_in(ending.layers))
 }
 
 spec fn bytes_in(layers: [Layer]) -> Int {
