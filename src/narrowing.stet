@@ -22,6 +22,12 @@ const bytes_per_state = 80
 const bytes_per_edge = 32
 const bytes_per_pair = 96
 
+// Each pass over the graph applies some of the demands.
+type Pass =
+  | barring          // All of the barred runs and the limits on copying.
+  | requiring(Size)  // The required run at this position in its set.
+  | ruling_out       // All of the sequences that are ruled out.
+
 // Passes the sequences that match, or those that don't.
 data Filter<Symbol: Key + Copy + Owned> {
   matcher: Matcher<Symbol>,
@@ -53,48 +59,88 @@ pub fn narrow<Symbol: Key + Copy + Owned>(
 
   claim if fails { memory_limit < most_narrowing_bytes(old graph, demands) }
 
-  max_length = demands.max_length
   var budget = Budget.new(memory_limit)
-  if not demands.barred.is_empty() or not demands.copy_limits.is_empty() {
-    proof pass_fits(old graph, graph, demands, 0)
-    matcher = Matcher.anywhere(barred_runs(demands, edit budget), edit budget)
-    keep(edit graph, Filter { matcher, should_match: false, max_length }, edit budget)
-    budget = budget_beside(graph, memory_limit)
-  }
-
-  for at in 0..demands.required.size {
+  for number in 0..pass_count(demands) {
     invariant keeps_probabilities(graph, old graph)
     invariant every sequence: List<Symbol> {
       if sequence.size <= demands.max_length {
         graph.produces(sequence)
-          == ((old graph).produces(sequence)
-            and not has_barred_or_copied_run(sequence, demands)
-            and every done in 0..at { occurs_in(demands.required.keys()[done], sequence) })
+          == ((old graph).produces(sequence) and survives_passes(sequence, demands, number))
       }
     }
 
     invariant graph.symbols.size == (old graph).symbols.size
-    invariant graph.states.size <= (old graph).states.size * growth(demands, at + 1)
-    invariant budget.left()
-      >= memory_limit - most_graph_bytes(graph.states.size, graph.symbols.size)
+    invariant graph.states.size <= (old graph).states.size * growth(demands, number)
+    invariant if needs_a_pass(demands, number) {
+      budget.left() == memory_limit - bytes_in(graph.states)
+        and bytes_in(graph.states) <= most_graph_bytes(graph.states.size, graph.symbols.size)
+        and bytes_in(graph.states) <= most_narrowing_bytes(old graph, demands)
+    } else {
+      budget.left() == memory_limit and identical(graph, old graph)
+    }
 
-    proof pass_fits(old graph, graph, demands, at + 1)
-    var trie = Trie<Symbol>.new(edit budget)
-    trie.add(demands.required.key_at(at), edit budget)
-    matcher = Matcher.anywhere(trie, edit budget)
-    keep(edit graph, Filter { matcher, should_match: true, max_length }, edit budget)
+    proof pass_fits(old graph, graph, demands, number)
+    pass = pass_at(demands, number)
+    if not pass.is_needed(demands) { continue }
+
+    filter = filter_for(pass, demands, edit budget)
+    rebuild_filtered(edit graph, filter, edit budget)
     budget = budget_beside(graph, memory_limit)
   }
 
-  // This comes last, so that the states that it adds aren't made again for each required run.
-  proof pass_fits(old graph, graph, demands, demands.required.size + 1)
-  if not demands.ruled_out.is_empty() {
-    matcher = Matcher.whole(trie_of(demands.ruled_out, edit budget))
-    keep(edit graph, Filter { matcher, should_match: false, max_length }, edit budget)
-    budget = budget_beside(graph, memory_limit)
-  }
-
+  proof passes_cover_the_demands(demands)
   budget
+}
+
+fn pass_count<Symbol: Key + Copy + Owned>(demands: Demands<Symbol>) -> Size {
+  demands.required.size + 2
+}
+
+// Ruling out comes last, so that the states that it adds aren't made again for each required run.
+fn pass_at<Symbol: Key + Copy + Owned>(demands: Demands<Symbol>, number: Size) -> Pass {
+  if number == 0 {
+    :barring
+  } else if number <= demands.required.size {
+    :requiring(number - 1)
+  } else {
+    :ruling_out
+  }
+}
+
+fn Pass.is_needed<Symbol: Key + Copy + Owned>(self, demands: Demands<Symbol>) -> Bool {
+  match self {
+    :barring => not demands.barred.is_empty() or not demands.copy_limits.is_empty()
+    :requiring(_) => true
+    :ruling_out => not demands.ruled_out.is_empty()
+  }
+}
+
+fn filter_for<Symbol: Key + Copy + Owned>(
+  pass: Pass,
+  demands: Demands<Symbol>,
+  edit budget: Budget,
+) -> Filter<Symbol> {
+  proved require if pass is :requiring(at) { at < demands.required.size }
+  claim if succeeds {
+    result.max_length == demands.max_length
+      and every sequence: List<Symbol> { result.passes(sequence) == pass.keeps(sequence, demands) }
+  }
+
+  spec nodes = pass.trie_size(demands) + 1
+  claim if succeeds { result.matcher.node_count() <= nodes }
+  claim budget.paid_at_most(old budget, most_trie_bytes(nodes) + link_bytes(nodes), succeeds)
+
+  matcher = match pass {
+    :barring => Matcher.anywhere(barred_runs(demands, edit budget), edit budget)
+    :requiring(at) => {
+      var trie = Trie<Symbol>.new(edit budget)
+      trie.add(demands.required.key_at(at), edit budget)
+      Matcher.anywhere(trie, edit budget)
+    }
+    :ruling_out => Matcher.whole(trie_of(demands.ruled_out, edit budget))
+  }
+
+  Filter { matcher, should_match: pass is :requiring(_), max_length: demands.max_length }
 }
 
 // A limit on copying comes down to barring runs too.
@@ -199,9 +245,9 @@ fn pay_for_state(edge_count: Size, edit budget: Budget) {
   budget.spend(edge_count, bytes_per_edge)
 }
 
-// Keeps the sequences that pass a filter. Only the pairs that a sequence can come to within the
-// maximum length get a state.
-fn keep<Symbol: Key + Copy + Owned>(
+// Replaces all of a graph's states with new ones, which produce just the sequences that pass a
+// filter. Only the pairs that a sequence can come to within the maximum length get a state.
+fn rebuild_filtered<Symbol: Key + Copy + Owned>(
   edit graph: Graph<Symbol>,
   filter: Filter<Symbol>,
   edit budget: Budget,
@@ -415,7 +461,7 @@ pub spec fn narrowing_bytes<Symbol: Key + Copy + Owned>(
 
 // The most times over that the demands on runs can multiply a graph's states.
 pub spec fn most_growth<Symbol: Key + Copy + Owned>(demands: Demands<Symbol>) -> Int {
-  growth(demands, demands.required.size + 2)
+  growth(demands, pass_count(demands))
 }
 
 // What the count comes to if no runs share a beginning, and each state is split in every way. While

@@ -1,5 +1,42 @@
 part of narrowing
 
+// Whether a sequence meets the demands that a pass applies.
+spec fn Pass.keeps<Symbol: Key + Copy + Owned>(
+  self,
+  sequence: [Symbol],
+  demands: Demands<Symbol>,
+) -> Bool {
+  match self {
+    :barring => not has_barred_or_copied_run(sequence, demands)
+    :requiring(at) => demands.required.keys().get(at) is some(run) and occurs_in(run, sequence)
+    :ruling_out => every unwanted in demands.ruled_out { sequence != unwanted }
+  }
+}
+
+// Whether the first `count` passes all keep a sequence.
+spec fn survives_passes<Symbol: Key + Copy + Owned>(
+  sequence: [Symbol],
+  demands: Demands<Symbol>,
+  count: Size,
+) -> Bool {
+  every number in 0..count { pass_at(demands, number).keeps(sequence, demands) }
+}
+
+// Whether any of the first `count` passes has work to do.
+spec fn needs_a_pass<Symbol: Key + Copy + Owned>(demands: Demands<Symbol>, count: Size) -> Bool {
+  any number in 0..count { pass_at(demands, number).is_needed(demands) }
+}
+
+proof fn passes_cover_the_demands<Symbol: Key + Copy + Owned>(demands: Demands<Symbol>) {
+  claim needs_a_pass(demands, pass_count(demands)) == demands.has_runs()
+  claim every sequence: List<Symbol> {
+    survives_passes(sequence, demands, pass_count(demands)) == demands.runs_hold_for(sequence)
+  }
+
+  prove pass_at(demands, 0) is :barring and pass_at(demands, pass_count(demands) - 1) is :ruling_out
+  prove every at in 0..demands.required.size { pass_at(demands, at + 1) == :requiring(at) }
+}
+
 // The pairs in the order of their numbers, each with its depth.
 type Pairs = [MapEntry<Pair, Int>]
 

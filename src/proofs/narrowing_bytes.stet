@@ -1,15 +1,16 @@
 part of narrowing
 
-// The worst case for narrowing's memory. It makes one pass for the barred runs, then one for each
-// required run, and then one for the sequences that are ruled out.
+// The worst case for narrowing's memory.
 
 // How many symbols a pass gives its trie.
-spec fn pass_size<Symbol: Key + Copy + Owned>(demands: Demands<Symbol>, pass: Int) -> Int {
+spec fn Pass.trie_size<Symbol: Key + Copy + Owned>(self, demands: Demands<Symbol>) -> Int {
   claim result >= 0
 
-  if pass == 0 { return barred_size(demands) }
-  run = demands.required.keys().get(pass - 1) else return size_of_all(demands.ruled_out)
-  run.size
+  match self {
+    :barring => barred_size(demands)
+    :requiring(at) => demands.required.keys().get(at)?.size else 0
+    :ruling_out => size_of_all(demands.ruled_out)
+  }
 }
 
 spec fn barred_size<Symbol: Key + Copy + Owned>(demands: Demands<Symbol>) -> Int {
@@ -29,12 +30,13 @@ spec fn size_of_copies<Symbol: Key + Copy + Owned>(example: [Symbol], longest: I
 
 // A matcher is at the root, or at a node for one of its symbols, or is settled in one of two ways.
 spec fn growth<Symbol: Key + Copy + Owned>(demands: Demands<Symbol>, passes: Int) -> Int {
+  require passes <= pass_count(demands)
   claim result >= 1
 
   if passes <= 0 {
     1
   } else {
-    growth(demands, passes - 1) * (pass_size(demands, passes - 1) + 3)
+    growth(demands, passes - 1) * (pass_at(demands, passes - 1).trie_size(demands) + 3)
   }
 }
 
@@ -126,7 +128,7 @@ proof fn there_is_room<Symbol: Key + Copy + Owned>(
 }
 
 proof fn growth_rises<Symbol: Key + Copy + Owned>(demands: Demands<Symbol>, fewer: Int, more: Int) {
-  require 0 <= fewer <= more
+  require 0 <= fewer <= more <= pass_count(demands)
   decreases more
   claim growth(demands, fewer) <= growth(demands, more)
 
@@ -138,28 +140,28 @@ proof fn pass_fits<Symbol: Key + Copy + Owned>(
   whole: Graph<Symbol>,
   graph: Graph<Symbol>,
   demands: Demands<Symbol>,
-  pass: Int,
+  number: Int,
 ) {
-  require 0 <= pass < demands.required.size + 2 and graph.symbols.size == whole.symbols.size
-  require graph.states.size <= whole.states.size * growth(demands, pass)
+  require 0 <= number < pass_count(demands) and graph.symbols.size == whole.symbols.size
+  require graph.states.size <= whole.states.size * growth(demands, number)
 
-  spec most = most_pairs(graph, pass_size(demands, pass) + 1)
-  claim graph.states.size <= most <= whole.states.size * growth(demands, pass + 1)
+  spec size = pass_at(demands, number).trie_size(demands)
+  spec most = most_pairs(graph, size + 1)
+  claim graph.states.size <= most <= whole.states.size * growth(demands, number + 1)
   claim most_graph_bytes(graph.states.size, graph.symbols.size)
-      + most_trie_bytes(pass_size(demands, pass) + 1)
-      + link_bytes(pass_size(demands, pass) + 1)
+      + most_trie_bytes(size + 1)
+      + link_bytes(size + 1)
       + most_search_bytes(most, graph.symbols.size)
     <= most_narrowing_bytes(whole, demands)
-  claim every nodes in 0..pass_size(demands, pass) + 2 {
+  claim every nodes in 0..size + 2 {
     most_pairs(graph, nodes) <= most
       and most_graph_bytes(most_pairs(graph, nodes), graph.symbols.size)
         <= most_graph_bytes(most, graph.symbols.size)
   }
 
-  size = pass_size(demands, pass)
   states = whole.states.size * most_growth(demands)
-  growth_rises(demands, pass + 1, demands.required.size + 2)
+  growth_rises(demands, number + 1, pass_count(demands))
   product_grows(1, size + 3, graph.states.size, size + 3)
-  prove most <= whole.states.size * growth(demands, pass + 1) <= states
+  prove most <= whole.states.size * growth(demands, number + 1) <= states
   mul_monotonic(graph.states.size, states, most_state_bytes(graph.symbols.size))
 }
