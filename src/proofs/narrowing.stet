@@ -34,7 +34,24 @@ proof fn passes_cover_the_demands<Symbol: Key + Copy + Owned>(demands: Demands<S
   }
 
   prove pass_at(demands, 0) is :barring and pass_at(demands, pass_count(demands) - 1) is :ruling_out
-  prove every at in 0..demands.required.size { pass_at(demands, at + 1) == :requiring(at) }
+  prove every sequence: List<Symbol> {
+    every at, run in demands.required.keys() {
+      if survives_passes(sequence, demands, pass_count(demands)) { occurs_in(run, sequence) }
+    }
+  } by {
+    one_pass_keeps(sequence, demands, at + 1)
+  }
+}
+
+proof fn one_pass_keeps<Symbol: Key + Copy + Owned>(
+  sequence: [Symbol],
+  demands: Demands<Symbol>,
+  number: Size,
+) {
+  require number < pass_count(demands)
+  claim if survives_passes(sequence, demands, pass_count(demands)) {
+    pass_at(demands, number).keeps(sequence, demands)
+  }
 }
 
 // The pairs in the order of their numbers, each with its depth.

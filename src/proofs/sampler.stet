@@ -53,6 +53,8 @@ proof fn ending_passes_weight_back<Symbol: Key + Copy + Owned>(
 
   place = sequence.size - after
   if after == demands.end_reach {
+    here = weights.body.layer(place)
+    prove is_body_layer(graph, demands, weights.endings, place, here, weights.body.layer(place + 1))
     body_passes_weight_back(graph, demands, weights, sequence, place)
   } else {
     hold_place_by_place(demands, sequence)
