@@ -93,11 +93,16 @@ pub fn narrow<Symbol: Key + Copy + Owned>(
 }
 
 fn pass_count<Symbol: Key + Copy + Owned>(demands: Demands<Symbol>) -> Size {
+  claim result == all_passes(demands).size
+
   demands.required.size + 2
 }
 
 // Ruling out comes last, so that the states that it adds aren't made again for each required run.
 fn pass_at<Symbol: Key + Copy + Owned>(demands: Demands<Symbol>, number: Size) -> Pass {
+  proved require number < all_passes(demands).size
+  claim result == all_passes(demands)[number]
+
   if number == 0 {
     :barring
   } else if number <= demands.required.size {
@@ -451,6 +456,14 @@ pub spec fn keeps_probabilities<Symbol: Key + Copy + Owned>(
   }
 }
 
+// The passes in their order, including any that have nothing to do. The code makes no such list,
+// since the limit wouldn't count it.
+spec fn all_passes<Symbol: Key + Copy + Owned>(demands: Demands<Symbol>) -> [Pass] {
+  [Pass.barring]
+    + List.filled_by(demands.required.size, at => Pass.requiring(at))
+    + [Pass.ruling_out]
+}
+
 // The count of a narrowed graph, which goes by the lists themselves. The chain's own isn't counted.
 pub spec fn narrowing_bytes<Symbol: Key + Copy + Owned>(
   graph: Graph<Symbol>,
@@ -461,7 +474,7 @@ pub spec fn narrowing_bytes<Symbol: Key + Copy + Owned>(
 
 // The most times over that the demands on runs can multiply a graph's states.
 pub spec fn most_growth<Symbol: Key + Copy + Owned>(demands: Demands<Symbol>) -> Int {
-  growth(demands, pass_count(demands))
+  growth(demands, all_passes(demands).size)
 }
 
 // What the count comes to if no runs share a beginning, and each state is split in every way. While

@@ -17,26 +17,27 @@ spec fn Pass.keeps<Symbol: Key + Copy + Owned>(
 spec fn survives_passes<Symbol: Key + Copy + Owned>(
   sequence: [Symbol],
   demands: Demands<Symbol>,
-  count: Size,
+  count: Int,
 ) -> Bool {
-  every number in 0..count { pass_at(demands, number).keeps(sequence, demands) }
+  every number, pass in all_passes(demands) { number >= count or pass.keeps(sequence, demands) }
 }
 
 // Whether any of the first `count` passes has work to do.
-spec fn needs_a_pass<Symbol: Key + Copy + Owned>(demands: Demands<Symbol>, count: Size) -> Bool {
-  any number in 0..count { pass_at(demands, number).is_needed(demands) }
+spec fn needs_a_pass<Symbol: Key + Copy + Owned>(demands: Demands<Symbol>, count: Int) -> Bool {
+  any number, pass in all_passes(demands) { number < count and pass.is_needed(demands) }
 }
 
 proof fn passes_cover_the_demands<Symbol: Key + Copy + Owned>(demands: Demands<Symbol>) {
-  claim needs_a_pass(demands, pass_count(demands)) == demands.has_runs()
+  claim needs_a_pass(demands, all_passes(demands).size) == demands.has_runs()
   claim every sequence: List<Symbol> {
-    survives_passes(sequence, demands, pass_count(demands)) == demands.runs_hold_for(sequence)
+    survives_passes(sequence, demands, all_passes(demands).size) == demands.runs_hold_for(sequence)
   }
 
-  prove pass_at(demands, 0) is :barring and pass_at(demands, pass_count(demands) - 1) is :ruling_out
+  prove all_passes(demands)[0] is :barring
+    and all_passes(demands)[all_passes(demands).size - 1] is :ruling_out
   prove every sequence: List<Symbol> {
     every at, run in demands.required.keys() {
-      if survives_passes(sequence, demands, pass_count(demands)) { occurs_in(run, sequence) }
+      if survives_passes(sequence, demands, all_passes(demands).size) { occurs_in(run, sequence) }
     }
   } by {
     one_pass_keeps(sequence, demands, at + 1)
@@ -46,11 +47,11 @@ proof fn passes_cover_the_demands<Symbol: Key + Copy + Owned>(demands: Demands<S
 proof fn one_pass_keeps<Symbol: Key + Copy + Owned>(
   sequence: [Symbol],
   demands: Demands<Symbol>,
-  number: Size,
+  number: Int,
 ) {
-  require number < pass_count(demands)
-  claim if survives_passes(sequence, demands, pass_count(demands)) {
-    pass_at(demands, number).keeps(sequence, demands)
+  require 0 <= number < all_passes(demands).size
+  claim if survives_passes(sequence, demands, all_passes(demands).size) {
+    all_passes(demands)[number].keeps(sequence, demands)
   }
 }
 

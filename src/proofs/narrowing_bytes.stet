@@ -30,13 +30,13 @@ spec fn size_of_copies<Symbol: Key + Copy + Owned>(example: [Symbol], longest: I
 
 // A matcher is at the root, or at a node for one of its symbols, or is settled in one of two ways.
 spec fn growth<Symbol: Key + Copy + Owned>(demands: Demands<Symbol>, passes: Int) -> Int {
-  require passes <= pass_count(demands)
+  require passes <= all_passes(demands).size
   claim result >= 1
 
   if passes <= 0 {
     1
   } else {
-    growth(demands, passes - 1) * (pass_at(demands, passes - 1).trie_size(demands) + 3)
+    growth(demands, passes - 1) * (all_passes(demands)[passes - 1].trie_size(demands) + 3)
   }
 }
 
@@ -128,7 +128,7 @@ proof fn there_is_room<Symbol: Key + Copy + Owned>(
 }
 
 proof fn growth_rises<Symbol: Key + Copy + Owned>(demands: Demands<Symbol>, fewer: Int, more: Int) {
-  require 0 <= fewer <= more <= pass_count(demands)
+  require 0 <= fewer <= more <= all_passes(demands).size
   decreases more
   claim growth(demands, fewer) <= growth(demands, more)
 
@@ -142,10 +142,10 @@ proof fn pass_fits<Symbol: Key + Copy + Owned>(
   demands: Demands<Symbol>,
   number: Int,
 ) {
-  require 0 <= number < pass_count(demands) and graph.symbols.size == whole.symbols.size
+  require 0 <= number < all_passes(demands).size and graph.symbols.size == whole.symbols.size
   require graph.states.size <= whole.states.size * growth(demands, number)
 
-  spec size = pass_at(demands, number).trie_size(demands)
+  spec size = all_passes(demands)[number].trie_size(demands)
   spec most = most_pairs(graph, size + 1)
   claim graph.states.size <= most <= whole.states.size * growth(demands, number + 1)
   claim most_graph_bytes(graph.states.size, graph.symbols.size)
@@ -160,7 +160,7 @@ proof fn pass_fits<Symbol: Key + Copy + Owned>(
   }
 
   states = whole.states.size * most_growth(demands)
-  growth_rises(demands, number + 1, pass_count(demands))
+  growth_rises(demands, number + 1, all_passes(demands).size)
   product_grows(1, size + 3, graph.states.size, size + 3)
   prove most <= whole.states.size * growth(demands, number + 1) <= states
   mul_monotonic(graph.states.size, states, most_state_bytes(graph.symbols.size))
