@@ -1,6 +1,5 @@
 #!/bin/bash
-# Builds README.md's way to get no result twice, as a user would. It has to be quick for many names,
-# and to finish where skipping repeats alone never would.
+# Runs README.md's samples, as a user would.
 set -euo pipefail
 
 package=$PWD
@@ -11,8 +10,19 @@ stet new user tool empty
 cd user
 stet add "$package" local/chains
 
-sed -n '/^## No result twice$/,/^```$/p' "$package/README.md" |
-  sed '1,/^```stet$/d; $d' > src/main.stet
+# Prints the first block of this kind after a heading.
+block() {
+  sed -n "/^## $1\$/,\$p" "$package/README.md" | sed "1,/^\`\`\`$2\$/d" | sed '/^```$/,$d'
+}
+
+# The first example has to print what's shown.
+block "A first example" stet > src/main.stet
+stet run > printed.txt
+block "A first example" text | diff - printed.txt
+
+# The way to get no result twice has to be quick for many names, and to finish where skipping
+# repeats alone never would.
+block "No result twice" stet > src/main.stet
 cat >> src/main.stet <<'STET'
 
 fn made_up_name(edit rng: Rng) -> List<Char> {
