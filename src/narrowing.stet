@@ -61,6 +61,7 @@ pub fn narrow<Symbol: Key + Copy + Owned>(
 
   var budget = Budget.new(memory_limit)
   for number in 0..pass_count(demands) {
+    // The graph has just the sequences that the passes so far keep, each as likely as before.
     invariant keeps_probabilities(graph, old graph)
     invariant every sequence: List<Symbol> {
       if sequence.size <= demands.max_length {
@@ -69,6 +70,7 @@ pub fn narrow<Symbol: Key + Copy + Owned>(
       }
     }
 
+    // Its size keeps within the worst case, and once it has been rebuilt, the limit counts it.
     invariant graph.symbols.size == (old graph).symbols.size
     invariant graph.states.size <= (old graph).states.size * growth(demands, number)
     invariant if needs_a_pass(demands, number) {
@@ -379,6 +381,7 @@ fn state_for<Symbol: Key + Copy + Owned>(
   var edges = List<Edge>()
   edges.reserve(old_edges.size)
   for at, edge in old_edges {
+    // Pairs are only added, in breadth-first order, and each new edge follows its old one.
     invariant (old depths).entry_list().is_prefix_of(depths.entry_list())
     invariant are_pairs(depths.entry_list(), graph, filter)
     invariant is_breadth_first(depths.entry_list(), number)

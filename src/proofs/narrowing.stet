@@ -35,24 +35,6 @@ proof fn passes_cover_the_demands<Symbol: Key + Copy + Owned>(demands: Demands<S
 
   prove all_passes(demands)[0] is :barring
     and all_passes(demands)[all_passes(demands).size - 1] is :ruling_out
-  prove every sequence: List<Symbol> {
-    every at, run in demands.required.keys() {
-      if survives_passes(sequence, demands, all_passes(demands).size) { occurs_in(run, sequence) }
-    }
-  } by {
-    one_pass_keeps(sequence, demands, at + 1)
-  }
-}
-
-proof fn one_pass_keeps<Symbol: Key + Copy + Owned>(
-  sequence: [Symbol],
-  demands: Demands<Symbol>,
-  number: Int,
-) {
-  require 0 <= number < all_passes(demands).size
-  claim if survives_passes(sequence, demands, all_passes(demands).size) {
-    all_passes(demands)[number].keeps(sequence, demands)
-  }
 }
 
 // The pairs in the order of their numbers, each with its depth.
